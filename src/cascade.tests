@@ -1,0 +1,73 @@
+import ./model { SmallGifts, SmallPledges }
+import ./rules { Condition, Gift, Pledge }
+
+const library = 1
+const roof = 2
+
+fn pledge(donor: Int, fund: Int, condition: Condition) -> Pledge {
+  Pledge { id: donor, donor, fund, cents: 100, condition }
+}
+
+fn from_scratch(appeal: Appeal) -> List<Round> { follow(appeal, appeal.pledges.map(_ => false)) }
+
+fn fallen(rounds: [Round]) -> List<Int> { rounds.flat_map(round => copy round.pledges).sorted() }
+
+test "a fund's target, three trustees and another donor each set a pledge off" {
+  var appeal = Appeal {
+    trustees: Set.of([1, 8, 9]),
+    pledges: [
+      pledge(1, roof, :fund_reaches(library, 1000)),
+      pledge(2, roof, :trustees_give(3)),
+      pledge(3, roof, :donor_gives(1)),
+    ],
+  }
+
+  appeal.record(Gift { donor: 8, fund: library, cents: 500 })
+  appeal.record(Gift { donor: 9, fund: library, cents: 499 })
+  expect from_scratch(appeal).is_empty()
+
+  appeal.record(Gift { fund: library, cents: 1 })
+  expect from_scratch(appeal) == [Round { pledges: [0] }, Round { pledges: [1, 2] }]
+}
+
+test "a pledge doesn't count toward its own condition" {
+  var appeal = Appeal {
+    trustees: Set.of([2]),
+    pledges: [
+      pledge(1, library, :fund_reaches(library, 101)),
+      pledge(2, roof, :trustees_give(1)),
+      pledge(3, roof, :donor_gives(3)),
+    ],
+  }
+
+  appeal.record(Gift { fund: library, cents: 100 })
+  expect from_scratch(appeal).is_empty()
+}
+
+test "a trustee who gives twice is one trustee" {
+  var appeal = Appeal {
+    trustees: Set.of([1, 2]),
+    pledges: [pledge(1, roof, :donor_gives(1)), pledge(3, roof, :trustees_give(2))],
+  }
+
+  appeal.record(Gift { donor: 1, fund: library, cents: 1 })
+  expect fallen(from_scratch(appeal)) == [0]
+}
+
+test "a cascade agrees with the model" (pledges: SmallPledges, gifts: SmallGifts) {
+  expect fallen(from_scratch(model.appeal_of(pledges, gifts)))
+    == model.world_of(pledges, gifts).due()
+}
+
+test "gifts that arrive one at a time unlock the same pledges, in either order" (
+  pledges: SmallPledges,
+  gifts: SmallGifts,
+) {
+  var appeal = model.appeal_of(pledges, []), due = fallen(from_scratch(appeal))
+  for small in if each(false, true) { gifts.reversed() } else { copy gifts } {
+    appeal.record(small.gift())
+    due += fallen(follow(appeal, appeal.pledges.map(each => due.has(each.id))))
+  }
+
+  expect due.sorted() == model.world_of(pledges, gifts).due()
+}

@@ -1,0 +1,63 @@
+// An appeal as plain values, and what its conditions mean. The spec functions here are slow and
+// obvious, and the claims in other modules are written in their terms.
+//
+// A set of an appeal's pledges is a list of flags, with one for each of `Appeal.pledges`.
+
+pub type Cents = Int where 1 <= it <= 100_000_000_000
+
+// Donors and funds go by their ids.
+pub type Condition =
+  | fund_reaches(fund: Int, cents: Cents)
+  | trustees_give(count: Int)
+  | donor_gives(donor: Int)
+
+pub data Pledge {
+  id: Int,
+  donor: Int,
+  fund: Int,
+  cents: Cents,
+  condition: Condition,
+  is_agreed: Bool = false,  // Its donor has agreed to its release with a circle.
+}
+
+// An anonymous gift has no donor.
+pub data Gift { donor: Int? = none, fund: Int, cents: Cents }
+
+// Conditions see ordinary gifts only through `cents_by_fund` and `givers`.
+pub data Appeal {
+  trustees: Set<Int> = Set(),
+  pledges: List<Pledge> = [],
+  cents_by_fund: Map<Int, Int> = Map(),
+  givers: Set<Int> = Set(),
+}
+
+pub fn Appeal.gift_cents(self, fund: Int) -> Int { @cents_by_fund.get(fund) else 0 }
+
+pub fn Appeal.record(edit self, gift: Gift) {
+  @cents_by_fund[gift.fund] = @gift_cents(gift.fund) + gift.cents
+  if gift.donor is some(donor) { @givers.add(donor) }
+}
+
+pub spec fn has(set: [Bool], at: Int) -> Bool { 0 <= at < set.size and set[at] }
+
+// What a fund has from ordinary gifts and the `counted` pledges.
+pub spec fn raised(appeal: Appeal, counted: [Bool], fund: Int) -> Int {
+  appeal.gift_cents(fund) + range_list(0, appeal.pledges.size).sum(at => {
+    if has(counted, at) and appeal.pledges[at].fund == fund { appeal.pledges[at].cents } else { 0 }
+  })
+}
+
+pub spec fn has_given(appeal: Appeal, counted: [Bool], donor: Int) -> Bool {
+  appeal.givers.has(donor)
+    or any at in 0..appeal.pledges.size { has(counted, at) and appeal.pledges[at].donor == donor }
+}
+
+// Whether ordinary gifts and the `counted` pledges meet a condition.
+pub spec fn is_met(appeal: Appeal, counted: [Bool], condition: Condition) -> Bool {
+  match condition {
+    :fund_reaches(fund, cents) => raised(appeal, counted, fund) >= cents
+    :trustees_give(count) =>
+      appeal.trustees.keys().count(trustee => has_given(appeal, counted, trustee)) >= count
+    :donor_gives(donor) => has_given(appeal, counted, donor)
+  }
+}
