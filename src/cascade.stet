@@ -1,9 +1,11 @@
 // Follows pledges as they set one another off, until nothing more unlocks.
+import ./groups
 import ./rules { Appeal }
 import ./tally { Tally }
 
-// Pledges that fall due at the same step, by their positions in the appeal.
-pub data Round { pledges: List<Int> }
+// Pledges that fall due at the same step, by their positions in the appeal. Those of a circle count
+// toward each other's conditions. Others rest only on what came before.
+pub data Round { pledges: List<Int>, is_circle: Bool = false }
 
 // Returns what falls due, beyond the pledges that are `due` already.
 pub fn follow(appeal: Appeal, due: [Bool]) -> List<Round> {
@@ -16,12 +18,16 @@ pub fn follow(appeal: Appeal, due: [Bool]) -> List<Round> {
   rounds
 }
 
-// The tally counts the pledges that are due.
-fn next_round(appeal: Appeal, tally: Tally) -> Round? {
-  var ready = List<Int>()
+// A pledge whose condition is met outright goes first, so a circle is only called on when needed.
+fn next_round(appeal: Appeal, due: Tally) -> Round? {
+  var ready = List<Int>(), agreed = List<Int>()
   for at, pledge in appeal.pledges {
-    if not tally.counted[at] and tally.meets(appeal, pledge.condition) { ready.push(at) }
+    if due.counted[at] { continue }
+    if due.meets(appeal, pledge.condition) { ready.push(at) }
+    if pledge.is_agreed { agreed.push(at) }
   }
 
-  if ready.is_empty() { none } else { Round { pledges: ready } }
+  if not ready.is_empty() { return Round { pledges: ready } }
+  circle = groups.largest_standing(appeal, due, agreed)
+  if circle.is_empty() { none } else { Round { pledges: circle, is_circle: true } }
 }

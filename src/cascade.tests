@@ -54,6 +54,46 @@ test "a trustee who gives twice is one trustee" {
   expect fallen(from_scratch(appeal)) == [0]
 }
 
+fn agreed(take waiting: Pledge) -> Pledge { Pledge { ..waiting, is_agreed: true } }
+
+test "a circle is released only when all of its donors agree" {
+  var appeal = Appeal {
+    pledges: [
+      agreed(pledge(1, roof, :donor_gives(2))),
+      agreed(pledge(2, roof, :donor_gives(3))),
+      pledge(3, roof, :donor_gives(1)),
+      pledge(4, library, :fund_reaches(roof, 300)),
+    ],
+  }
+
+  expect from_scratch(appeal).is_empty()
+  appeal.pledges[2].is_agreed = true
+  expect from_scratch(appeal)
+    == [Round { pledges: [0, 1, 2], is_circle: true }, Round { pledges: [3] }]
+}
+
+test "agreeing doesn't let a pledge count toward its own condition" {
+  appeal = Appeal {
+    trustees: Set.of([1, 2]),
+    pledges: [
+      agreed(pledge(1, roof, :trustees_give(2))),
+      agreed(pledge(2, roof, :trustees_give(2))),
+      agreed(pledge(3, library, :fund_reaches(library, 101))),
+      agreed(pledge(4, library, :fund_reaches(library, 101))),
+      agreed(pledge(5, roof, :donor_gives(5))),
+    ],
+  }
+
+  expect from_scratch(appeal).is_empty()
+}
+
+test "a donor who holds out doesn't block a circle that stands without them" {
+  waiting = [1, 2, 3].map(donor => pledge(donor, roof, :fund_reaches(roof, 100)))
+  appeal = Appeal { pledges: [agreed(waiting[0]), agreed(waiting[1]), waiting[2]] }
+  expect from_scratch(appeal)
+    == [Round { pledges: [0, 1], is_circle: true }, Round { pledges: [2] }]
+}
+
 test "a cascade agrees with the model" (pledges: SmallPledges, gifts: SmallGifts) {
   expect fallen(from_scratch(model.appeal_of(pledges, gifts)))
     == model.world_of(pledges, gifts).due()

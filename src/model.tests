@@ -7,7 +7,7 @@ pub type Where = Int where 0 <= it <= 1
 pub type Amount = Int where 1 <= it <= 4
 pub type Goal = Int where 1 <= it <= 12
 pub type Wish = reaches(Where, Goal) | trustees(Amount) | gives(Who)
-pub data SmallPledge { donor: Who, fund: Where, cents: Amount, wish: Wish }
+pub data SmallPledge { donor: Who, fund: Where, cents: Amount, wish: Wish, is_agreed: Bool }
 pub data SmallGift { donor: Who?, fund: Where, cents: Amount }
 pub type SmallPledges = List<SmallPledge> where it.size <= 6
 pub type SmallGifts = List<SmallGift> where it.size <= 3
@@ -26,9 +26,8 @@ pub fn appeal_of(pledges: [SmallPledge], gifts: [SmallGift]) -> Appeal {
       :gives(donor) => :donor_gives(donor)
     }
 
-    appeal.pledges.push(
-      Pledge { id, donor: small.donor, fund: small.fund, cents: small.cents, condition }
-    )
+    SmallPledge { donor, fund, cents, is_agreed, .. } = small
+    appeal.pledges.push(Pledge { id, donor, fund, cents, condition, is_agreed })
   }
 
   for small in gifts { appeal.record(small.gift()) }
@@ -55,13 +54,31 @@ fn World.others_meet(self, ids: [Int], pledge: Pledge) -> Bool {
   }
 }
 
+// Every set of the pledges that aren't due, apart from the empty one.
+fn World.waiting_sets(self, due: [Int]) -> List<List<Int>> {
+  var sets: List<List<Int>> = [[]]
+  for pledge in @pledges {
+    if not due.has(pledge.id) { sets += sets.map(ids => ids + [pledge.id]) }
+  }
+
+  sets.filter(ids => not ids.is_empty())
+}
+
+fn World.stands(self, due: [Int], ids: [Int]) -> Bool {
+  ids.all(id => @others_meet(due + ids, @pledges[id]))
+}
+
+// A pledge needs nobody's agreement to fall due by itself.
+fn World.may_release(self, due: [Int], ids: [Int]) -> Bool {
+  (ids.size == 1 or ids.all(id => @pledges[id].is_agreed)) and @stands(due, ids)
+}
+
 // The ids of the pledges that fall due, in ascending order.
 pub fn World.due(self) -> List<Int> {
   var due = List<Int>()
-  while @pledges.first_where(each => not due.has(each.id) and @others_meet(due, each))?.id
-    is some(id) {
-    due.push(id)
+  loop {
+    sets = @waiting_sets(due)
+    at = sets.find_where(ids => @may_release(due, ids)) else return due.sorted()
+    due += sets[at]
   }
-
-  due.sorted()
 }
