@@ -82,3 +82,36 @@ pub fn World.due(self) -> List<Int> {
     due += sets[at]
   }
 }
+
+// Whether the second pledge would bring the first one's condition any closer.
+fn World.waits_on(self, due: [Int], pledge: Pledge, other: Pledge) -> Bool {
+  is_new_giver = not @gifts.any(gift => gift.donor == other.donor)
+    and not due.any(id => @pledges[id].donor == other.donor)
+
+  match pledge.condition {
+    :fund_reaches(fund, _) => other.fund == fund
+    :trustees_give(_) => is_new_giver and trustees.has(other.donor)
+    :donor_gives(who) => is_new_giver and other.donor == who
+  }
+}
+
+fn World.waits_on_all(self, due: [Int], id: Int, ids: [Int]) -> Bool {
+  var reached: List<Int> = [id]
+  for _ in ids {
+    reached = ids.filter(other => {
+      reached.has(other) or reached.any(each => @waits_on(due, @pledges[each], @pledges[other]))
+    })
+  }
+
+  reached.size == ids.size
+}
+
+// The groups that wait only on each other, and aren't part of a larger one.
+pub fn World.circles(self) -> List<List<Int>> {
+  due = @due()
+  circles = @waiting_sets(due)
+    .filter(ids => @stands(due, ids) and ids.all(id => @waits_on_all(due, id, ids)))
+  circles
+    .filter(ids => not circles.any(other => other != ids and ids.all(id => other.has(id))))
+    .sorted()
+}

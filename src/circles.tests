@@ -1,0 +1,32 @@
+import ./model { SmallGifts, SmallPledges }
+import ./rules { Pledge }
+
+fn circles_of(pledges: [(Int, Condition)]) -> List<List<Int>> {
+  var appeal = Appeal {}
+  for donor, (fund, condition) in pledges {
+    appeal.pledges.push(Pledge { id: donor, donor, fund, cents: 100, condition })
+  }
+
+  find(appeal, pledges.map(_ => false))
+}
+
+test "a circle leaves out a pledge that only follows it" {
+  expect circles_of([(1, :donor_gives(1)), (1, :donor_gives(0)), (1, :donor_gives(0))]) == [[0, 1]]
+}
+
+test "pledges that also need a gift aren't a circle" {
+  expect circles_of([(1, :fund_reaches(1, 101)), (1, :fund_reaches(1, 101))]).is_empty()
+}
+
+test "a group that another circle feeds is a circle only if it can do without that" {
+  feeders: List<(Int, Condition)> = [(1, :donor_gives(1)), (1, :donor_gives(0))]
+  expect circles_of(feeders + [(1, :fund_reaches(1, 100)), (1, :fund_reaches(1, 100))])
+    == [[0, 1], [2, 3]]
+  expect circles_of(feeders + [(1, :fund_reaches(1, 300)), (1, :fund_reaches(1, 300))]) == [[0, 1]]
+}
+
+test "the circles agree with the model" (pledges: SmallPledges, gifts: SmallGifts) {
+  (appeal, world) = (model.appeal_of(pledges, gifts), model.world_of(pledges, gifts))
+  due = world.due()
+  expect find(appeal, appeal.pledges.map(each => due.has(each.id))) == world.circles()
+}
