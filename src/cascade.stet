@@ -18,6 +18,11 @@ pub fn follow(appeal: Appeal, due: [Bool]) -> List<Round> {
   rounds
 }
 
+// Whether `follow` would find nothing.
+pub fn is_over(appeal: Appeal, due: [Bool]) -> Bool {
+  next_round(appeal, Tally(appeal, due)) is none
+}
+
 // A pledge whose condition is met outright goes first, so a circle is only called on when needed.
 fn next_round(appeal: Appeal, due: Tally) -> Round? {
   var ready = List<Int>(), agreed = List<Int>()

@@ -5,7 +5,8 @@ import ./rules { Appeal, Condition, Gift, Pledge }
 pub type Who = Int where 0 <= it <= 3
 pub type Where = Int where 0 <= it <= 1
 pub type Amount = Int where 1 <= it <= 4
-pub type Goal = Int where 1 <= it <= 12
+pub const largest_goal = 12
+pub type Goal = Int where 1 <= it <= largest_goal
 pub type Wish = reaches(Where, Goal) | trustees(Amount) | gives(Who)
 pub data SmallPledge { donor: Who, fund: Where, cents: Amount, wish: Wish, is_agreed: Bool }
 pub data SmallGift { donor: Who?, fund: Where, cents: Amount }
@@ -42,9 +43,10 @@ pub fn world_of(pledges: [SmallPledge], gifts: [SmallGift]) -> World {
 
 // Whether the gifts, and the pledges with these ids other than this one, meet its condition.
 fn World.others_meet(self, ids: [Int], pledge: Pledge) -> Bool {
-  given = @gifts + @pledges
-    .filter(other => ids.has(other.id) and other.id != pledge.id)
-    .map(other => Gift { donor: other.donor, fund: other.fund, cents: other.cents })
+  given = @gifts
+    + @pledges
+      .filter(other => ids.has(other.id) and other.id != pledge.id)
+      .map(other => Gift { donor: other.donor, fund: other.fund, cents: other.cents })
 
   match pledge.condition {
     :fund_reaches(fund, cents) =>

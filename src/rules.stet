@@ -3,7 +3,8 @@
 //
 // A set of an appeal's pledges is a list of flags, with one for each of `Appeal.pledges`.
 
-pub type Cents = Int where 1 <= it <= 100_000_000_000
+pub const max_cents = 100_000_000_000
+pub type Cents = Int where 1 <= it <= max_cents
 
 // Donors and funds go by their ids.
 pub type Condition =
@@ -36,6 +37,11 @@ pub fn Appeal.gift_cents(self, fund: Int) -> Int { @cents_by_fund.get(fund) else
 pub fn Appeal.record(edit self, gift: Gift) {
   @cents_by_fund[gift.fund] = @gift_cents(gift.fund) + gift.cents
   if gift.donor is some(donor) { @givers.add(donor) }
+}
+
+pub fn Appeal.with_gift(take self, gift: Gift) -> Appeal {
+  @record(gift)
+  self
 }
 
 pub spec fn has(set: [Bool], at: Int) -> Bool { 0 <= at < set.size and set[at] }
