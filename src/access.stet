@@ -6,7 +6,7 @@ import keys
 import sql { Row }
 import server/auth
 import server/http { Staff }
-import server/row_ids
+import server/row_ids { Id }
 import server/tables
 
 // ## Callers
@@ -46,6 +46,16 @@ Accounts is tables.OfMember {
   member_column = "id"
 }
 
+pub Accounts is row_ids.Table {
+  Key = Int
+  fn column() -> row_ids.Column { Accounts.whole().ids_in("id") }
+}
+
+pub data Person is Json, Row { id: Id<Accounts>, name: Text }
+
+// All that one donor is shown of another's account.
+pub fn people() -> sql.Rows<Person> { "select id, name from {Accounts.whole().shared()}" }
+
 pub fn accounts_for_staff(staff: Staff<Text>) -> sql.Writable<Accounts, sql.Everyone> {
   Accounts.whole().for_staff(staff)
 }
@@ -59,3 +69,16 @@ pub Appeals is row_ids.Table {
 }
 
 pub fn appeals_for_staff(_: Staff<Text>) -> sql.Writable<Appeals, sql.Everyone> { Appeals.rows() }
+
+pub fn appeals() -> sql.Rows<Appeals> { Appeals.rows().read_only() }
+
+pub type Trustees {}
+Trustees is tables.Shared { name = "trustee" }
+
+pub fn trustees_for_staff(_: Staff<Text>) -> sql.Writable<Trustees, sql.Everyone> {
+  Trustees.rows()
+}
+
+pub fn trustees(appeal: Int) -> sql.Rows<Trustees> {
+  Trustees.rows().where("appeal_id = {appeal}").read_only()
+}

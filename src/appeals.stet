@@ -1,26 +1,61 @@
-// Staff set up an appeal.
+// Staff set up an appeal with its trustees, and anyone who's signed in can look it up.
+import error
 import json { Json }
 import sql { Row }
-import server/db { Tx }
-import server/http { Created, Staff }
+import server/db { Page, Tx }
+import server/http { Created, SignedIn, Staff }
 import server/row
 import server/row_ids { Id }
 import server/verbs { Verbs }
-import ./access { Appeals }
+import ./access { Appeals, Person }
+import ./inputs { Name, Paging }
 
-pub fn add_routes(edit router: http.Router<Text>) { router.change("POST /appeals", add_appeal) }
+pub fn add_routes(edit router: http.Router<Text>) {
+  router.change("POST /appeals", add_appeal)
+  router.read("GET /appeals", list_appeals)
+  router.query("GET /appeals/:appeal", show_appeal)
+}
 
-type Name = Text where 1 <= it.char_count() <= 100
+type TrusteeIds = List<Int> where it.size <= 200
 
-data NewAppeal is Json { name: Name }
-data AppealView is Json, Row { id: Id<Appeals>, name: Text }
+data NewAppeal is Json { name: Name, trustee_ids: TrusteeIds = [] }
+data Summary is Json, Row { id: Id<Appeals>, name: Text }
+data AppealView is Json { id: Id<Appeals>, name: Text, trustees: List<Person> }
 
+// The trustees are fixed here, since changing them would change what donors have promised.
 fn add_appeal(staff: Staff<Text>, edit tx: Tx, new: NewAppeal) -> Created<AppealView> {
-  Created(
-    row.required(
-      tx.execute_one<AppealView>(
-        "insert into {access.appeals_for_staff(staff)} (name) values ({new.name}) returning *"
-      )
+  trustees =
+    tx.all<Person>("select * from {access.people()} where id = any({new.trustee_ids}) order by id")
+  error.check(
+    trustees.size == new.trustee_ids.size,
+    "Each trustee has to be an account, and be listed once.",
+    code: "unknown_trustee",
+  )
+
+  added = row.required(
+    tx.execute_one<Summary>(
+      "insert into {access.appeals_for_staff(staff)} (name) values ({new.name}) returning *"
     )
   )
+  for trustee in trustees {
+    tx.execute("""
+      insert into {access.trustees_for_staff(staff)} (appeal_id, donor_id)
+      values ({added.id}, {trustee.id})
+      """)
+  }
+
+  Created(AppealView { id: added.id, name: added.name, trustees })
+}
+
+fn list_appeals(_: SignedIn<Text>, paging: Paging) -> Page<Summary> {
+  db.page<Summary>(access.appeals(), "id", paging.page())
+}
+
+fn show_appeal(_: SignedIn<Text>, edit tx: Tx, appeal: Int) -> AppealView {
+  Summary { id, name } = error.found(tx.find<Summary>(access.appeals(), appeal))
+  trustees = tx.all<Person>("""
+    select * from {access.people()}
+    where id in (select donor_id from {access.trustees(appeal)}) order by id
+    """)
+  AppealView { id, name, trustees }
 }

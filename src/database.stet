@@ -24,5 +24,14 @@ pub Migrations is db.Schema {
         """,
     ),
     db.step("create_appeal", "create table appeal (id bigserial primary key, name text not null)"),
+    db.step(
+      "create_trustee",
+      """
+        create table trustee (
+          appeal_id bigint not null references appeal,
+          donor_id bigint not null references account,
+          primary key (appeal_id, donor_id))
+        """,
+    ),
   ]
 }

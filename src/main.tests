@@ -1,33 +1,17 @@
 // These tests run the real server beside an empty database, on a simulated network and clock.
-import json
 import keys { FakeKeys }
 import server/db { Schema }
 import server/scenarios { Reply, TestClient, anonymous, as_user }
 import server/test_db
+import ./scene { add_appeal, add_donor, admin, admin_token }
 
 with scenarios
-
-const admin_token: Str = "the admin's token for tests"
 
 // The test database accepts any client, so its password is empty.
 with Keys, KeyChecks =
   FakeKeys.with_keys([("DATABASE_URL", "".bytes), ("ADMIN_TOKEN", admin_token.bytes)])
 
-fn with_server(scene: fn()) { test_db.run(main, database.Migrations.steps, scene) }
-
-fn with_token(name: Str, token: Str) -> TestClient {
-  as_user(name).with_header("authorization", "Bearer {token}")
-}
-
-fn admin() -> TestClient { with_token("admin", admin_token) }
-
-data Donor { id: Int, client: TestClient }
-
-fn add_donor(name: Str) -> Donor {
-  body = json.object().put("name", name).put("role", "donor").finish()
-  id = admin().post("/accounts", body).int_at("id")
-  Donor { id, client: with_token(name, admin().post("/accounts/{id}/token", "").text_at("token")) }
-}
+fn with_server(steps: fn()) { test_db.run(main, database.Migrations.steps, steps) }
 
 test "only staff hand out tokens, and a new token ends the last one" {
   with_server(() => {
@@ -44,5 +28,25 @@ test "only staff start an appeal" {
     expect anonymous().post("/appeals", body).status() == 401
     expect add_donor("Ann").client.post("/appeals", body).status() == 403
     expect admin().post("/appeals", body).text_at("name") == "Year end"
+  })
+}
+
+test "only staff list the accounts" {
+  with_server(() => {
+    expect add_donor("Ann").client.get("/accounts").status() == 403
+    expect admin().get("/accounts").text_at("items.1.name") == "Ann"
+  })
+}
+
+test "an appeal's trustees are accounts, each listed once" {
+  with_server(() => {
+    ann = add_donor("Ann")
+    expect ann.client.get(add_appeal([ann.id])).text_at("trustees.0.name") == "Ann"
+    for ids in ["[99]", "[2,2]"] {
+      expect admin().post("/appeals", `{"name":"Spring","trustee_ids":` + ids + "}").status() == 400
+    }
+
+    expect ann.client.get("/appeals").int_at("items.size") == 1
+    expect ann.client.get("/appeals/99").status() == 404
   })
 }
