@@ -1,11 +1,13 @@
 // Who is calling, and which rows they may reach. A statement takes each table from one of these
 // functions, and the library adds the owner's condition, so a handler can't forget it.
 
+import error
 import json { Json }
 import keys
 import sql { Row }
 import server/auth
-import server/http { Staff }
+import server/db { Tx }
+import server/http { MaybeStaff, SignedIn, Staff }
 import server/row_ids { Id }
 import server/tables
 
@@ -35,6 +37,10 @@ pub fn sign_in(request: http.SignInRequest, admin_token: keys.Key) -> auth.SignI
     owner = Accounts.whole().find_by_token<TokenOwner>("token_hash", hash) else return :unknown
     :found("{owner.id}", Int(owner.role))
   })
+}
+
+pub fn account_id(caller: SignedIn<Text>) -> Int {
+  caller.id.to_int() else panic("sign_in only gives an account's number")
 }
 
 // ## Tables
@@ -72,6 +78,19 @@ pub fn appeals_for_staff(_: Staff<Text>) -> sql.Writable<Appeals, sql.Everyone> 
 
 pub fn appeals() -> sql.Rows<Appeals> { Appeals.rows().read_only() }
 
+data AppealKey is Row { id: Int }
+
+// Fails with 404 if there's no such appeal.
+pub fn require_appeal(edit tx: Tx, id: Int) { _ = error.found(tx.find<AppealKey>(appeals(), id)) }
+
+// Any write to an appeal can change what falls due, so they all take turns. Its rows can only be
+// written with one of these.
+pub check Locked { pub appeal: Int }
+
+pub fn lock_appeal(edit tx: Tx, id: Int) -> Locked {
+  Locked { appeal: error.found(tx.find_for_update<AppealKey>(Appeals.rows(), id)).id }
+}
+
 pub type Trustees {}
 Trustees is tables.Shared { name = "trustee" }
 
@@ -81,4 +100,38 @@ pub fn trustees_for_staff(_: Staff<Text>) -> sql.Writable<Trustees, sql.Everyone
 
 pub fn trustees(appeal: Int) -> sql.Rows<Trustees> {
   Trustees.rows().where("appeal_id = {appeal}").read_only()
+}
+
+pub type Funds {}
+Funds is tables.Shared { name = "fund" }
+
+pub Funds is row_ids.Table {
+  Key = Int
+  fn column() -> row_ids.Column { Funds.whole().ids_in("id") }
+}
+
+pub fn funds(appeal: Int) -> sql.Rows<Funds> {
+  Funds.rows().where("appeal_id = {appeal}").read_only()
+}
+
+pub fn funds_for_staff(_: Staff<Text>, locked: Locked) -> sql.Writable<Funds, sql.Everyone> {
+  Funds.rows().restrict_to("appeal_id = {locked.appeal}")
+}
+
+pub type Gifts {}
+Gifts is tables.Shared { name = "gift" }
+
+// Everyone's gifts, which may only be shown as totals.
+pub fn gifts_to_tally(appeal: Int) -> sql.Rows<Gifts> {
+  Gifts.rows().where("appeal_id = {appeal}").read_only()
+}
+
+// Staff see everyone's gifts, and a donor only their own.
+pub fn visible_gifts(user: MaybeStaff<Text>, appeal: Int) -> sql.Rows<Gifts> {
+  if user.staff is not none { return gifts_to_tally(appeal) }
+  gifts_to_tally(appeal).where("donor_id = {account_id(user.caller)}")
+}
+
+pub fn gifts_for_staff(_: Staff<Text>, locked: Locked) -> sql.Writable<Gifts, sql.Everyone> {
+  Gifts.rows().restrict_to("appeal_id = {locked.appeal}")
 }

@@ -1,5 +1,6 @@
 // The tables, and the rules that the database keeps by itself.
 import server/db
+import server/db_rules
 import server/idempotency_sql
 
 pub type Migrations {}
@@ -33,5 +34,35 @@ pub Migrations is db.Schema {
           primary key (appeal_id, donor_id))
         """,
     ),
+    db.step(
+      "create_fund",
+      """
+        create table fund (
+          id bigserial primary key,
+          appeal_id bigint not null references appeal,
+          name text not null,
+          target_cents bigint not null check (target_cents > 0),
+          unique (appeal_id, id),
+          unique (appeal_id, name))
+        """,
+    ),
+    db.step(
+      "create_gift",
+      """
+        create table gift (
+          id bigserial primary key,
+          appeal_id bigint not null,
+          fund_id bigint not null,
+          cents bigint not null check (cents > 0),
+          donor_id bigint references account,
+          recorded_at timestamptz not null default now(),
+          foreign key (appeal_id, fund_id) references fund (appeal_id, id));
+        create index gift_by_appeal on gift (appeal_id, id);
+        create index gift_by_fund on gift (appeal_id, fund_id) include (cents);
+        create index gift_by_donor on gift (appeal_id, donor_id, id)
+        """,
+    ),
+    db_rules.on_update("gift_is_never_changed", "gift", "false"),
+    db_rules.on_delete("gift_is_never_deleted", "gift", "false"),
   ]
 }

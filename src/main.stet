@@ -12,10 +12,12 @@ import ./access { Role }
 import ./accounts
 import ./appeals
 import ./database
+import ./funds
 
 fn add_routes(edit router: http.Router<Text>) {
   accounts.add_routes(edit router)
   appeals.add_routes(edit router)
+  funds.add_routes(edit router)
   router.health("/healthz", () => true)
 }
 
@@ -34,9 +36,9 @@ fn main() {
   // Check the settings first, since a migration can't be undone.
   http_config.validate(host)
 
-  // Transactions behave as if they ran one at a time, across all copies of the server. So what a
-  // handler has checked is still true when it commits.
-  var opened = db.open_from_settings(db.all_serializable())
+  // Writes to one appeal take turns under its lock (access.Locked), across all copies of the
+  // server. At this level, each sees what was saved while it waited, and needn't be run again.
+  var opened = db.open_from_settings(db.all_read_committed())
   opened.migrate<database.Migrations>()
 
   // Up to four cores serve requests, and share the database's connections.

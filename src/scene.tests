@@ -1,6 +1,6 @@
 // Steps that the server's scenes share.
 import json
-import server/scenarios { TestClient, as_user }
+import server/scenarios { Reply, TestClient, as_user }
 
 pub const admin_token: Str = "the admin's token for tests"
 
@@ -22,4 +22,19 @@ pub fn add_donor(name: Str) -> Donor {
 pub fn add_appeal(trustee_ids: [Int] = []) -> Text {
   body = json.object().put("name", "Year end").put("trustee_ids", trustee_ids).finish()
   "/appeals/{admin().post("/appeals", body).int_at("id")}"
+}
+
+pub fn add_fund(appeal: Str, name: Str, target_cents: Int = 100_000) -> Int {
+  body = json.object().put("name", name).put("target_cents", target_cents).finish()
+  admin().post("{appeal}/funds", body).int_at("id")
+}
+
+data NewGift is json.Json { fund_id: Int, cents: Int, donor_id: Int? }
+
+pub fn gift_body(fund_id: Int, cents: Int, donor_id: Int? = none) -> Text {
+  json.encode(NewGift { fund_id, cents, donor_id })
+}
+
+pub fn give(appeal: Str, fund_id: Int, cents: Int, donor_id: Int? = none) -> Reply {
+  admin().post("{appeal}/gifts", gift_body(fund_id, cents, donor_id))
 }

@@ -1,0 +1,76 @@
+// An appeal's funds, and the ordinary gifts that staff record for them.
+import error
+import json { Json }
+import sql { Row }
+import server/db { Page, Tx }
+import server/http { Created, MaybeStaff, SignedIn, Staff }
+import server/row
+import server/row_ids { Id }
+import server/verbs { Verbs }
+import ./access { Funds }
+import ./accounts
+import ./inputs { Name, Paging }
+import ./rules { Cents }
+
+pub fn add_routes(edit router: http.Router<Text>) {
+  router.change("POST /appeals/:appeal/funds", add_fund)
+  router.query("GET /appeals/:appeal/funds", list_funds)
+  router.change("POST /appeals/:appeal/gifts", record_gift)
+  router.query("GET /appeals/:appeal/gifts", list_gifts)
+}
+
+data NewFund is Json { name: Name, target_cents: Cents }
+data Fund is Json, Row { id: Id<Funds>, name: Text, target_cents: Int }
+
+fn add_fund(staff: Staff<Text>, edit tx: Tx, appeal: Int, new: NewFund) -> Created<Fund> {
+  funds = access.funds_for_staff(staff, access.lock_appeal(edit tx, appeal))
+  added = tx.execute_one<Fund>("""
+    insert into {funds} (appeal_id, name, target_cents)
+    values ({appeal}, {new.name}, {new.target_cents})
+    on conflict (appeal_id, name) do nothing returning *
+    """)
+  Created(added else fail error.conflict("The appeal has a fund of that name.", code: "name_taken"))
+}
+
+data Progress is Json, Row { id: Int, name: Text, target_cents: Int, gift_cents: Int }
+
+fn list_funds(_: SignedIn<Text>, edit tx: Tx, appeal: Int, paging: Paging) -> Page<Progress> {
+  access.require_appeal(edit tx, appeal)
+  rows: sql.Rows<Progress> = """
+    select id, name, target_cents,
+      (select coalesce(sum(cents), 0)::bigint from {access.gifts_to_tally(appeal)}
+        where gift.fund_id = fund.id) as gift_cents
+    from {access.funds(appeal)}
+    """
+  tx.page<Progress>(rows, "id", paging.page())
+}
+
+// Fails with 400 unless a fund that a request names is one of this appeal's.
+pub fn require_fund(edit tx: Tx, appeal: Int, id: Int) {
+  error.check(
+    tx.find<Fund>(access.funds(appeal), id) is not none,
+    "The appeal has no such fund.",
+    code: "unknown_fund",
+  )
+}
+
+data NewGift is Json { fund_id: Int, cents: Cents, donor_id: Int? = none }
+data GiftView is Row { id: Int, fund_id: Int, cents: Int, donor_id: Int?, recorded_at: Moment }
+GiftView is Json { writes_null = true }
+
+fn record_gift(staff: Staff<Text>, edit tx: Tx, appeal: Int, new: NewGift) -> Created<GiftView> {
+  locked = access.lock_appeal(edit tx, appeal)
+  require_fund(edit tx, appeal, new.fund_id)
+  if new.donor_id is some(id) { accounts.require_donor(edit tx, id) }
+
+  gift = row.required(tx.execute_one<GiftView>("""
+    insert into {access.gifts_for_staff(staff, locked)} (appeal_id, fund_id, cents, donor_id)
+    values ({appeal}, {new.fund_id}, {new.cents}, {new.donor_id}) returning *
+    """))
+  Created(gift)
+}
+
+fn list_gifts(user: MaybeStaff<Text>, edit tx: Tx, appeal: Int, paging: Paging) -> Page<GiftView> {
+  access.require_appeal(edit tx, appeal)
+  tx.page<GiftView>(access.visible_gifts(user, appeal), "id", paging.page())
+}
