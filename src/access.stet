@@ -135,3 +135,21 @@ pub fn visible_gifts(user: MaybeStaff<Text>, appeal: Int) -> sql.Rows<Gifts> {
 pub fn gifts_for_staff(_: Staff<Text>, locked: Locked) -> sql.Writable<Gifts, sql.Everyone> {
   Gifts.rows().restrict_to("appeal_id = {locked.appeal}")
 }
+
+pub type Pledges {}
+Pledges is tables.Shared { name = "pledge" }
+
+pub Pledges is row_ids.Table {
+  Key = Int
+  fn column() -> row_ids.Column { Pledges.whole().ids_in("id") }
+}
+
+// A pledge is a challenge to others, so everyone who's signed in sees it.
+pub fn pledges(appeal: Int) -> sql.Rows<Pledges> {
+  Pledges.rows().where("appeal_id = {appeal}").read_only()
+}
+
+// This is the only way to write a pledge, so staff can't make one, or agree to one, for a donor.
+pub fn own_pledges(donor: SignedIn<Text>, locked: Locked) -> sql.Writable<Pledges, sql.Everyone> {
+  Pledges.rows().restrict_to("appeal_id = {locked.appeal} and donor_id = {account_id(donor)}")
+}

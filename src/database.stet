@@ -64,5 +64,27 @@ pub Migrations is db.Schema {
     ),
     db_rules.on_update("gift_is_never_changed", "gift", "false"),
     db_rules.on_delete("gift_is_never_deleted", "gift", "false"),
+    db.step(
+      "create_pledge",
+      """
+        create table pledge (
+          id bigserial primary key,
+          appeal_id bigint not null,
+          donor_id bigint not null references account,
+          fund_id bigint not null,
+          cents bigint not null check (cents > 0),
+          awaited_fund_id bigint,
+          awaited_cents bigint check (awaited_cents > 0),
+          awaited_trustees bigint check (awaited_trustees > 0),
+          awaited_donor_id bigint references account,
+          is_agreed boolean not null default false,
+          constraint one_condition check (
+            num_nonnulls(awaited_fund_id, awaited_trustees, awaited_donor_id) = 1
+            and (awaited_fund_id is null) = (awaited_cents is null)),
+          foreign key (appeal_id, fund_id) references fund (appeal_id, id),
+          foreign key (appeal_id, awaited_fund_id) references fund (appeal_id, id));
+        create index pledge_by_appeal on pledge (appeal_id, id)
+        """,
+    ),
   ]
 }

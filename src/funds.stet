@@ -20,7 +20,7 @@ pub fn add_routes(edit router: http.Router<Text>) {
 }
 
 data NewFund is Json { name: Name, target_cents: Cents }
-data Fund is Json, Row { id: Id<Funds>, name: Text, target_cents: Int }
+pub data Fund is Json, Row { id: Id<Funds>, name: Text, target_cents: Cents }
 
 fn add_fund(staff: Staff<Text>, edit tx: Tx, appeal: Int, new: NewFund) -> Created<Fund> {
   funds = access.funds_for_staff(staff, access.lock_appeal(edit tx, appeal))
@@ -46,12 +46,9 @@ fn list_funds(_: SignedIn<Text>, edit tx: Tx, appeal: Int, paging: Paging) -> Pa
 }
 
 // Fails with 400 unless a fund that a request names is one of this appeal's.
-pub fn require_fund(edit tx: Tx, appeal: Int, id: Int) {
-  error.check(
-    tx.find<Fund>(access.funds(appeal), id) is not none,
-    "The appeal has no such fund.",
-    code: "unknown_fund",
-  )
+pub fn require_fund(edit tx: Tx, appeal: Int, id: Int) -> Fund {
+  tx.find<Fund>(access.funds(appeal), id)
+    else fail error.bad_request("The appeal has no such fund.", code: "unknown_fund")
 }
 
 data NewGift is Json { fund_id: Int, cents: Cents, donor_id: Int? = none }
@@ -60,7 +57,7 @@ GiftView is Json { writes_null = true }
 
 fn record_gift(staff: Staff<Text>, edit tx: Tx, appeal: Int, new: NewGift) -> Created<GiftView> {
   locked = access.lock_appeal(edit tx, appeal)
-  require_fund(edit tx, appeal, new.fund_id)
+  _ = require_fund(edit tx, appeal, new.fund_id)
   if new.donor_id is some(id) { accounts.require_donor(edit tx, id) }
 
   gift = row.required(tx.execute_one<GiftView>("""

@@ -13,11 +13,13 @@ import ./accounts
 import ./appeals
 import ./database
 import ./funds
+import ./pledges
 
 fn add_routes(edit router: http.Router<Text>) {
   accounts.add_routes(edit router)
   appeals.add_routes(edit router)
   funds.add_routes(edit router)
+  pledges.add_routes(edit router)
   router.health("/healthz", () => true)
 }
 

@@ -3,7 +3,10 @@ import keys { FakeKeys }
 import server/db { Schema }
 import server/scenarios { Reply, TestClient, anonymous, as_user }
 import server/test_db
-import ./scene { add_appeal, add_donor, add_fund, admin, admin_token, gift_body, give }
+import ./scene {
+  add_appeal, add_donor, add_fund, admin, admin_token, gift_body, give, if_donor_gives,
+  if_fund_reaches, if_trustees_give,
+}
 
 with scenarios
 
@@ -87,5 +90,66 @@ test "a gift needs an amount in range, a fund of its appeal and a known donor" {
     expect give(appeal, elsewhere, 5).text_at("code") == "unknown_fund"
     expect give(appeal, library, 5, 99).text_at("code") == "unknown_donor"
     expect admin().get("{appeal}/gifts").int_at("items.size") == 0
+  })
+}
+
+// ## Pledges
+
+test "a pledge shows its condition, whose goal is the fund's target unless it names one" {
+  with_server(() => {
+    (ann, bo) = (add_donor("Ann"), add_donor("Bo"))
+    appeal = add_appeal([bo.id])
+    library = add_fund(appeal, "Library", 7000)
+    for condition in [if_fund_reaches(library, 20), if_trustees_give(1), if_donor_gives(bo.id)] {
+      expect ann.pledge(appeal, library, 5, condition).json_at("condition") == condition
+    }
+
+    expect bo.pledge(appeal, library, 5, if_fund_reaches(library)).int_at("condition.cents") == 7000
+    expect bo.client.get("{appeal}/pledges").int_at("items.size") == 4
+    expect bo.client.get("{appeal}/pledges?donor_id={ann.id}").int_at("items.size") == 3
+    expect bo.client.get("{add_appeal()}/pledges/1").status() == 404
+  })
+}
+
+test "a condition that could never be met is refused" {
+  with_server(() => {
+    (appeal, ann) = (add_appeal(), add_donor("Ann"))
+    (library, elsewhere) = (add_fund(appeal, "Library"), add_fund(add_appeal(), "Roof"))
+    for condition in [
+      if_fund_reaches(elsewhere),
+      if_fund_reaches(library, 0),
+      if_trustees_give(0),
+      if_trustees_give(1),
+      if_donor_gives(99),
+    ] {
+      expect ann.pledge(appeal, library, 5, condition).status() == 400
+    }
+
+    expect ann.pledge(appeal, elsewhere, 5, if_fund_reaches(library)).status() == 400
+  })
+}
+
+test "only its donor withdraws a pledge" {
+  with_server(() => {
+    (appeal, ann, bo) = (add_appeal(), add_donor("Ann"), add_donor("Bo"))
+    id = ann.pledge(appeal, add_fund(appeal, "Library"), 5, if_donor_gives(bo.id)).int_at("id")
+    expect bo.client.delete("{appeal}/pledges/{id}").status() == 403
+    expect admin().delete("{appeal}/pledges/{id}").status() == 403
+    expect ann.client.delete("{appeal}/pledges/{id}").status() == 204
+    expect ann.client.get("{appeal}/pledges/{id}").status() == 404
+  })
+}
+
+test "one donor can't fill an appeal" {
+  with_server(() => {
+    (appeal, ann) = (add_appeal(), add_donor("Ann"))
+    library = add_fund(appeal, "Library")
+    for _ in 0..50 {
+      expect ann.pledge(appeal, library, 1, if_fund_reaches(library)).status() == 201
+    }
+
+    expect ann.pledge(appeal, library, 1, if_fund_reaches(library)).text_at("code")
+      == "too_many_pledges"
+    expect add_donor("Bo").pledge(appeal, library, 1, if_fund_reaches(library)).status() == 201
   })
 }

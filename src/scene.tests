@@ -38,3 +38,21 @@ pub fn gift_body(fund_id: Int, cents: Int, donor_id: Int? = none) -> Text {
 pub fn give(appeal: Str, fund_id: Int, cents: Int, donor_id: Int? = none) -> Reply {
   admin().post("{appeal}/gifts", gift_body(fund_id, cents, donor_id))
 }
+
+pub fn if_fund_reaches(fund_id: Int, cents: Int? = none) -> Text {
+  amount = if cents is some(goal) { ",\"cents\":{goal}" } else { "" }
+  "\{\"type\":\"fund_reaches\",\"fund_id\":{fund_id}{amount}}"
+}
+
+pub fn if_trustees_give(count: Int) -> Text {
+  json.object().put("type", "trustees_give").put("count", count).finish()
+}
+
+pub fn if_donor_gives(donor_id: Int) -> Text {
+  json.object().put("type", "donor_gives").put("donor_id", donor_id).finish()
+}
+
+pub fn Donor.pledge(self, appeal: Str, fund_id: Int, cents: Int, condition: Str) -> Reply {
+  body = "\{\"fund_id\":{fund_id},\"cents\":{cents},\"condition\":{condition}}"
+  @client.post("{appeal}/pledges", body)
+}

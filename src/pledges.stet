@@ -1,0 +1,167 @@
+// Donors enter their pledges, and may withdraw one that's still waiting.
+import error
+import json { Json }
+import sql { Row }
+import server/db { Page, Tx }
+import server/http { Created, SignedIn }
+import server/row
+import server/row_ids { Id }
+import server/verbs { Verbs }
+import ./access { Locked, Pledges }
+import ./accounts
+import ./conditions { Columns, Terms }
+import ./funds
+import ./inputs { Paging }
+import ./rules { Cents }
+
+pub fn add_routes(edit router: http.Router<Text>) {
+  router.change("POST /appeals/:appeal/pledges", enter_pledge)
+  router.query("GET /appeals/:appeal/pledges", list_pledges)
+  router.query("GET /appeals/:appeal/pledges/:id", show_pledge)
+  router.change("DELETE /appeals/:appeal/pledges/:id", withdraw)
+}
+
+// Each write follows all of the appeal's pledges, so their number bounds its time.
+const max_pledges = 2_000
+const max_pledges_per_donor = 50
+
+// ## Showing pledges
+
+data Stored is Row {
+  id: Id<Pledges>,
+  donor_id: Int,
+  donor_name: Text,
+  fund_id: Int,
+  cents: Int,
+  awaited: Columns,
+}
+
+fn stored(appeal: Int) -> sql.Rows<Stored> {
+  """
+    select pledge.*, person.name as donor_name
+    from {access.pledges(appeal)} join {access.people()} person on person.id = pledge.donor_id
+    """
+}
+
+data PledgeView is Json {
+  id: Id<Pledges>,
+  donor_id: Int,
+  donor_name: Text,
+  fund_id: Int,
+  cents: Int,
+  condition: Terms,
+}
+
+fn Stored.view(self) -> PledgeView {
+  PledgeView {
+    id: @id,
+    donor_id: @donor_id,
+    donor_name: @donor_name,
+    fund_id: @fund_id,
+    cents: @cents,
+    condition: conditions.terms_of(@awaited.condition()),
+  }
+}
+
+fn find(edit tx: Tx, appeal: Int, id: Int) -> Stored {
+  error.found(tx.find<Stored>(stored(appeal), id))
+}
+
+fn show_pledge(_: SignedIn<Text>, edit tx: Tx, appeal: Int, id: Int) -> PledgeView {
+  find(edit tx, appeal, id).view()
+}
+
+data Filter is http.Query { donor_id: Int? = none }
+
+fn list_pledges(
+  _: SignedIn<Text>,
+  edit tx: Tx,
+  appeal: Int,
+  filter: Filter,
+  paging: Paging,
+) -> Page<PledgeView> {
+  access.require_appeal(edit tx, appeal)
+  var rows = stored(appeal)
+  if filter.donor_id is some(donor_id) { rows = rows.where("donor_id = {donor_id}") }
+  page = tx.page<Stored>(rows, "id", paging.page())
+  Page { items: page.items.map(pledge => pledge.view()), next: page.next }
+}
+
+// ## Entering and withdrawing
+
+data NewPledge is Json { fund_id: Int, cents: Cents, condition: Terms }
+
+fn enter_pledge(
+  donor: SignedIn<Text>,
+  edit tx: Tx,
+  appeal: Int,
+  new: NewPledge,
+) -> Created<PledgeView> {
+  locked = access.lock_appeal(edit tx, appeal)
+  _ = funds.require_fund(edit tx, appeal, new.fund_id)
+  awaited = check_terms(edit tx, appeal, new.condition)
+  donor_id = access.account_id(donor)
+  check_room(edit tx, locked, donor_id)
+
+  id = row.required(tx.execute_one<Int>("""
+    insert into {access.own_pledges(donor, locked)} (appeal_id, donor_id, fund_id, cents,
+      awaited_fund_id, awaited_cents, awaited_trustees, awaited_donor_id)
+    values ({appeal}, {donor_id}, {new.fund_id}, {new.cents}, {awaited.awaited_fund_id},
+      {awaited.awaited_cents}, {awaited.awaited_trustees}, {awaited.awaited_donor_id})
+    returning id
+    """))
+  Created(find(edit tx, appeal, id).view())
+}
+
+// Refuses a condition that could never be met.
+fn check_terms(edit tx: Tx, appeal: Int, terms: Terms) -> Columns {
+  match terms {
+    :fund_reaches(goal) => {
+      fund = funds.require_fund(edit tx, appeal, goal.fund_id)
+      Columns { awaited_fund_id: goal.fund_id, awaited_cents: goal.cents else fund.target_cents }
+    }
+    :trustees_give(wanted) => {
+      trustees = row.required(tx.one<Int>("select count(*) from {access.trustees(appeal)}"))
+      error.check(
+        wanted.count <= trustees,
+        "The appeal doesn't have that many trustees.",
+        code: "too_few_trustees",
+      )
+      Columns { awaited_trustees: wanted.count }
+    }
+    :donor_gives(other) => {
+      accounts.require_donor(edit tx, other.donor_id)
+      Columns { awaited_donor_id: other.donor_id }
+    }
+  }
+}
+
+data Counts is Row { everyone: Int, own: Int }
+
+fn check_room(edit tx: Tx, locked: Locked, donor_id: Int) {
+  counts = row.required(tx.one<Counts>("""
+    select count(*) as everyone, count(*) filter (where donor_id = {donor_id}) as own
+    from {access.pledges(locked.appeal)}
+    """))
+
+  if counts.own >= max_pledges_per_donor {
+    fail error.conflict("You have as many pledges as a donor may.", code: "too_many_pledges")
+  }
+
+  if counts.everyone >= max_pledges {
+    fail error.conflict("The appeal has as many pledges as it may.", code: "appeal_full")
+  }
+}
+
+fn withdraw(donor: SignedIn<Text>, edit tx: Tx, appeal: Int, id: Int) {
+  locked = access.lock_appeal(edit tx, appeal)
+  require_own(edit tx, donor, locked, id)
+  tx.must_change("delete from {access.own_pledges(donor, locked)} where id = {id}")
+}
+
+fn require_own(edit tx: Tx, donor: SignedIn<Text>, locked: Locked, id: Int) {
+  pledge = find(edit tx, locked.appeal, id)
+  if pledge.donor_id != access.account_id(donor) {
+    fail error.forbidden("Only its donor can change a pledge.")
+  }
+}
