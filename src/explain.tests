@@ -1,0 +1,48 @@
+import ./model { SmallGifts, SmallPledges }
+import ./rules { Gift }
+
+fn explained(appeal: Appeal) -> List<Explained> {
+  names = Names {
+    donors: Map.of_pairs([(0, "Ann"), (1, "Bo"), (2, "Cy"), (3, "Di")]),
+    funds: Map.of_pairs([(0, "Library"), (1, "Roof")]),
+  }
+
+  due = appeal.pledges.map(_ => false)
+  each_pledge(appeal, due, cascade.follow(appeal, due), names)
+}
+
+fn pledge(donor: Int, condition: Condition, is_agreed: Bool = false) -> Pledge {
+  Pledge { id: 10 + donor, donor, fund: 1, cents: 50_000, condition, is_agreed }
+}
+
+test "an explanation says what was met, and which pledges set it off" {
+  var appeal = Appeal {
+    trustees: Set.of([0, 3]),
+    pledges: [
+      pledge(0, :fund_reaches(0, 100_000)),
+      pledge(1, :trustees_give(2)),
+      pledge(2, :donor_gives(1)),
+    ],
+  }
+
+  appeal.record(Gift { donor: 3, fund: 0, cents: 100_005 })
+  expect explained(appeal).map(each => copy each.explanation) == [
+    "Ann's pledge of 500.00 to Roof falls due because it waited for Library to reach 1,000.00, and without it that fund has 1,000.05.",
+    "Bo's pledge of 500.00 to Roof falls due because it waited for 2 trustees to give, and Ann and Di have. It was set off by Ann's pledge 10.",
+    "Cy's pledge of 500.00 to Roof falls due because Bo has given. It was set off by Bo's pledge 11.",
+  ]
+}
+
+test "a circle's explanation leaves the pledge itself out" {
+  appeal = Appeal { pledges: [0, 1, 2].map(donor => pledge(donor, :fund_reaches(1, 90_000), true)) }
+  expect explained(appeal)[0].explanation
+    == "Ann's pledge of 500.00 to Roof falls due because it waited for Roof to reach 900.00, and without it that fund has 1,000.00. That counts Bo's pledge 11 and Cy's pledge 12 in its circle, whose donors have all agreed."
+}
+
+expect listed([1, 2, 3, 4, 5], n => "{n}") == "1, 2, 3, 4 and 5"
+expect listed([1, 2, 3, 4, 5, 6, 7], n => "{n}") == "1, 2, 3, 4, 5 and 2 more"
+
+test "each pledge that falls due is explained once" (pledges: SmallPledges, gifts: SmallGifts) {
+  expect explained(model.appeal_of(pledges, gifts)).map(each => each.pledge.id).sorted()
+    == model.world_of(pledges, gifts).due()
+}
