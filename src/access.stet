@@ -153,3 +153,15 @@ pub fn pledges(appeal: Int) -> sql.Rows<Pledges> {
 pub fn own_pledges(donor: SignedIn<Text>, locked: Locked) -> sql.Writable<Pledges, sql.Everyone> {
   Pledges.rows().restrict_to("appeal_id = {locked.appeal} and donor_id = {account_id(donor)}")
 }
+
+pub type DuePledges {}
+DuePledges is tables.Shared { name = "due" }
+
+pub fn due(appeal: Int) -> sql.Rows<DuePledges> {
+  DuePledges.rows().where("appeal_id = {appeal}").read_only()
+}
+
+// package.stet lets only ledger.stet call this.
+pub fn due_to_add(locked: Locked) -> sql.Writable<DuePledges, sql.Everyone> {
+  DuePledges.rows().restrict_to("appeal_id = {locked.appeal}")
+}

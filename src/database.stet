@@ -86,5 +86,31 @@ pub Migrations is db.Schema {
         create index pledge_by_appeal on pledge (appeal_id, id)
         """,
     ),
+    // The unique key lets a pledge fall due only once. The foreign key makes that for exactly what
+    // was promised, and keeps the pledge from being withdrawn afterward.
+    db.step(
+      "create_due",
+      """
+        alter table pledge add unique (id, appeal_id, donor_id, fund_id, cents);
+        create table due (
+          id bigserial primary key,
+          pledge_id bigint not null unique,
+          appeal_id bigint not null,
+          donor_id bigint not null,
+          fund_id bigint not null,
+          cents bigint not null,
+          cause text not null,
+          cause_id bigint not null,
+          round bigint not null,
+          in_circle boolean not null,
+          explanation text not null,
+          due_at timestamptz not null default now(),
+          foreign key (pledge_id, appeal_id, donor_id, fund_id, cents)
+            references pledge (id, appeal_id, donor_id, fund_id, cents));
+        create index due_by_appeal on due (appeal_id, id)
+        """,
+    ),
+    db_rules.on_update("due_is_never_changed", "due", "false"),
+    db_rules.on_delete("due_is_never_deleted", "due", "false"),
   ]
 }

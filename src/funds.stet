@@ -10,6 +10,7 @@ import server/verbs { Verbs }
 import ./access { Funds }
 import ./accounts
 import ./inputs { Name, Paging }
+import ./ledger { Release }
 import ./rules { Cents }
 
 pub fn add_routes(edit router: http.Router<Text>) {
@@ -32,14 +33,22 @@ fn add_fund(staff: Staff<Text>, edit tx: Tx, appeal: Int, new: NewFund) -> Creat
   Created(added else fail error.conflict("The appeal has a fund of that name.", code: "name_taken"))
 }
 
-data Progress is Json, Row { id: Int, name: Text, target_cents: Int, gift_cents: Int }
+data Progress is Json, Row {
+  id: Int,
+  name: Text,
+  target_cents: Int,
+  gift_cents: Int,
+  due_cents: Int,
+}
 
 fn list_funds(_: SignedIn<Text>, edit tx: Tx, appeal: Int, paging: Paging) -> Page<Progress> {
   access.require_appeal(edit tx, appeal)
   rows: sql.Rows<Progress> = """
     select id, name, target_cents,
       (select coalesce(sum(cents), 0)::bigint from {access.gifts_to_tally(appeal)}
-        where gift.fund_id = fund.id) as gift_cents
+        where gift.fund_id = fund.id) as gift_cents,
+      (select coalesce(sum(cents), 0)::bigint from {access.due(appeal)}
+        where due.fund_id = fund.id) as due_cents
     from {access.funds(appeal)}
     """
   tx.page<Progress>(rows, "id", paging.page())
@@ -55,7 +64,9 @@ data NewGift is Json { fund_id: Int, cents: Cents, donor_id: Int? = none }
 data GiftView is Row { id: Int, fund_id: Int, cents: Int, donor_id: Int?, recorded_at: Moment }
 GiftView is Json { writes_null = true }
 
-fn record_gift(staff: Staff<Text>, edit tx: Tx, appeal: Int, new: NewGift) -> Created<GiftView> {
+data Recorded is Json { gift: GiftView, released: List<Release> }
+
+fn record_gift(staff: Staff<Text>, edit tx: Tx, appeal: Int, new: NewGift) -> Created<Recorded> {
   locked = access.lock_appeal(edit tx, appeal)
   _ = require_fund(edit tx, appeal, new.fund_id)
   if new.donor_id is some(id) { accounts.require_donor(edit tx, id) }
@@ -64,7 +75,7 @@ fn record_gift(staff: Staff<Text>, edit tx: Tx, appeal: Int, new: NewGift) -> Cr
     insert into {access.gifts_for_staff(staff, locked)} (appeal_id, fund_id, cents, donor_id)
     values ({appeal}, {new.fund_id}, {new.cents}, {new.donor_id}) returning *
     """))
-  Created(gift)
+  Created(Recorded { gift, released: ledger.settle(edit tx, locked, :gift, gift.id) })
 }
 
 fn list_gifts(user: MaybeStaff<Text>, edit tx: Tx, appeal: Int, paging: Paging) -> Page<GiftView> {

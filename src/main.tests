@@ -1,6 +1,8 @@
 // These tests run the real server beside an empty database, on a simulated network and clock.
+import error
 import keys { FakeKeys }
-import server/db { Schema }
+import tasks
+import server/db { Db, Schema }
 import server/scenarios { Reply, TestClient, anonymous, as_user }
 import server/test_db
 import ./scene {
@@ -101,10 +103,11 @@ test "a pledge shows its condition, whose goal is the fund's target unless it na
     appeal = add_appeal([bo.id])
     library = add_fund(appeal, "Library", 7000)
     for condition in [if_fund_reaches(library, 20), if_trustees_give(1), if_donor_gives(bo.id)] {
-      expect ann.pledge(appeal, library, 5, condition).json_at("condition") == condition
+      expect ann.pledge(appeal, library, 5, condition).json_at("pledge.condition") == condition
     }
 
-    expect bo.pledge(appeal, library, 5, if_fund_reaches(library)).int_at("condition.cents") == 7000
+    expect bo.pledge(appeal, library, 5, if_fund_reaches(library)).int_at("pledge.condition.cents")
+      == 7000
     expect bo.client.get("{appeal}/pledges").int_at("items.size") == 4
     expect bo.client.get("{appeal}/pledges?donor_id={ann.id}").int_at("items.size") == 3
     expect bo.client.get("{add_appeal()}/pledges/1").status() == 404
@@ -132,7 +135,8 @@ test "a condition that could never be met is refused" {
 test "only its donor withdraws a pledge" {
   with_server(() => {
     (appeal, ann, bo) = (add_appeal(), add_donor("Ann"), add_donor("Bo"))
-    id = ann.pledge(appeal, add_fund(appeal, "Library"), 5, if_donor_gives(bo.id)).int_at("id")
+    id = ann.pledge(appeal, add_fund(appeal, "Library"), 5, if_donor_gives(bo.id))
+      .int_at("pledge.id")
     expect bo.client.delete("{appeal}/pledges/{id}").status() == 403
     expect admin().delete("{appeal}/pledges/{id}").status() == 403
     expect ann.client.delete("{appeal}/pledges/{id}").status() == 204
@@ -152,4 +156,105 @@ test "one donor can't fill an appeal" {
       == "too_many_pledges"
     expect add_donor("Bo").pledge(appeal, library, 1, if_fund_reaches(library)).status() == 201
   })
+}
+
+// ## Cascades
+
+fn released_ids(reply: Reply) -> List<Int> {
+  List.filled_by(reply.int_at("released.size"), at => reply.int_at("released.{at}.pledge_id"))
+}
+
+test "one gift sets off the spec's three pledges, and each is explained" {
+  with_server(() => {
+    [ann, bo, cy, di, ed] =
+      ["Ann", "Bo", "Cy", "Di", "Ed"].map(name => add_donor(name)) else panic("five")
+    appeal = add_appeal([ann.id, di.id, ed.id])
+    (library, roof) = (add_fund(appeal, "Library", 1000), add_fund(appeal, "Roof"))
+    _ = ann.pledge(appeal, roof, 100, if_fund_reaches(library))
+    _ = bo.pledge(appeal, roof, 20, if_trustees_give(3))
+    _ = cy.pledge(appeal, library, 3, if_donor_gives(ann.id))
+
+    expect released_ids(give(appeal, library, 500, di.id)).is_empty()
+    expect released_ids(give(appeal, library, 499, ed.id)).is_empty()
+    expect bo.client.get("{appeal}/pledges/2").text_at("status") == "waiting"
+    expect released_ids(give(appeal, library, 1)) == [1, 2, 3]
+    expect released_ids(give(appeal, library, 1000)).is_empty()
+
+    pledge = bo.client.get("{appeal}/pledges/2")
+    expect pledge.text_at("status") == "due"
+    expect pledge.text_at("explanation")
+      .contains("Ann, Di and Ed have. It was set off by Ann's pledge 1.")
+
+    due = cy.client.get("{appeal}/due")
+    expect due.int_at("items.size") == 3 and due.int_at("items.2.round") == 2
+    expect due.text_at("items.2.cause") == "gift" and due.int_at("items.2.cause_id") == 3
+    funds = cy.client.get("{appeal}/funds")
+    expect funds.int_at("items.0.due_cents") == 3 and funds.int_at("items.1.due_cents") == 120
+  })
+}
+
+test "a pledge whose condition is already met falls due at once, and can't be withdrawn" {
+  with_server(() => {
+    (appeal, ann, bo) = (add_appeal(), add_donor("Ann"), add_donor("Bo"))
+    library = add_fund(appeal, "Library")
+    _ = give(appeal, library, 1, bo.id)
+    expect released_ids(ann.pledge(appeal, library, 5, if_donor_gives(bo.id))) == [1]
+    expect ann.client.delete("{appeal}/pledges/1").text_at("code") == "already_due"
+  })
+}
+
+test "a gift doesn't reach a withdrawn pledge, or another appeal's" {
+  with_server(() => {
+    (appeal, other, ann, bo) = (add_appeal(), add_appeal(), add_donor("Ann"), add_donor("Bo"))
+    (library, roof) = (add_fund(appeal, "Library"), add_fund(other, "Roof"))
+    _ = ann.pledge(appeal, library, 5, if_donor_gives(bo.id))
+    _ = ann.pledge(other, roof, 5, if_donor_gives(bo.id))
+    _ = ann.client.delete("{appeal}/pledges/1")
+    expect released_ids(give(appeal, library, 1, bo.id)).is_empty()
+    expect released_ids(give(other, roof, 1)).is_empty()
+  })
+}
+
+test "gifts that arrive together release a pledge exactly once" {
+  with_server(() => {
+    (appeal, ann) = (add_appeal(), add_donor("Ann"))
+    library = add_fund(appeal, "Library", 400)
+    for goal in [200, 400] {
+      _ = ann.pledge(appeal, add_fund(appeal, "For {goal}"), 5, if_fund_reaches(library, goal))
+    }
+
+    released = tasks.map_index(4, _ => released_ids(give(appeal, library, 100)))
+    expect released.flat_map(ids => copy ids).sorted() == [1, 2]
+  })
+}
+
+test "the database refuses to repeat, resize or undo a pledge that's due" {
+  with_server(() => {
+    (appeal, ann) = (add_appeal(), add_donor("Ann"))
+    library = add_fund(appeal, "Library")
+    for goal in [1, 1000] {
+      _ = ann.pledge(appeal, library, 5, if_fund_reaches(library, goal))
+    }
+
+    _ = give(appeal, library, 1)
+
+    with db.Pool = db.new_pool(), Db = test_db.of_scene() {
+      expect add_due(1, 5) fails error.Error { cause: :duplicate(_), .. }
+      expect add_due(2, 6) fails error.Error { cause: :foreign_key(_), .. }
+      expect db.execute("update pledge set cents = 6 where id = 1") fails error.Error { .. }
+      expect db.execute("delete from pledge where id = 1") fails error.Error { .. }
+      expect db.execute("update due set round = 2") fails error.Error { .. }
+      expect db.execute("delete from due") fails error.Error { .. }
+      expect db.execute("update gift set cents = 2") fails error.Error { .. }
+      expect db.execute("delete from gift") fails error.Error { .. }
+      expect add_due(2, 5) == 1
+    }
+  })
+}
+
+fn add_due(pledge_id: Int, cents: Int) -> Int {
+  db.execute("""
+    insert into due (pledge_id, appeal_id, donor_id, fund_id, cents, cause, cause_id, round, in_circle, explanation)
+    values ({pledge_id}, 1, 2, 1, {cents}, 'gift', 1, 1, false, '')
+    """)
 }

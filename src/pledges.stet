@@ -1,5 +1,6 @@
 // Donors enter their pledges, and may withdraw one that's still waiting.
 import error
+import format
 import json { Json }
 import sql { Row }
 import server/db { Page, Tx }
@@ -12,6 +13,7 @@ import ./accounts
 import ./conditions { Columns, Terms }
 import ./funds
 import ./inputs { Paging }
+import ./ledger { Cause, Release }
 import ./rules { Cents }
 
 pub fn add_routes(edit router: http.Router<Text>) {
@@ -19,6 +21,7 @@ pub fn add_routes(edit router: http.Router<Text>) {
   router.query("GET /appeals/:appeal/pledges", list_pledges)
   router.query("GET /appeals/:appeal/pledges/:id", show_pledge)
   router.change("DELETE /appeals/:appeal/pledges/:id", withdraw)
+  router.query("GET /appeals/:appeal/due", list_due)
 }
 
 // Each write follows all of the appeal's pledges, so their number bounds its time.
@@ -27,6 +30,9 @@ const max_pledges_per_donor = 50
 
 // ## Showing pledges
 
+type Status = waiting | due
+Status is Json
+
 data Stored is Row {
   id: Id<Pledges>,
   donor_id: Int,
@@ -34,12 +40,14 @@ data Stored is Row {
   fund_id: Int,
   cents: Int,
   awaited: Columns,
+  explanation: Text?,  // It has one once it's due.
 }
 
 fn stored(appeal: Int) -> sql.Rows<Stored> {
   """
-    select pledge.*, person.name as donor_name
+    select pledge.*, person.name as donor_name, due.explanation
     from {access.pledges(appeal)} join {access.people()} person on person.id = pledge.donor_id
+      left join {access.due(appeal)} on due.pledge_id = pledge.id
     """
 }
 
@@ -50,6 +58,12 @@ data PledgeView is Json {
   fund_id: Int,
   cents: Int,
   condition: Terms,
+  status: Status,
+  explanation: Text?,
+}
+
+fn Stored.status(self) -> Status {
+  if @explanation is none { :waiting } else { :due }
 }
 
 fn Stored.view(self) -> PledgeView {
@@ -60,6 +74,8 @@ fn Stored.view(self) -> PledgeView {
     fund_id: @fund_id,
     cents: @cents,
     condition: conditions.terms_of(@awaited.condition()),
+    status: @status(),
+    explanation: @explanation,
   }
 }
 
@@ -87,16 +103,31 @@ fn list_pledges(
   Page { items: page.items.map(pledge => pledge.view()), next: page.next }
 }
 
+data Due is Json, Row {
+  id: Int,
+  release: format.Flat<Release>,
+  cause: Cause,
+  cause_id: Int,
+  due_at: Moment,
+}
+
+// In the order that they fell due.
+fn list_due(_: SignedIn<Text>, edit tx: Tx, appeal: Int, paging: Paging) -> Page<Due> {
+  access.require_appeal(edit tx, appeal)
+  tx.page<Due>(access.due(appeal), "id", paging.page())
+}
+
 // ## Entering and withdrawing
 
 data NewPledge is Json { fund_id: Int, cents: Cents, condition: Terms }
+data Changed is Json { pledge: PledgeView, released: List<Release> }
 
 fn enter_pledge(
   donor: SignedIn<Text>,
   edit tx: Tx,
   appeal: Int,
   new: NewPledge,
-) -> Created<PledgeView> {
+) -> Created<Changed> {
   locked = access.lock_appeal(edit tx, appeal)
   _ = funds.require_fund(edit tx, appeal, new.fund_id)
   awaited = check_terms(edit tx, appeal, new.condition)
@@ -110,7 +141,8 @@ fn enter_pledge(
       {awaited.awaited_cents}, {awaited.awaited_trustees}, {awaited.awaited_donor_id})
     returning id
     """))
-  Created(find(edit tx, appeal, id).view())
+  released = ledger.settle(edit tx, locked, :pledge, id)
+  Created(Changed { pledge: find(edit tx, appeal, id).view(), released })
 }
 
 // Refuses a condition that could never be met.
@@ -155,13 +187,21 @@ fn check_room(edit tx: Tx, locked: Locked, donor_id: Int) {
 
 fn withdraw(donor: SignedIn<Text>, edit tx: Tx, appeal: Int, id: Int) {
   locked = access.lock_appeal(edit tx, appeal)
-  require_own(edit tx, donor, locked, id)
+  require_waiting(find_own(edit tx, donor, locked, id))
   tx.must_change("delete from {access.own_pledges(donor, locked)} where id = {id}")
 }
 
-fn require_own(edit tx: Tx, donor: SignedIn<Text>, locked: Locked, id: Int) {
+fn find_own(edit tx: Tx, donor: SignedIn<Text>, locked: Locked, id: Int) -> Stored {
   pledge = find(edit tx, locked.appeal, id)
   if pledge.donor_id != access.account_id(donor) {
     fail error.forbidden("Only its donor can change a pledge.")
+  }
+
+  pledge
+}
+
+fn require_waiting(pledge: Stored) {
+  if pledge.status() is :due {
+    fail error.conflict("The pledge has fallen due.", code: "already_due")
   }
 }

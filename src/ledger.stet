@@ -1,0 +1,130 @@
+// Reads an appeal's rows into plain values, and saves what falls due.
+import json { Json }
+import sql { Row }
+import server/db { Tx }
+import server/row_ids { Id }
+import ./access { Locked, Person, Pledges }
+import ./cascade
+import ./conditions { Columns }
+import ./explain { Explained, Names }
+import ./rules { Appeal, Cents, Pledge }
+
+// ## Reading
+
+pub data Loaded { appeal: Appeal, due: List<Bool> }
+
+data PledgeRow is Row {
+  id: Int,
+  donor_id: Int,
+  fund_id: Int,
+  cents: Cents,
+  awaited: Columns,
+  is_agreed: Bool,
+  is_due: Bool,
+}
+
+data FundTotal is Row { fund_id: Int, cents: Int }
+
+// The statements have to see one moment, so call this in a snapshot or under the appeal's lock.
+pub fn load(edit tx: Tx, appeal: Int) -> Loaded {
+  rows = tx.all<PledgeRow>("""
+    select pledge.*, due.pledge_id is not null as is_due
+    from {access.pledges(appeal)} left join {access.due(appeal)} on due.pledge_id = pledge.id
+    order by pledge.id
+    """)
+  trustees = tx.all<Int>("select donor_id from {access.trustees(appeal)} order by donor_id")
+  totals = tx.all<FundTotal>("""
+    select fund_id, sum(cents)::bigint as cents from {access.gifts_to_tally(appeal)}
+    group by fund_id
+    """)
+
+  // There may be very many givers, and only those that a condition can name make a difference.
+  awaited = trustees + rows.filter_map(row => row.awaited.awaited_donor_id)
+  givers = tx.all<Int>("""
+    select distinct donor_id from {access.gifts_to_tally(appeal)} where donor_id = any({awaited})
+    """)
+
+  Loaded {
+    appeal: Appeal {
+      trustees: Set.of(trustees),
+      pledges: rows.map(row => row.pledge()),
+      cents_by_fund: Map.of(totals, total => (total.fund_id, total.cents)),
+      givers: Set.of(givers),
+    },
+    due: rows.map(row => row.is_due),
+  }
+}
+
+fn PledgeRow.pledge(self) -> Pledge {
+  Pledge {
+    id: @id,
+    donor: @donor_id,
+    fund: @fund_id,
+    cents: @cents,
+    condition: @awaited.condition(),
+    is_agreed: @is_agreed,
+  }
+}
+
+data FundName is Row { id: Int, name: Text }
+
+pub fn load_names(edit tx: Tx, appeal: Int) -> Names {
+  donors = tx.all<Person>("""
+    select * from {access.people()} where id in (
+      select donor_id from {access.pledges(appeal)}
+      union select awaited_donor_id from {access.pledges(appeal)}
+      union select donor_id from {access.trustees(appeal)})
+    """)
+  funds = tx.all<FundName>("select id, name from {access.funds(appeal)}")
+  Names {
+    donors: Map.of(donors, donor => (donor.id.value, copy donor.name)),
+    funds: Map.of(funds, fund => (fund.id, copy fund.name)),
+  }
+}
+
+// ## Saving
+
+// What started a cascade: a gift that was recorded, or a pledge that was entered.
+pub type Cause = gift | pledge
+pub Cause is Json
+pub Cause is Row
+
+pub data Release is Json, Row {
+  pledge_id: Id<Pledges>,
+  donor_id: Int,
+  fund_id: Int,
+  cents: Int,
+  round: Int,
+  in_circle: Bool,
+  explanation: Text,
+}
+
+pub fn release_of(explained: Explained) -> Release {
+  Release {
+    pledge_id: Id<Pledges>(explained.pledge.id),
+    donor_id: explained.pledge.donor,
+    fund_id: explained.pledge.fund,
+    cents: explained.pledge.cents,
+    round: explained.round,
+    in_circle: explained.in_circle,
+    explanation: explained.explanation,
+  }
+}
+
+data DueRow is Row { appeal_id: Int, cause: Cause, cause_id: Int, release: Release }
+
+// Makes due all that now unlocks, and returns it in order. Every write that could meet a condition
+// has to end with this.
+pub fn settle(edit tx: Tx, locked: Locked, cause: Cause, cause_id: Int) -> List<Release> {
+  Loaded { appeal, due } = load(edit tx, locked.appeal)
+  rounds = cascade.follow(appeal, due)
+  if rounds.is_empty() { return [] }
+
+  names = load_names(edit tx, locked.appeal)
+  releases = explain.each_pledge(appeal, due, rounds, names).map(each => release_of(each))
+  _ = tx.insert_all(
+    access.due_to_add(locked),
+    releases.map(release => DueRow { appeal_id: locked.appeal, cause, cause_id, release }),
+  )
+  releases
+}
