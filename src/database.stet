@@ -112,5 +112,10 @@ pub Migrations is db.Schema {
     ),
     db_rules.on_update("due_is_never_changed", "due", "false"),
     db_rules.on_delete("due_is_never_deleted", "due", "false"),
+    db_rules.always(
+      "circle_has_agreed",
+      "due",
+      "not in_circle or exists (select 1 from pledge where pledge.id = due.pledge_id and is_agreed)",
+    ),
   ]
 }

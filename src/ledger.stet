@@ -84,8 +84,8 @@ pub fn load_names(edit tx: Tx, appeal: Int) -> Names {
 
 // ## Saving
 
-// What started a cascade: a gift that was recorded, or a pledge that was entered.
-pub type Cause = gift | pledge
+// What started a cascade: a gift that was recorded, or a pledge that was entered or agreed to.
+pub type Cause = gift | pledge | agreement
 pub Cause is Json
 pub Cause is Row
 

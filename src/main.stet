@@ -13,6 +13,7 @@ import ./accounts
 import ./appeals
 import ./database
 import ./funds
+import ./outlook
 import ./pledges
 
 fn add_routes(edit router: http.Router<Text>) {
@@ -20,6 +21,7 @@ fn add_routes(edit router: http.Router<Text>) {
   appeals.add_routes(edit router)
   funds.add_routes(edit router)
   pledges.add_routes(edit router)
+  outlook.add_routes(edit router)
   router.health("/healthz", () => true)
 }
 

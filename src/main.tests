@@ -6,7 +6,7 @@ import server/db { Db, Schema }
 import server/scenarios { Reply, TestClient, anonymous, as_user }
 import server/test_db
 import ./scene {
-  add_appeal, add_donor, add_fund, admin, admin_token, gift_body, give, if_donor_gives,
+  Donor, add_appeal, add_donor, add_fund, admin, admin_token, gift_body, give, if_donor_gives,
   if_fund_reaches, if_trustees_give,
 }
 
@@ -252,9 +252,86 @@ test "the database refuses to repeat, resize or undo a pledge that's due" {
   })
 }
 
-fn add_due(pledge_id: Int, cents: Int) -> Int {
+fn add_due(pledge_id: Int, cents: Int, in_circle: Bool = false) -> Int {
   db.execute("""
     insert into due (pledge_id, appeal_id, donor_id, fund_id, cents, cause, cause_id, round, in_circle, explanation)
-    values ({pledge_id}, 1, 2, 1, {cents}, 'gift', 1, 1, false, '')
+    values ({pledge_id}, 1, 2, 1, {cents}, 'gift', 1, 1, {in_circle}, '')
     """)
+}
+
+// ## Circles
+
+// Ann's pledge 1 and Bo's pledge 2 wait on each other, and Cy's pledge 3 follows Ann's.
+fn add_circle() -> (Text, Donor, Donor, Donor) {
+  (appeal, ann, bo, cy) = (add_appeal(), add_donor("Ann"), add_donor("Bo"), add_donor("Cy"))
+  library = add_fund(appeal, "Library")
+  _ = ann.pledge(appeal, library, 100, if_donor_gives(bo.id))
+  _ = bo.pledge(appeal, library, 20, if_donor_gives(ann.id))
+  _ = cy.pledge(appeal, library, 3, if_donor_gives(ann.id))
+  (appeal, ann, bo, cy)
+}
+
+test "a circle is listed until its last donor agrees, and is then released" {
+  with_server(() => {
+    (appeal, ann, bo, cy) = add_circle()
+    expect released_ids(ann.agree(appeal, 1)).is_empty()
+    expect released_ids(cy.agree(appeal, 3)).is_empty()
+    expect cy.client.get("{appeal}/circles").json_at("items")
+      == `[{"pledge_ids":[1,2],"cents":120,"donor_ids_yet_to_agree":[3]}]`
+
+    expect cy.client.delete("{appeal}/pledges/3/agreement").status() == 204
+    last = bo.agree(appeal, 2)
+    expect released_ids(last) == [1, 2, 3]
+    expect last.json_at("released.1.in_circle") == "true"
+    expect last.json_at("released.2.in_circle") == "false"
+    expect cy.client.get("{appeal}/circles").int_at("items.size") == 0
+    expect released_ids(bo.agree(appeal, 2)).is_empty()
+    expect bo.client.delete("{appeal}/pledges/2/agreement").text_at("code") == "already_due"
+  })
+}
+
+test "nobody agrees for a donor, and an agreement that's taken back doesn't count" {
+  with_server(() => {
+    (appeal, ann, bo, _) = add_circle()
+    _ = ann.agree(appeal, 1)
+    expect ann.agree(appeal, 2).status() == 403
+    expect admin().put("{appeal}/pledges/2/agreement", "").status() == 403
+    expect bo.client.delete("{appeal}/pledges/1/agreement").status() == 403
+
+    expect ann.client.delete("{appeal}/pledges/1/agreement").status() == 204
+    expect released_ids(bo.agree(appeal, 2)).is_empty()
+  })
+}
+
+test "donors who agree at the same time release their circle once" {
+  with_server(() => {
+    (appeal, ann, bo, _) = add_circle()
+    released = tasks.map_index(2, i => released_ids([ann, bo][i].agree(appeal, i + 1)))
+    expect released.sorted() == [[], [1, 2, 3]]
+  })
+}
+
+test "a withdrawal that races the last agreement either stops the circle or is refused" {
+  with_server(() => {
+    (appeal, ann, bo, _) = add_circle()
+    _ = ann.agree(appeal, 1)
+    statuses = simulate(only: [], () => tasks.map_index(2, i => {
+      reply = if i == 0 { ann.client.delete("{appeal}/pledges/1") } else { bo.agree(appeal, 2) }
+      reply.status()
+    }))
+
+    due = admin().get("{appeal}/due").int_at("items.size")
+    expect (statuses == [204, 200] and due == 0) or (statuses == [409, 200] and due == 3)
+  })
+}
+
+test "the database refuses a circle's pledge that its donor hasn't agreed to" {
+  with_server(() => {
+    (appeal, ann, _, _) = add_circle()
+    with db.Pool = db.new_pool(), Db = test_db.of_scene() {
+      expect add_due(1, 100, in_circle: true) fails error.Error { .. }
+      _ = ann.agree(appeal, 1)
+      expect add_due(1, 100, in_circle: true) == 1
+    }
+  })
 }

@@ -1,4 +1,5 @@
-// Donors enter their pledges, and may withdraw one that's still waiting.
+// Donors enter their pledges. While one waits, its donor may withdraw it, or agree to its release
+// with a circle.
 import error
 import format
 import json { Json }
@@ -21,6 +22,8 @@ pub fn add_routes(edit router: http.Router<Text>) {
   router.query("GET /appeals/:appeal/pledges", list_pledges)
   router.query("GET /appeals/:appeal/pledges/:id", show_pledge)
   router.change("DELETE /appeals/:appeal/pledges/:id", withdraw)
+  router.change("PUT /appeals/:appeal/pledges/:id/agreement", agree)
+  router.change("DELETE /appeals/:appeal/pledges/:id/agreement", take_back_agreement)
   router.query("GET /appeals/:appeal/due", list_due)
 }
 
@@ -40,6 +43,7 @@ data Stored is Row {
   fund_id: Int,
   cents: Int,
   awaited: Columns,
+  is_agreed: Bool,
   explanation: Text?,  // It has one once it's due.
 }
 
@@ -58,6 +62,7 @@ data PledgeView is Json {
   fund_id: Int,
   cents: Int,
   condition: Terms,
+  is_agreed: Bool,
   status: Status,
   explanation: Text?,
 }
@@ -74,6 +79,7 @@ fn Stored.view(self) -> PledgeView {
     fund_id: @fund_id,
     cents: @cents,
     condition: conditions.terms_of(@awaited.condition()),
+    is_agreed: @is_agreed,
     status: @status(),
     explanation: @explanation,
   }
@@ -117,7 +123,7 @@ fn list_due(_: SignedIn<Text>, edit tx: Tx, appeal: Int, paging: Paging) -> Page
   tx.page<Due>(access.due(appeal), "id", paging.page())
 }
 
-// ## Entering and withdrawing
+// ## Changing pledges
 
 data NewPledge is Json { fund_id: Int, cents: Cents, condition: Terms }
 data Changed is Json { pledge: PledgeView, released: List<Release> }
@@ -189,6 +195,25 @@ fn withdraw(donor: SignedIn<Text>, edit tx: Tx, appeal: Int, id: Int) {
   locked = access.lock_appeal(edit tx, appeal)
   require_waiting(find_own(edit tx, donor, locked, id))
   tx.must_change("delete from {access.own_pledges(donor, locked)} where id = {id}")
+}
+
+// Agreeing to a pledge that's due changes nothing, so it's safe to send this again.
+fn agree(donor: SignedIn<Text>, edit tx: Tx, appeal: Int, id: Int) -> Changed {
+  locked = access.lock_appeal(edit tx, appeal)
+  if find_own(edit tx, donor, locked, id).status() is :waiting {
+    tx.must_change(
+      "update {access.own_pledges(donor, locked)} set is_agreed = true where id = {id}"
+    )
+  }
+
+  released = ledger.settle(edit tx, locked, :agreement, id)
+  Changed { pledge: find(edit tx, appeal, id).view(), released }
+}
+
+fn take_back_agreement(donor: SignedIn<Text>, edit tx: Tx, appeal: Int, id: Int) {
+  locked = access.lock_appeal(edit tx, appeal)
+  require_waiting(find_own(edit tx, donor, locked, id))
+  tx.must_change("update {access.own_pledges(donor, locked)} set is_agreed = false where id = {id}")
 }
 
 fn find_own(edit tx: Tx, donor: SignedIn<Text>, locked: Locked, id: Int) -> Stored {

@@ -56,3 +56,7 @@ pub fn Donor.pledge(self, appeal: Str, fund_id: Int, cents: Int, condition: Str)
   body = "\{\"fund_id\":{fund_id},\"cents\":{cents},\"condition\":{condition}}"
   @client.post("{appeal}/pledges", body)
 }
+
+pub fn Donor.agree(self, appeal: Str, pledge_id: Int) -> Reply {
+  @client.put("{appeal}/pledges/{pledge_id}/agreement", "")
+}
