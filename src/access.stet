@@ -43,6 +43,13 @@ pub fn account_id(caller: SignedIn<Text>) -> Int {
   caller.id.to_int() else panic("sign_in only gives an account's number")
 }
 
+// What a donor's gift would release can show whether they've given, so others may not ask that.
+pub fn require_self_or_staff(user: MaybeStaff<Text>, donor_id: Int) {
+  if user.staff is none and account_id(user.caller) != donor_id {
+    fail error.forbidden("Only staff can ask about another donor's gift.")
+  }
+}
+
 // ## Tables
 
 pub type Accounts {}

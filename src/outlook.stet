@@ -1,17 +1,27 @@
 // What could still unlock. These routes save nothing. Each reads the appeal at one moment, and
 // gives its connection back before it computes.
 import json { Json }
-import server/db
-import server/http { SignedIn }
+import server/db { Page, Tx }
+import server/http { MaybeStaff, SignedIn }
+import server/owned
 import server/verbs { Verbs }
 import ./access
+import ./accounts
+import ./cascade
 import ./circles
-import ./ledger
-import ./rules { Pledge }
+import ./explain
+import ./funds { Fund }
+import ./ledger { Loaded, Release }
+import ./rules { Cents, Gift, Pledge }
+import ./tipping
 
 pub fn add_routes(edit router: http.Router<Text>) {
   router.read("GET /appeals/:appeal/circles", list_circles)
+  router.read("GET /appeals/:appeal/preview", preview_gift)
+  router.read("GET /appeals/:appeal/smallest-gifts", list_smallest_gifts)
 }
+
+// ## Circles
 
 data Circle is Json { pledge_ids: List<Int>, cents: Int, donor_ids_yet_to_agree: List<Int> }
 data Circles is Json { items: List<Circle> }
@@ -32,5 +42,87 @@ fn circle_of(pledges: [Pledge]) -> Circle {
     pledge_ids: pledges.map(pledge => pledge.id),
     cents: pledges.sum(pledge => Int(pledge.cents)),
     donor_ids_yet_to_agree: Set.of(undecided).keys().sorted(),
+  }
+}
+
+// ## One more gift
+
+fn check_giver(edit tx: Tx, user: MaybeStaff<Text>, donor_id: Int?) {
+  id = donor_id else return
+  access.require_self_or_staff(user, id)
+  accounts.require_donor(edit tx, id)
+}
+
+data Proposed is http.Query { fund_id: Int, cents: Cents, donor_id: Int? = none }
+data Preview is Json { released_cents: Int, released: List<Release> }
+
+fn preview_gift(
+  user: MaybeStaff<Text>,
+  request: http.Request,
+  appeal: Int,
+  proposed: Proposed,
+) -> Preview {
+  (loaded, names) = db.snapshot(tx => {
+    access.require_appeal(edit tx, appeal)
+    _ = funds.require_fund(edit tx, appeal, proposed.fund_id)
+    check_giver(edit tx, user, proposed.donor_id)
+    (ledger.load(edit tx, appeal), ledger.load_names(edit tx, appeal))
+  })
+
+  gift = Gift { donor: proposed.donor_id, fund: proposed.fund_id, cents: proposed.cents }
+  released = request.compute(() => {
+    after = loaded.appeal.with_gift(gift)
+    rounds = cascade.follow(after, loaded.due)
+    explain.each_pledge(after, loaded.due, rounds, names).map(each => ledger.release_of(each))
+  })
+
+  Preview { released_cents: released.sum(release => release.cents), released }
+}
+
+data Giver is http.Query { donor_id: Int? = none }
+
+// `cents` is null if no gift to the fund would release anything.
+data SmallestGift {
+  fund_id: Int,
+  fund_name: Text,
+  cents: Int? = none,
+  released_cents: Int = 0,
+  released_pledge_ids: List<Int> = [],
+}
+
+SmallestGift is Json { writes_null = true }
+
+// Each fund takes a search and a cascade, so these pages are shorter than others.
+fn list_smallest_gifts(
+  user: MaybeStaff<Text>,
+  request: http.Request,
+  appeal: Int,
+  giver: Giver,
+  paging: owned.Wanted<20>,
+) -> Page<SmallestGift> {
+  (page, loaded) = db.snapshot(tx => {
+    access.require_appeal(edit tx, appeal)
+    check_giver(edit tx, user, giver.donor_id)
+    (tx.page<Fund>(access.funds(appeal), "id", paging.page()), ledger.load(edit tx, appeal))
+  })
+
+  items = request.compute(() => page.items.map(fund => smallest_gift(loaded, fund, giver.donor_id)))
+  Page { items, next: page.next }
+}
+
+fn smallest_gift(loaded: Loaded, fund: Fund, donor: Int?) -> SmallestGift {
+  Loaded { appeal, due } = loaded
+  (fund_id, fund_name) = (fund.id.value, fund.name)
+  cents = tipping.smallest_gift(appeal, due, fund_id, donor)
+    else return SmallestGift { fund_id, fund_name }
+
+  rounds = cascade.follow(appeal.with_gift(Gift { donor, fund: fund_id, cents }), due)
+  released = rounds.flat_map(round => round.pledges.map(at => appeal.pledges[at]))
+  SmallestGift {
+    fund_id,
+    fund_name,
+    cents,
+    released_cents: released.sum(pledge => Int(pledge.cents)),
+    released_pledge_ids: released.map(pledge => pledge.id),
   }
 }
