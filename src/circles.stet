@@ -1,7 +1,7 @@
 // Finds the groups of pledges that wait only on each other.
 import graph
 import ./groups
-import ./rules { Appeal, Condition }
+import ./rules { Appeal, Gauge }
 import ./tally { Tally }
 
 // A circle is a group that stands, in which each pledge waits on every other, directly or not. So
@@ -31,25 +31,17 @@ pub fn find(appeal: Appeal, due: [Bool]) -> List<List<Int>> {
 
 // Pledges are linked through what they wait for, since linking each pair could take millions of
 // edges.
-type Node = pledge(Int) | fund(Int) | donor(Int) | trustees
-
-fn awaited(condition: Condition) -> Node {
-  match condition {
-    :fund_reaches(fund, _) => :fund(fund)
-    :trustees_give(_) => :trustees
-    :donor_gives(donor) => :donor(donor)
-  }
-}
+type Node = pledge(Int) | gauge(Gauge)
 
 fn interdependent_parts(appeal: Appeal, due: Tally, group: [Int]) -> List<List<Int>> {
   var edges = List<(Node, Node)>()
   for at in group {
     pledge = appeal.pledges[at]
-    edges.push((:pledge(at), awaited(pledge.condition)))
-    edges.push((:fund(pledge.fund), :pledge(at)))
+    edges.push((:pledge(at), :gauge(pledge.condition.gauge())))
+    edges.push((:gauge(:fund(pledge.fund)), :pledge(at)))
     if due.has_given(appeal, pledge.donor) { continue }
-    edges.push((:donor(pledge.donor), :pledge(at)))
-    if appeal.trustees.has(pledge.donor) { edges.push((:trustees, :pledge(at))) }
+    edges.push((:gauge(:donor(pledge.donor)), :pledge(at)))
+    if appeal.trustees.has(pledge.donor) { edges.push((:gauge(:trustees), :pledge(at))) }
   }
 
   graph.strongly_connected_components(group.map(at => Node.pledge(at)), edges)

@@ -1,5 +1,5 @@
 import ./model { SmallGifts, SmallPledges }
-import ./rules { Pledge }
+import ./rules { Condition, Pledge }
 
 fn circles_of(pledges: [(Int, Condition)]) -> List<List<Int>> {
   var appeal = Appeal {}

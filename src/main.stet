@@ -19,9 +19,14 @@ import ./pledges
 fn add_routes(edit router: http.Router<Text>) {
   accounts.add_routes(edit router)
   appeals.add_routes(edit router)
-  funds.add_routes(edit router)
-  pledges.add_routes(edit router)
-  outlook.add_routes(edit router)
+
+  // The longest cascade in a full appeal takes about 0.1 s, which is too near the usual limit.
+  router.with(http.Options { cpu: 2s }, group => {
+    funds.add_routes(edit group)
+    pledges.add_routes(edit group)
+    outlook.add_routes(edit group)
+  })
+
   router.health("/healthz", () => true)
 }
 

@@ -21,6 +21,17 @@ pub data Pledge {
   is_agreed: Bool = false,  // Its donor has agreed to its release with a circle.
 }
 
+// What a condition watches. Pledges only affect each other through these.
+pub type Gauge = fund(Int) | trustees | donor(Int)
+
+pub fn Condition.gauge(self) -> Gauge {
+  match self {
+    :fund_reaches(fund, _) => :fund(fund)
+    :trustees_give(_) => :trustees
+    :donor_gives(donor) => :donor(donor)
+  }
+}
+
 // An anonymous gift has no donor.
 pub data Gift { donor: Int? = none, fund: Int, cents: Cents }
 

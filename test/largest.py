@@ -1,0 +1,151 @@
+#!/usr/bin/env python3
+"""Sends the built server the fullest appeals that it allows, in the shapes that cost it most."""
+import json, os, random, shutil, subprocess, sys, time, urllib.error, urllib.request
+
+PLEDGES, FUNDS, TRUSTEES, GIFTS = 2000, 20, 200, 200_000
+TOKEN = "the-admins-token-for-scripts"
+STARTER = 2  # The donor whose gift starts each cascade. Others are numbered from 3.
+
+
+def call(method, path, body=None, status=200):
+    request = urllib.request.Request(
+        os.environ["URL"] + path,
+        data=None if body is None else json.dumps(body).encode(),
+        method=method,
+        headers={"authorization": f"Bearer {TOKEN}", "content-type": "application/json"},
+    )
+    try:
+        response = urllib.request.urlopen(request, timeout=60)
+    except urllib.error.HTTPError as refusal:
+        response = refusal
+    text = response.read()
+    assert response.status == status, (method, path, response.status, text)
+    return json.loads(text)
+
+
+def timed(method, path, body=None, status=200):
+    began = time.monotonic()
+    reply = call(method, path, body, status)
+    print(f"  {time.monotonic() - began:6.3f} s  {method} {path}", flush=True)
+    return reply
+
+
+def sql(statement):
+    command = ["psql", "-q", "-v", "ON_ERROR_STOP=1", os.environ["DATABASE_URL"]]
+    subprocess.run(command, input=statement, text=True, check=True)
+
+
+def pledge(donor, fund, awaits_fund=None, goal=None, trustees=None, awaits=None, agreed=True):
+    return (donor, fund, 100, awaits_fund, goal, trustees, awaits, agreed)
+
+
+def chain(first, size, head, fund):
+    """Each donor waits for the one before, and the first waits for `head`."""
+    donors = range(first, first + size)
+    return [pledge(d, fund, awaits=d - 1 if d > first else head) for d in donors]
+
+
+# A shape returns its pledges, how many circles they make, and how many the starter releases.
+def long_chain(size, funds):
+    return chain(3, size, STARTER, funds[0]), 0, size
+
+
+def ladder(size, funds):
+    rungs = [pledge(3 + i, funds[0], funds[0], 100 * (i + 1)) for i in range(size - 1)]
+    return rungs + [pledge(3 + size, funds[0], awaits=STARTER)], 0, size
+
+
+def one_circle(size, funds):
+    members = [pledge(3 + i, funds[0], funds[0], 100 * (size - 1)) for i in range(size - 1)]
+    return members + [pledge(3 + size, funds[0], awaits=STARTER, agreed=False)], 0, size
+
+
+def pairs(size, funds):
+    members = [pledge(4 + i, funds[0], awaits=4 + (i ^ 1), agreed=False) for i in range(size)]
+    return members, size // 2, 0
+
+
+def trustee_ladder(size, funds):
+    rungs = [pledge(3 + i % TRUSTEES, funds[0], trustees=1 + i % TRUSTEES) for i in range(size)]
+    return [rung[:-1] + (False,) for rung in rungs], 1, 0
+
+
+def circles_beside_a_dead_chain(size, funds):
+    """Each pair frees a pledge that frees the next pair, so the search for a circle is run again
+    and again, and has to rule out a long chain each time."""
+    steps = size // 6
+    pledges = [pledge(3, funds[0], awaits=STARTER, agreed=False)]
+    for step in range(steps):
+        a, b, link = (4 + 3 * step + i for i in range(3))
+        goal = 100 * (3 * step + 2)
+        pledges += [pledge(a, funds[0], funds[0], goal), pledge(b, funds[0], funds[0], goal)]
+        pledges.append(pledge(link, funds[0], funds[0], goal + 100, agreed=False))
+    released = len(pledges)
+    return pledges + chain(3 + released, size - released, 1, funds[1]), None, released
+
+
+def check(shape):
+    print(shape.__name__)
+    body = {"name": shape.__name__, "trustee_ids": list(range(3, 3 + TRUSTEES))}
+    appeal_id = call("POST", "/appeals", body, 201)["id"]
+    appeal = f"/appeals/{appeal_id}"
+    funds = [
+        call("POST", f"{appeal}/funds", {"name": f"Fund {i}", "target_cents": 1}, 201)["id"]
+        for i in range(FUNDS)
+    ]
+
+    # One pledge for each fund lets a gift to it start the whole cascade.
+    pledges, circles, released = shape(PLEDGES - FUNDS, funds)
+    pledges += [pledge(STARTER, funds[-1], fund, 10**9, agreed=False) for fund in funds]
+    random.Random(1).shuffle(pledges)
+    values = ",".join(str((appeal_id,) + each).replace("None", "null") for each in pledges)
+    sql(f"""
+        insert into pledge (appeal_id, donor_id, fund_id, cents, awaited_fund_id, awaited_cents,
+          awaited_trustees, awaited_donor_id, is_agreed) values {values};
+        insert into gift (appeal_id, fund_id, cents)
+          select {appeal_id}, {funds[-1]}, 1 from generate_series(1, {GIFTS if shape is long_chain else 1});
+        analyze pledge, gift""")
+
+    condition = {"type": "donor_gives", "donor_id": STARTER}
+    one_more = {"fund_id": funds[0], "cents": 1, "condition": condition}
+    assert call("POST", f"{appeal}/pledges", one_more, 409)["code"] == "appeal_full"
+
+    gift = {"fund_id": funds[-1], "cents": 1}
+    assert timed("POST", f"{appeal}/gifts", gift, 201)["released"] == []
+    found = timed("GET", f"{appeal}/circles")["items"]
+    assert circles is None or len(found) == circles, len(found)
+    smallest = timed("GET", f"{appeal}/smallest-gifts")["items"]
+    assert [len(each["released_pledge_ids"]) for each in smallest[2:]] == [released + 1] * (FUNDS - 2)
+
+    preview = timed("GET", f"{appeal}/preview?fund_id={funds[-1]}&cents=1&donor_id={STARTER}")
+    assert len(preview["released"]) == released, len(preview["released"])
+    recorded = timed("POST", f"{appeal}/gifts", {**gift, "donor_id": STARTER}, 201)
+    assert recorded["released"] == preview["released"]
+    for name in ["funds", "gifts", "pledges", "due"]:
+        timed("GET", f"{appeal}/{name}")
+
+
+def wait_for_server():
+    for _ in range(300):
+        try:
+            return call("GET", "/appeals")
+        except OSError:
+            time.sleep(0.1)
+    sys.exit("the server didn't start")
+
+
+if not shutil.which("psql"):
+    with open(os.environ["SKIP_FILE"], "w") as reason:
+        reason.write("psql isn't installed")
+    sys.exit()
+
+server = subprocess.Popen([os.environ["PROGRAM"]], env={**os.environ, "ADMIN_TOKEN": TOKEN})
+try:
+    wait_for_server()
+    sql(f"""insert into account (name, role)
+        select rpad('Donor ' || n, 100, 'x'), 'donor' from generate_series(2, {PLEDGES + 10}) n""")
+    for shape in [long_chain, ladder, one_circle, pairs, trustee_ladder, circles_beside_a_dead_chain]:
+        check(shape)
+finally:
+    server.terminate()
+    server.wait()
