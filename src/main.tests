@@ -1,10 +1,13 @@
 // These tests run the real server beside an empty database, on a simulated network and clock.
 import error
 import keys { FakeKeys }
+import random
 import tasks
+import server/access_test { Customer }
 import server/db { Db, Schema }
 import server/scenarios { Reply, TestClient, anonymous, as_user }
 import server/test_db
+import ./model { SmallGifts, SmallPledges }
 import ./scene {
   Donor, add_appeal, add_donor, add_fund, admin, admin_token, gift_body, give, if_donor_gives,
   if_fund_reaches, if_trustees_give,
@@ -372,4 +375,99 @@ test "each fund's smallest gift starts the cascade that's shown, and one cent le
     expect released_ids(give(appeal, library, 299)).is_empty()
     expect released_ids(give(appeal, library, 1)) == [1, 2]
   })
+}
+
+// ## The whole server
+
+test "whatever fails, a gift that's sent again counts once, and its cascade isn't lost" {
+  set_time_limit(5m)
+  with_server(() => {
+    (appeal, _, bo, _) = add_circle()
+    staff = admin().with_header("idempotency-key", "cheque 1")
+    _ = simulate(() => staff.post("{appeal}/gifts", gift_body(1, 7, bo.id)))
+    expect released_ids(staff.post("{appeal}/gifts", gift_body(1, 7, bo.id))) == [1, 2, 3]
+
+    funds = admin().get("{appeal}/funds")
+    expect funds.int_at("items.0.gift_cents") == 7 and funds.int_at("items.0.due_cents") == 123
+  })
+}
+
+// The model's donors and funds are numbered from 0, and the server's from 2 and 1.
+fn enter(appeal: Str, donors: [Donor], small: model.SmallPledge) {
+  condition = match small.wish {
+    :reaches(fund, goal) => if_fund_reaches(fund + 1, goal)
+    :trustees(count) => if_trustees_give(count)
+    :gives(donor) => if_donor_gives(donors[donor].id)
+  }
+
+  id = donors[small.donor].pledge(appeal, small.fund + 1, small.cents, condition)
+    .int_at("pledge.id")
+  if small.is_agreed { expect donors[small.donor].agree(appeal, id).status() == 200 }
+}
+
+test "the server agrees with the model, wherever the gifts come among the pledges" (
+  pledges: SmallPledges,
+  gifts: SmallGifts,
+  seed: u8,
+) {
+  set_time_limit(5m)
+  with_server(() => {
+    donors = ["Ann", "Bo", "Cy", "Di"].map(name => add_donor(name))
+
+    // The admin never gives, and is a trustee so that a condition may ask for four.
+    appeal = add_appeal(model.trustees.map(who => donors[who].id) + [1])
+    for name in ["Library", "Roof"] { _ = add_fund(appeal, name) }
+
+    var rng = random.new(seed), gifts_left = copy gifts, entered = 0
+    rng.shuffle(edit gifts_left)
+    while entered < pledges.size or not gifts_left.is_empty() {
+      if rng.below(gifts_left.size + pledges.size - entered) < gifts_left.size {
+        small = gifts_left.remove(0)
+        expect give(appeal, small.fund + 1, small.cents, small.donor.map(who => donors[who].id))
+            .status()
+          == 201
+      } else {
+        enter(appeal, donors, pledges[entered])
+        entered += 1
+      }
+    }
+
+    world = model.world_of(pledges, gifts)
+    due = admin().get("{appeal}/due")
+    due_ids = List.filled_by(due.int_at("items.size"), at => due.int_at("items.{at}.pledge_id") - 1)
+    expect due_ids.sorted() == world.due()
+    expect admin().get("{appeal}/circles").int_at("items.size") == world.circles().size
+  })
+}
+
+fn set_up_donor(name: Str) -> Customer {
+  (donor, other, appeal) = (add_donor(name), add_donor("{name}'s friend"), add_appeal())
+  fund = add_fund(appeal, "Library")
+  for cents in [10, 20] { _ = give(appeal, fund, cents, donor.id) }
+  _ = donor.pledge(appeal, fund, 5, if_fund_reaches(fund, 1))
+  for each in [donor, other] {
+    _ = each.agree(appeal, each.pledge(appeal, fund, 5, if_fund_reaches(fund)).int_at("pledge.id"))
+  }
+
+  Customer {
+    people: [donor.client, other.client],
+    staff: [admin()],
+    staff_only: [
+      "/accounts/*",
+      "POST /appeals",
+      "POST /appeals/:appeal/funds",
+      "POST /appeals/:appeal/gifts",
+    ],
+    never_changes: [
+      ([other.client, admin()], "select * from pledge where donor_id = {donor.id}"),
+      ([donor.client, other.client], "select * from gift"),
+    ],
+  }
+}
+
+// This finds each route by itself, including any that's added later. All donors share the appeals,
+// so what it tests is who may change what.
+test "no route lets anyone change another's pledge, or a donor record a gift" {
+  set_time_limit(5m)
+  access_test.run(with_server, set_up_donor, [:shared("/appeals/*")], read_rows: test_db.rows)
 }
