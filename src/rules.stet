@@ -59,9 +59,13 @@ pub spec fn has(set: [Bool], at: Int) -> Bool { 0 <= at < set.size and set[at] }
 
 // What a fund has from ordinary gifts and the `counted` pledges.
 pub spec fn raised(appeal: Appeal, counted: [Bool], fund: Int) -> Int {
-  appeal.gift_cents(fund) + range_list(0, appeal.pledges.size).sum(at => {
-    if has(counted, at) and appeal.pledges[at].fund == fund { appeal.pledges[at].cents } else { 0 }
-  })
+  appeal.gift_cents(fund)
+    + range_list(0, appeal.pledges.size).sum(at => share(appeal, counted, fund, at))
+}
+
+pub spec fn share(appeal: Appeal, counted: [Bool], fund: Int, at: Int) -> Int {
+  pledge = appeal.pledges.get(at) else return 0
+  if has(counted, at) and pledge.fund == fund { pledge.cents } else { 0 }
 }
 
 pub spec fn has_given(appeal: Appeal, counted: [Bool], donor: Int) -> Bool {
@@ -69,12 +73,15 @@ pub spec fn has_given(appeal: Appeal, counted: [Bool], donor: Int) -> Bool {
     or any at in 0..appeal.pledges.size { has(counted, at) and appeal.pledges[at].donor == donor }
 }
 
+pub spec fn trustees_giving(appeal: Appeal, counted: [Bool]) -> Int {
+  appeal.trustees.keys().count(trustee => has_given(appeal, counted, trustee))
+}
+
 // Whether ordinary gifts and the `counted` pledges meet a condition.
 pub spec fn is_met(appeal: Appeal, counted: [Bool], condition: Condition) -> Bool {
   match condition {
     :fund_reaches(fund, cents) => raised(appeal, counted, fund) >= cents
-    :trustees_give(count) =>
-      appeal.trustees.keys().count(trustee => has_given(appeal, counted, trustee)) >= count
+    :trustees_give(count) => trustees_giving(appeal, counted) >= count
     :donor_gives(donor) => has_given(appeal, counted, donor)
   }
 }

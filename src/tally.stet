@@ -1,6 +1,8 @@
 // Running totals of an appeal's ordinary gifts and some of its pledges, so that testing a condition
 // takes one lookup.
-import ./rules { Appeal, Condition }
+part proofs/tally
+
+import ./rules { Appeal, Condition, has }
 
 pub type Tally {
   pub readonly counted: List<Bool>,
@@ -9,8 +11,27 @@ pub type Tally {
   giving_trustees: Int,
 }
 
+// Whether the totals are those of this appeal's gifts and counted pledges.
+pub spec fn Tally.is_of(self, appeal: Appeal) -> Bool {
+  @counted.size == appeal.pledges.size
+    and (every fund: Int {
+      appeal.gift_cents(fund) + (@pledged_cents.get(fund) else 0)
+        == rules.raised(appeal, @counted, fund)
+    })
+    and (every donor: Int {
+      (@pledge_counts.get(donor) else 0) == pledge_count(appeal, @counted, donor)
+    })
+    and @giving_trustees == rules.trustees_giving(appeal, @counted)
+}
+
+spec fn pledge_count(appeal: Appeal, counted: [Bool], donor: Int) -> Int {
+  range_list(0, appeal.pledges.size)
+    .count(at => has(counted, at) and appeal.pledges[at].donor == donor)
+}
+
 pub fn Tally.new(appeal: Appeal, counted: [Bool]) -> Tally {
   require counted.size == appeal.pledges.size
+  claim result.is_of(appeal) and result.counted == counted
 
   var tally = Tally {
     counted: List.filled(counted.size, false),
@@ -25,7 +46,11 @@ pub fn Tally.new(appeal: Appeal, counted: [Bool]) -> Tally {
 
 // Counts the pledge at this position, or stops counting it.
 pub fn Tally.set(edit self, appeal: Appeal, at: Int, is_counted: Bool) {
+  claim if (old self).is_of(appeal) { @is_of(appeal) }
+  claim @counted == (old @counted).with_item_at(at, is_counted)
+
   if @counted[at] == is_counted { return }
+  spec before = self
   pledge = appeal.pledges[at]
   had_given = @has_given(appeal, pledge.donor)
   sign = if is_counted { 1 } else { -1 }
@@ -36,17 +61,25 @@ pub fn Tally.set(edit self, appeal: Appeal, at: Int, is_counted: Bool) {
   if appeal.trustees.has(pledge.donor) and @has_given(appeal, pledge.donor) != had_given {
     @giving_trustees += sign
   }
+
+  proof if before.is_of(appeal) { stays_right(appeal, before, self, at) }
 }
 
 pub fn Tally.raised(self, appeal: Appeal, fund: Int) -> Int {
+  claim if @is_of(appeal) { result == rules.raised(appeal, @counted, fund) }
+
   appeal.gift_cents(fund) + (@pledged_cents.get(fund) else 0)
 }
 
 pub fn Tally.has_given(self, appeal: Appeal, donor: Int) -> Bool {
+  claim if @is_of(appeal) { result == rules.has_given(appeal, @counted, donor) }
+
   appeal.givers.has(donor) or (@pledge_counts.get(donor) else 0) > 0
 }
 
 pub fn Tally.meets(self, appeal: Appeal, condition: Condition) -> Bool {
+  claim if @is_of(appeal) { result == rules.is_met(appeal, @counted, condition) }
+
   match condition {
     :fund_reaches(fund, cents) => @raised(appeal, fund) >= cents
     :trustees_give(count) => @giving_trustees >= count
