@@ -1,17 +1,52 @@
 // Follows pledges as they set one another off, until nothing more unlocks.
 import ./groups
-import ./rules { Appeal }
+import ./rules {
+  Appeal, have_agreed, is_ascending, is_met, is_settled, is_subset, is_waiting, stands, with_all,
+}
 import ./tally { Tally }
 
 // Pledges that fall due at the same step, by their positions in the appeal. Those of a circle count
 // toward each other's conditions. Others rest only on what came before.
 pub data Round { pledges: List<Int>, is_circle: Bool = false }
 
+// Whether these pledges may fall due next. Each is still waiting, so it isn't among those that are
+// counted as `due`, and each is listed once.
+pub spec fn may_fall_due(appeal: Appeal, due: [Bool], round: Round) -> Bool {
+  round.pledges.size > 0
+    and is_ascending(round.pledges)
+    and (every at in round.pledges { is_waiting(appeal, due, at) })
+    and if round.is_circle {
+      have_agreed(appeal, round.pledges) and stands(appeal, due, round.pledges)
+    } else {
+      every at in round.pledges { is_met(appeal, due, appeal.pledges[at].condition) }
+    }
+}
+
+pub spec fn due_after(due: [Bool], rounds: [Round]) -> [Bool] {
+  claim is_subset(due, result)
+
+  last = rounds.last() else return due
+  with_all(due_after(due, rounds[..rounds.size - 1]), last.pledges)
+}
+
+// Whether each round may fall due after those before it.
+pub spec fn is_cascade(appeal: Appeal, due: [Bool], rounds: [Round]) -> Bool {
+  last = rounds.last() else return true
+  earlier = rounds[..rounds.size - 1]
+  is_cascade(appeal, due, earlier) and may_fall_due(appeal, due_after(due, earlier), last)
+}
+
 // Returns what falls due, beyond the pledges that are `due` already.
 pub fn follow(appeal: Appeal, due: [Bool]) -> List<Round> {
+  claim is_cascade(appeal, due, result)
+  claim is_settled(appeal, due_after(due, result))
+
   var tally = Tally(appeal, due), rounds = List<Round>()
   while next_round(appeal, tally) is some(round) {
-    for at in round.pledges { tally.set(appeal, at, true) }
+    invariant tally.is_of(appeal) and tally.counted == due_after(due, rounds)
+    invariant is_cascade(appeal, due, rounds)
+
+    tally.add_all(appeal, round.pledges)
     rounds.push(round)
   }
 
@@ -20,13 +55,32 @@ pub fn follow(appeal: Appeal, due: [Bool]) -> List<Round> {
 
 // Whether `follow` would find nothing.
 pub fn is_over(appeal: Appeal, due: [Bool]) -> Bool {
+  claim result == is_settled(appeal, due)
+
   next_round(appeal, Tally(appeal, due)) is none
 }
 
 // A pledge whose condition is met outright goes first, so a circle is only called on when needed.
 fn next_round(appeal: Appeal, due: Tally) -> Round? {
+  proved require due.is_of(appeal)
+  claim if result is some(round) { may_fall_due(appeal, due.counted, round) }
+  claim (result is none) == is_settled(appeal, due.counted)
+
   var ready = List<Int>(), agreed = List<Int>()
   for at, pledge in appeal.pledges {
+    invariant is_ascending(ready) and is_ascending(agreed)
+    invariant every each: Int {
+      ready.has(each)
+        == (each < at
+          and is_waiting(appeal, due.counted, each)
+          and is_met(appeal, due.counted, appeal.pledges[each].condition))
+    }
+
+    invariant every each: Int {
+      agreed.has(each)
+        == (each < at and is_waiting(appeal, due.counted, each) and appeal.pledges[each].is_agreed)
+    }
+
     if due.counted[at] { continue }
     if due.meets(appeal, pledge.condition) { ready.push(at) }
     if pledge.is_agreed { agreed.push(at) }

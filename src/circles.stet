@@ -8,6 +8,8 @@ import ./tally { Tally }
 // it leaves out pledges that would merely follow. This returns the largest ones, which never
 // overlap, as positions in ascending order.
 pub fn find(appeal: Appeal, due: [Bool]) -> List<List<Int>> {
+  claim every circle in result { rules.stands(appeal, due, circle) }
+
   tally = Tally(appeal, due)
   var waiting = List<Int>()
   for at, is_due in due {
@@ -17,6 +19,8 @@ pub fn find(appeal: Appeal, due: [Bool]) -> List<List<Int>> {
   // Splitting a group can leave a part that no longer stands, and shrinking that can split it.
   var circles = List<List<Int>>(), unsure: List<List<Int>> = [waiting]
   while unsure.pop() is some(candidates) {
+    invariant every circle in circles { rules.stands(appeal, due, circle) }
+
     group = groups.largest_standing(appeal, tally, candidates)
     parts = interdependent_parts(appeal, tally, group)
     if parts.size == 1 {

@@ -24,7 +24,7 @@ pub fn each_pledge(appeal: Appeal, due: [Bool], rounds: [Round], names: Names) -
     })
 
     // A circle's pledges count toward each other's conditions, but never toward their own.
-    for at in round.pledges { tally.set(appeal, at, round.is_circle) }
+    if round.is_circle { tally.add_all(appeal, round.pledges) }
     for at in round.pledges {
       pledge = appeal.pledges[at]
       tally.set(appeal, at, false)
@@ -48,7 +48,7 @@ pub fn each_pledge(appeal: Appeal, due: [Bool], rounds: [Round], names: Names) -
       })
     }
 
-    for at in round.pledges { tally.set(appeal, at, true) }
+    tally.add_all(appeal, round.pledges)
     previous = arrivals
   }
 

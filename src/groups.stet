@@ -1,34 +1,91 @@
-// A group of waiting pledges stands if each one's condition is met by what's been given and by the
-// others in the group. Two groups that stand also stand together, so there's one largest.
-import ./rules { Appeal, Gauge, Pledge }
+// Finds the waiting pledges that would meet each other's conditions (rules.stands). Two groups that
+// stand also stand together, so there's one largest.
+part proofs/groups
+
+import ./rules { Appeal, Gauge, Pledge, is_subset, is_waiting, others_meet, stands, with_all }
 import ./tally { Tally }
 
 // Returns the largest group of the candidates that stands, in their order. It may be empty.
 pub fn largest_standing(appeal: Appeal, due: Tally, candidates: [Int]) -> List<Int> {
-  var hoped = copy due
-  for at in candidates { hoped.set(appeal, at, true) }
-
-  var watchers = watchers_among(appeal, candidates)
-  loop {
-    var dropped = List<Int>()
-    for at in candidates {
-      if drop_if_unmet(appeal, edit hoped, at) { dropped.push(at) }
+  require every at in candidates { 0 <= at < due.counted.size and not due.counted[at] }
+  proved require due.is_of(appeal)
+  claim stands(appeal, due.counted, result)
+  claim every at in result { candidates.has(at) }
+  claim if rules.is_ascending(candidates) { rules.is_ascending(result) }
+  claim every group: List<Int> {
+    if stands(appeal, due.counted, group) and (every at in group { candidates.has(at) }) {
+      every at in group { result.has(at) }
     }
-
-    if dropped.is_empty() { break }
-    drop_dependents(appeal, edit hoped, edit watchers, dropped)
   }
 
-  candidates.filter(at => hoped.counted[at])
+  var hoped = copy due
+  hoped.add_all(appeal, candidates)
+  var search = Search { appeal, due: due.counted, candidates, hoped }
+  var watchers = watchers_among(appeal, candidates)
+  loop {
+    invariant search.is_on_track()
+    invariant identical(search.appeal, appeal)
+      and search.due == due.counted
+      and search.candidates == candidates
+
+    dropped = search.drop_each_unmet()
+    if dropped.is_empty() { break }
+    search.drop_dependents(edit watchers, dropped)
+  }
+
+  standing = candidates.filter(at => search.hoped.counted[at])
+  prove with_all(due.counted, standing) == search.hoped.counted
+  standing
 }
 
-// Stops counting a pledge whose condition the others don't meet, and returns whether it did that.
-fn drop_if_unmet(appeal: Appeal, edit hoped: Tally, at: Int) -> Bool {
-  if not hoped.counted[at] { return false }
-  hoped.set(appeal, at, false)
-  if not hoped.meets(appeal, appeal.pledges[at].condition) { return true }
-  hoped.set(appeal, at, true)
+// It starts by hoping for every candidate, and drops those that the rest can't carry.
+type Search { appeal: read Appeal, due: [Bool], candidates: [Int], hoped: Tally }
+
+// Stops hoping for a pledge whose condition the others don't meet, and returns whether it did that.
+fn Search.drop_if_unmet(edit self, at: Int) -> Bool {
+  require not @due[at]
+  claim @carries_on_from(old self)
+  claim if (old self).is_on_track() and not result {
+    @hoped.counted == old @hoped.counted
+      and if @hoped.counted[at] { others_meet(@appeal, @hoped.counted, at) } else { true }
+  }
+
+  if not @hoped.counted[at] { return false }
+  spec before = self
+  @hoped.set(@appeal, at, false)
+  if not @hoped.meets(@appeal, @appeal.pledges[at].condition) {
+    proof if before.is_on_track() { no_group_is_lost(before, self, at) }
+    return true
+  }
+
+  @hoped.set(@appeal, at, true)
+  prove @hoped.counted == before.hoped.counted
   false
+}
+
+// Makes one pass over the candidates, and returns those that it dropped.
+fn Search.drop_each_unmet(edit self) -> List<Int> {
+  claim @carries_on_from(old self)
+  claim if (old self).is_on_track() and result.is_empty() {
+    every at in @candidates {
+      if @hoped.counted[at] { others_meet(@appeal, @hoped.counted, at) }
+    }
+  }
+
+  var dropped = List<Int>()
+  for done in 0..@candidates.size {
+    invariant @carries_on_from(old self)
+    invariant if (old self).is_on_track() and dropped.is_empty() {
+      every at in @candidates[..done] {
+        if @hoped.counted[at] { others_meet(@appeal, @hoped.counted, at) }
+      }
+    }
+
+    at = @candidates[done]
+    if @drop_if_unmet(at) { dropped.push(at) }
+  }
+
+  dropped
 }
 
 // The pledges that watch each gauge, with those that ask the most of it last.
@@ -54,19 +111,22 @@ fn demand(pledge: Pledge) -> Int {
 
 // This is only for speed. Without it, a chain of pledges would lose one link in each pass over all
 // of them. It may miss a pledge, such as a trustee's own, which the next pass then finds.
-fn drop_dependents(
-  appeal: Appeal,
-  edit hoped: Tally,
-  edit watchers: Watchers,
-  take dropped: List<Int>,
-) {
+fn Search.drop_dependents(edit self, edit watchers: Watchers, take dropped: List<Int>) {
+  claim @carries_on_from(old self)
+
   while dropped.pop() is some(gone) {
-    pledge = appeal.pledges[gone]
+    invariant @carries_on_from(old self)
+
+    pledge = @appeal.pledges[gone]
     for gauge in [Gauge.fund(pledge.fund), :donor(pledge.donor), :trustees] {
+      invariant @carries_on_from(old self)
+
       edit watching = watchers.get(gauge) else continue
       while watching.last() is some(at) {
-        if drop_if_unmet(appeal, edit hoped, at) { dropped.push(at) }
-        if hoped.counted[at] { break }
+        invariant @carries_on_from(old self)
+
+        if @drop_if_unmet(at) { dropped.push(at) }
+        if @hoped.counted[at] { break }
         _ = watching.pop()
       }
     }

@@ -3,6 +3,8 @@
 //
 // A set of an appeal's pledges is a list of flags, with one for each of `Appeal.pledges`.
 
+part proofs/rules
+
 pub const max_cents = 100_000_000_000
 pub type Cents = Int where 1 <= it <= max_cents
 
@@ -84,4 +86,71 @@ pub spec fn is_met(appeal: Appeal, counted: [Bool], condition: Condition) -> Boo
     :trustees_give(count) => trustees_giving(appeal, counted) >= count
     :donor_gives(donor) => has_given(appeal, counted, donor)
   }
+}
+
+pub spec fn is_subset(small: [Bool], large: [Bool]) -> Bool {
+  small.size == large.size and every at in 0..small.size {
+    if small[at] { large[at] }
+  }
+}
+
+// A set with the pledges at these positions added.
+pub spec fn with_all(set: [Bool], positions: [Int]) -> [Bool] {
+  claim result.size == set.size
+  claim every at in 0..set.size { result[at] == (set[at] or positions.has(at)) }
+
+  range_list(0, set.size).map(at => has(set, at) or positions.has(at))
+}
+
+pub spec fn is_ascending(positions: [Int]) -> Bool {
+  every i in 0..positions.size {
+    every j in 0..i { positions[j] < positions[i] }
+  }
+}
+
+pub spec fn is_waiting(appeal: Appeal, due: [Bool], at: Int) -> Bool {
+  0 <= at < appeal.pledges.size and at < due.size and not due[at]
+}
+
+// Whether a pledge's condition is met by the `counted` pledges other than itself.
+pub spec fn others_meet(appeal: Appeal, counted: [Bool], at: Int) -> Bool {
+  0 <= at < appeal.pledges.size
+    and at < counted.size
+    and is_met(appeal, counted.with_item_at(at, false), appeal.pledges[at].condition)
+}
+
+// A group of waiting pledges stands if each one's condition is met by what's been given and by the
+// others in the group.
+pub spec fn stands(appeal: Appeal, due: [Bool], group: [Int]) -> Bool {
+  every at in group {
+    is_waiting(appeal, due, at) and others_meet(appeal, with_all(due, group), at)
+  }
+}
+
+// Whether `later` has the same pledges and trustees, and at least the same gifts.
+pub spec fn has_grown(earlier: Appeal, later: Appeal) -> Bool {
+  identical(earlier.pledges, later.pledges)
+    and identical(earlier.trustees, later.trustees)
+    and (every fund: Int { earlier.gift_cents(fund) <= later.gift_cents(fund) })
+    and every donor: Int {
+      if earlier.givers.has(donor) { later.givers.has(donor) }
+    }
+}
+
+pub spec fn have_agreed(appeal: Appeal, group: [Int]) -> Bool {
+  every at in group {
+    0 <= at < appeal.pledges.size and appeal.pledges[at].is_agreed
+  }
+}
+
+// Whether nothing more unlocks: no waiting pledge has its condition met, and no group stands whose
+// donors have all agreed.
+pub spec fn is_settled(appeal: Appeal, due: [Bool]) -> Bool {
+  due.size == appeal.pledges.size
+    and (every at, pledge in appeal.pledges {
+      due[at] or not is_met(appeal, due, pledge.condition)
+    })
+    and every group: List<Int> {
+      group.is_empty() or not (have_agreed(appeal, group) and stands(appeal, due, group))
+    }
 }

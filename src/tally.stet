@@ -65,6 +65,18 @@ pub fn Tally.set(edit self, appeal: Appeal, at: Int, is_counted: Bool) {
   proof if before.is_of(appeal) { stays_right(appeal, before, self, at) }
 }
 
+pub fn Tally.add_all(edit self, appeal: Appeal, positions: [Int]) {
+  claim if (old self).is_of(appeal) { @is_of(appeal) }
+  claim @counted == rules.with_all(old @counted, positions)
+
+  for done, at in positions {
+    invariant if (old self).is_of(appeal) { @is_of(appeal) }
+    invariant @counted == rules.with_all(old @counted, positions[..done])
+
+    @set(appeal, at, true)
+  }
+}
+
 pub fn Tally.raised(self, appeal: Appeal, fund: Int) -> Int {
   claim if @is_of(appeal) { result == rules.raised(appeal, @counted, fund) }
 

@@ -1,0 +1,38 @@
+part of rules
+
+// More gifts, or more counted pledges, never undo a condition.
+pub proof fn stays_met(
+  earlier: Appeal,
+  few: [Bool],
+  later: Appeal,
+  many: [Bool],
+  condition: Condition,
+) {
+  require has_grown(earlier, later), is_subset(few, many), is_met(earlier, few, condition)
+  claim is_met(later, many, condition)
+
+  if condition is :fund_reaches(fund, _) {
+    sum_le(
+      range_list(0, earlier.pledges.size),
+      at => share(earlier, few, fund, at),
+      at => share(later, many, fund, at),
+    )
+  }
+
+  prove every donor: Int {
+    if has_given(earlier, few, donor) { has_given(later, many, donor) }
+  }
+}
+
+pub proof fn others_still_meet(earlier: Appeal, few: [Bool], later: Appeal, many: [Bool], at: Int) {
+  require has_grown(earlier, later), is_subset(few, many), others_meet(earlier, few, at)
+  claim others_meet(later, many, at)
+
+  stays_met(
+    earlier,
+    few.with_item_at(at, false),
+    later,
+    many.with_item_at(at, false),
+    earlier.pledges[at].condition,
+  )
+}
