@@ -48,11 +48,15 @@ pub data Appeal {
 pub fn Appeal.gift_cents(self, fund: Int) -> Int { @cents_by_fund.get(fund) else 0 }
 
 pub fn Appeal.record(edit self, gift: Gift) {
+  claim follows_gift(old self, gift, self)
+
   @cents_by_fund[gift.fund] = @gift_cents(gift.fund) + gift.cents
   if gift.donor is some(donor) { @givers.add(donor) }
 }
 
 pub fn Appeal.with_gift(take self, gift: Gift) -> Appeal {
+  claim follows_gift(old self, gift, result)
+
   @record(gift)
   self
 }
@@ -125,6 +129,19 @@ pub spec fn stands(appeal: Appeal, due: [Bool], group: [Int]) -> Bool {
   every at in group {
     is_waiting(appeal, due, at) and others_meet(appeal, with_all(due, group), at)
   }
+}
+
+// Whether `after` is `before` with this gift added, and nothing else changed.
+pub spec fn follows_gift(before: Appeal, gift: Gift, after: Appeal) -> Bool {
+  identical(before.pledges, after.pledges)
+    and identical(before.trustees, after.trustees)
+    and (every fund: Int {
+      after.gift_cents(fund)
+        == before.gift_cents(fund) + if fund == gift.fund { gift.cents } else { 0 }
+    })
+    and every donor: Int {
+      after.givers.has(donor) == (before.givers.has(donor) or gift.donor == donor)
+    }
 }
 
 // Whether `later` has the same pledges and trustees, and at least the same gifts.

@@ -36,3 +36,25 @@ pub proof fn others_still_meet(earlier: Appeal, few: [Bool], later: Appeal, many
     earlier.pledges[at].condition,
   )
 }
+
+// If nothing unlocks with more gifts, then nothing does with fewer.
+pub proof fn was_settled(earlier: Appeal, later: Appeal, due: [Bool]) {
+  require has_grown(earlier, later), is_settled(later, due)
+  claim is_settled(earlier, due)
+
+  prove every at, pledge in earlier.pledges {
+    due[at] or not is_met(earlier, due, pledge.condition)
+  } by {
+    if is_met(earlier, due, pledge.condition) {
+      stays_met(earlier, due, later, due, pledge.condition)
+    }
+  }
+
+  prove every group: List<Int> {
+    if stands(earlier, due, group) { stands(later, due, group) }
+  } by {
+    prove every at in group { others_meet(later, with_all(due, group), at) } by {
+      others_still_meet(earlier, with_all(due, group), later, with_all(due, group), at)
+    }
+  }
+}
