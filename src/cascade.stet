@@ -1,4 +1,6 @@
 // Follows pledges as they set one another off, until nothing more unlocks.
+part proofs/cascade
+
 import ./groups
 import ./rules {
   Appeal, have_agreed, is_ascending, is_met, is_settled, is_subset, is_waiting, stands, with_all,
@@ -41,6 +43,18 @@ pub fn follow(appeal: Appeal, due: [Bool]) -> List<Round> {
   claim is_cascade(appeal, due, result)
   claim is_settled(appeal, due_after(due, result))
 
+  // No donor ends up owing while all that others owe or have given falls short of their condition.
+  claim every round in result {
+    every at in round.pledges { rules.others_meet(appeal, due_after(due, result), at) }
+  }
+
+  // No donor is asked twice for one pledge.
+  claim every i, round in result {
+    every at in round.pledges {
+      is_waiting(appeal, due, at) and every j in 0..i { not result[j].pledges.has(at) }
+    }
+  }
+
   var tally = Tally(appeal, due), rounds = List<Round>()
   while next_round(appeal, tally) is some(round) {
     invariant tally.is_of(appeal) and tally.counted == due_after(due, rounds)
@@ -50,6 +64,7 @@ pub fn follow(appeal: Appeal, due: [Bool]) -> List<Round> {
     rounds.push(round)
   }
 
+  proof nobody_is_wronged(appeal, due, rounds)
   rounds
 }
 
