@@ -58,7 +58,6 @@ pub fn follow(appeal: Appeal, due: [Bool]) -> List<Round> {
   var tally = Tally(appeal, due), rounds = List<Round>()
   while next_round(appeal, tally) is some(round) {
     invariant tally.is_of(appeal) and tally.counted == due_after(due, rounds)
-    invariant is_cascade(appeal, due, rounds)
 
     tally.add_all(appeal, round.pledges)
     rounds.push(round)

@@ -24,9 +24,6 @@ pub fn largest_standing(appeal: Appeal, due: Tally, candidates: [Int]) -> List<I
   var watchers = watchers_among(appeal, candidates)
   loop {
     invariant search.is_on_track()
-    invariant identical(search.appeal, appeal)
-      and search.due == due.counted
-      and search.candidates == candidates
 
     dropped = search.drop_each_unmet()
     if dropped.is_empty() { break }
@@ -59,7 +56,6 @@ fn Search.drop_if_unmet(edit self, at: Int) -> Bool {
   }
 
   @hoped.set(@appeal, at, true)
-  prove @hoped.counted == before.hoped.counted
   false
 }
 
@@ -119,12 +115,8 @@ fn Search.drop_dependents(edit self, edit watchers: Watchers, take dropped: List
 
     pledge = @appeal.pledges[gone]
     for gauge in [Gauge.fund(pledge.fund), :donor(pledge.donor), :trustees] {
-      invariant @carries_on_from(old self)
-
       edit watching = watchers.get(gauge) else continue
       while watching.last() is some(at) {
-        invariant @carries_on_from(old self)
-
         if @drop_if_unmet(at) { dropped.push(at) }
         if @hoped.counted[at] { break }
         _ = watching.pop()

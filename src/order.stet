@@ -30,12 +30,14 @@ pub proof fn order_is_ignored(end: Appeal, due: [Bool], one: [Step], other: [Ste
   require leads_to(end, due, other), is_settled(end, due_at_end(due, other))
   claim due_at_end(due, one) == due_at_end(due, other)
 
+  // One's outcome is within the other's.
   history_stays_within(end, due_at_end(due, other), due, one)
+
+  // And the other way around.
   history_stays_within(end, due_at_end(due, one), due, other)
 }
 
-// Nothing outside a settled set can be the first to fall due. So each history stays within the
-// other's outcome.
+// Nothing outside a settled set can be the first to fall due.
 proof fn history_stays_within(end: Appeal, settled: [Bool], due: [Bool], history: [Step]) {
   require is_settled(end, settled), is_subset(due, settled), leads_to(end, due, history)
   claim is_subset(due_at_end(due, history), settled)
@@ -79,7 +81,6 @@ proof fn round_stays_within(
   if round.is_circle {
     // Any of the circle that were left out would stand, and have all agreed.
     left_out = round.pledges.filter(at => not has(settled, at))
-    prove is_subset(with_all(due, round.pledges), with_all(settled, left_out))
     prove every at in left_out { rules.others_meet(end, with_all(settled, left_out), at) } by {
       rules.others_still_meet(
         appeal,
@@ -91,6 +92,8 @@ proof fn round_stays_within(
     }
 
     prove stands(end, settled, left_out) and rules.have_agreed(end, left_out)
+
+    // But a settled appeal has no such group.
     prove left_out.is_empty()
   } else {
     prove every at in round.pledges { has(settled, at) } by {

@@ -70,7 +70,6 @@ pub fn Tally.add_all(edit self, appeal: Appeal, positions: [Int]) {
   claim @counted == rules.with_all(old @counted, positions)
 
   for done, at in positions {
-    invariant if (old self).is_of(appeal) { @is_of(appeal) }
     invariant @counted == rules.with_all(old @counted, positions[..done])
 
     @set(appeal, at, true)

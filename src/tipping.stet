@@ -27,12 +27,6 @@ pub fn smallest_gift(appeal: Appeal, due: [Bool], fund: Int, donor: Int?) -> Cen
 
   var too_little = 0, enough: Cents = max_cents
   while enough - too_little > 1 {
-    invariant 0 <= too_little < enough
-    invariant not is_too_little(appeal, due, Gift { donor, fund, cents: enough })
-    invariant every cents: Cents {
-      if cents <= too_little { is_too_little(appeal, due, Gift { donor, fund, cents }) }
-    }
-
     cents = (too_little + enough) / 2
     if would_unlock(appeal, due, Gift { donor, fund, cents }) {
       enough = cents

@@ -22,12 +22,6 @@ proof fn nobody_is_wronged(appeal: Appeal, due: [Bool], rounds: [Round]) {
     nobody_is_wronged(appeal, due, earlier)
     prove every at in 0..due.size {
       if rules.others_meet(appeal, before, at) { rules.others_meet(appeal, after, at) }
-    } by {
-      rules.others_still_meet(appeal, before, appeal, after, at)
-    }
-
-    prove every at in last.pledges { rules.others_meet(appeal, after, at) } by {
-      if not last.is_circle { prove before.with_item_at(at, false) == before }
     }
   }
 }

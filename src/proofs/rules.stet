@@ -10,18 +10,6 @@ pub proof fn stays_met(
 ) {
   require has_grown(earlier, later), is_subset(few, many), is_met(earlier, few, condition)
   claim is_met(later, many, condition)
-
-  if condition is :fund_reaches(fund, _) {
-    sum_le(
-      range_list(0, earlier.pledges.size),
-      at => share(earlier, few, fund, at),
-      at => share(later, many, fund, at),
-    )
-  }
-
-  prove every donor: Int {
-    if has_given(earlier, few, donor) { has_given(later, many, donor) }
-  }
 }
 
 pub proof fn others_still_meet(earlier: Appeal, few: [Bool], later: Appeal, many: [Bool], at: Int) {
@@ -41,14 +29,6 @@ pub proof fn others_still_meet(earlier: Appeal, few: [Bool], later: Appeal, many
 pub proof fn was_settled(earlier: Appeal, later: Appeal, due: [Bool]) {
   require has_grown(earlier, later), is_settled(later, due)
   claim is_settled(earlier, due)
-
-  prove every at, pledge in earlier.pledges {
-    due[at] or not is_met(earlier, due, pledge.condition)
-  } by {
-    if is_met(earlier, due, pledge.condition) {
-      stays_met(earlier, due, later, due, pledge.condition)
-    }
-  }
 
   prove every group: List<Int> {
     if stands(earlier, due, group) { stands(later, due, group) }

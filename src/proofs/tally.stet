@@ -42,7 +42,6 @@ proof fn stays_right(appeal: Appeal, before: Tally, after: Tally, at: Int) {
     count_moves(appeal, before.counted, at, donor)
   }
 
-  count_shows_giving(appeal, before.counted, pledge.donor)
   count_shows_giving(appeal, after.counted, pledge.donor)
   trustees_move(appeal, before.counted, at)
 }
@@ -102,24 +101,8 @@ proof fn trustees_move(appeal: Appeal, counted: [Bool], at: Int) {
         0
       }
 
-  trustees = appeal.trustees.keys()
   prove every other: Int {
     other == donor
       or rules.has_given(appeal, flipped, other) == rules.has_given(appeal, counted, other)
-  }
-
-  if trustees.find(donor) is some(place) {
-    count_differs_at(
-      trustees,
-      place,
-      each => rules.has_given(appeal, counted, each),
-      each => rules.has_given(appeal, flipped, each),
-    )
-  } else {
-    count_same(
-      trustees,
-      each => rules.has_given(appeal, counted, each),
-      each => rules.has_given(appeal, flipped, each),
-    )
   }
 }
