@@ -30,3 +30,18 @@ test "the circles agree with the model" (pledges: SmallPledges, gifts: SmallGift
   due = world.due()
   expect find(appeal, appeal.pledges.map(each => due.has(each.id))) == world.circles()
 }
+
+test "the circles of crowded appeals agree with the model" {
+  set_time_limit(120s)
+  var found = 0
+  for seed in 0..1000 {
+    pledges = model.crowded(seed)
+    (appeal, world) = (model.appeal_of(pledges, []), model.world_of(pledges, []))
+    due = world.due()
+    circles = find(appeal, appeal.pledges.map(each => due.has(each.id)))
+    expect circles == world.circles()
+    found += circles.size
+  }
+
+  expect found >= 300
+}

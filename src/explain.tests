@@ -1,4 +1,4 @@
-import ./model { SmallGifts, SmallPledges }
+import ./model { SmallGift, SmallGifts, SmallPledges }
 import ./rules { Gift }
 
 fn explained(appeal: Appeal) -> List<Explained> {
@@ -45,4 +45,15 @@ expect listed([1, 2, 3, 4, 5, 6, 7], n => "{n}") == "1, 2, 3, 4, 5 and 2 more"
 test "each pledge that falls due is explained once" (pledges: SmallPledges, gifts: SmallGifts) {
   expect explained(model.appeal_of(pledges, gifts)).map(each => each.pledge.id).sorted()
     == model.world_of(pledges, gifts).due()
+}
+
+test "each pledge of a crowded appeal is explained without naming itself" {
+  set_time_limit(120s)
+  for seed in 0..1000 {
+    for each in explained(model.appeal_of(model.crowded(seed), [
+      SmallGift { donor: 0, fund: 0, cents: 2 },
+    ])) {
+      expect not each.explanation.contains("'s pledge {each.pledge.id}")
+    }
+  }
 }

@@ -1,4 +1,5 @@
 // A slow model of the spec, which calls none of the program's code, and small appeals to try it on.
+import random
 import ./rules { Appeal, Condition, Gift, Pledge }
 
 // With so few donors, funds and amounts, pledges often depend on each other.
@@ -33,6 +34,26 @@ pub fn appeal_of(pledges: [SmallPledge], gifts: [SmallGift]) -> Appeal {
 
   for small in gifts { appeal.record(small.gift()) }
   appeal
+}
+
+// Generated lists are often short, so this makes full ones, in which circles are common.
+pub fn crowded(seed: Int) -> SmallPledges {
+  var rng = random.new(u64(seed))
+  List.filled_by(6, _ => {
+    wish: Wish = match rng.below(4) {
+      0 => :trustees(1 + rng.below(3))
+      1 => :gives(rng.below(4))
+      else => :reaches(rng.below(2), 1 + rng.below(8))
+    }
+
+    SmallPledge {
+      donor: rng.below(4),
+      fund: rng.below(2),
+      cents: 1 + rng.below(4),
+      wish,
+      is_agreed: rng.below(3) == 0,
+    }
+  })
 }
 
 pub data World { pledges: List<Pledge>, gifts: List<Gift> }
