@@ -19,3 +19,22 @@
 5. The same gifts unlock the same pledges, in whatever order they arrive.
 6. The smallest gift that's shown for a fund does start a cascade, and one cent less doesn't.
 7. Nobody else can make, withdraw or agree to my pledge, and only staff record gifts.
+
+## Other rules
+- Appeals are separate. A gift or a pledge in one counts for nothing in another.
+- An appeal's trustees and a fund's target can't be changed, since pledges rest on them.
+- A pledge has one condition. One that's already met makes it fall due at once.
+- A condition that asks for more trustees than the appeal has is refused.
+- A donor's other gifts and pledges do count toward their condition. Only the pledge itself doesn't.
+- Paying a due pledge isn't tracked. It has already been counted, so don't record it as a gift too.
+- A donor can agree before any circle exists, and the agreement lasts until it's taken back.
+- It does matter whether a withdrawal comes before or after a gift, since it's too late once the
+  pledge is due. The same goes for taking back an agreement.
+- An agreed pledge that only follows a circle is released in the same step, and shown as part of it.
+- Everyone who's signed in sees every pledge and its donor's name. A condition or an explanation can
+  also show that a named donor or a trustee has given. Others' gifts only show in a fund's total.
+- Staff can pledge for themselves. They also issue tokens, so they're trusted not to use a donor's.
+- An amount is 1 to 100,000,000,000 cents, in one currency. A name has up to 100 characters.
+- An appeal has up to 200 trustees and 2,000 pledges, of which one donor may have 50. Withdrawn
+  pledges don't count. There's no limit on gifts or funds.
+- A page has up to 100 items, or 20 funds' smallest gifts.
