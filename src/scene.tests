@@ -1,5 +1,5 @@
 // Steps that the server's scenes share.
-import json
+import json { Json }
 import server/scenarios { Reply, TestClient, as_user }
 
 pub const admin_token: Str = "the admin's token for tests"
@@ -29,7 +29,7 @@ pub fn add_fund(appeal: Str, name: Str, target_cents: Int = 100_000) -> Int {
   admin().post("{appeal}/funds", body).int_at("id")
 }
 
-data NewGift is json.Json { fund_id: Int, cents: Int, donor_id: Int? }
+data NewGift is Json { fund_id: Int, cents: Int, donor_id: Int? }
 
 pub fn gift_body(fund_id: Int, cents: Int, donor_id: Int? = none) -> Text {
   json.encode(NewGift { fund_id, cents, donor_id })
@@ -59,4 +59,26 @@ pub fn Donor.pledge(self, appeal: Str, fund_id: Int, cents: Int, condition: Str)
 
 pub fn Donor.agree(self, appeal: Str, pledge_id: Int) -> Reply {
   @client.put("{appeal}/pledges/{pledge_id}/agreement", "")
+}
+
+data Listed<T> { items: List<T>, next: Text? = none }
+Listed<T: Json> is Json
+
+// Follows a list's `next` to its end, and calls `between` before each page after the first.
+pub fn pages<T: Json + Owned>(
+  client: TestClient,
+  path: Str,
+  limit: Int,
+  between: fn(),
+) -> List<List<T>> {
+  first = "{path}{if path.has('?') { "&" } else { "?" }}limit={limit}"
+  var found = List<List<T>>(), address = copy first
+  loop {
+    reply = client.get(address)
+    expect reply.status() == 200 and found.size < 100
+    Listed { items, next } = take json.decode<Listed<T>>(reply.body)
+    found.push(items)
+    address = "{first}&after={next else return found}"
+    between()
+  }
 }
