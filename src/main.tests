@@ -13,6 +13,7 @@ import ./scene {
   Donor, add_appeal, add_donor, add_fund, admin, admin_token, gift_body, give, if_donor_gives,
   if_fund_reaches, if_trustees_give, pages,
 }
+import ./story { Story, Turn, busy_turns }
 
 with scenarios
 
@@ -533,6 +534,49 @@ test "the server agrees with the model, wherever the gifts come among the pledge
     expect due_ids.sorted() == world.due()
     expect admin().get("{appeal}/circles").int_at("items.size") == world.circles().size
   })
+}
+
+type Turns = List<Turn> where it.size <= 20
+
+test "after each write to two appeals, its reply and every view agree with the model" (
+  turns: Turns,
+) {
+  set_time_limit(5m)
+  with_server(() => {
+    var story = Story()
+    for turn in turns { _ = story.play(turn) }
+    for book in story.books.appeals { story.compare_saved(book) }
+  })
+}
+
+test "long, busy stories agree with the model, through many kinds of release and refusal" {
+  set_time_limit(5m)
+  var seen = Set<Text>()
+  for seed in 0..12 {
+    with_server(() => {
+      var story = Story()
+      for turn in busy_turns(seed, 40) {
+        seen.add("{story.play(turn).status}")
+        if story.books.appeals[0].world.circles().size > 0 { seen.add("a circle listed") }
+      }
+
+      for book in story.books.appeals {
+        story.compare_saved(book)
+        for due in book.due {
+          release = due.release.value
+          seen.add(
+            "{due.cause}: {if release.in_circle { "circle" } else if release.round > 1 { "set off" } else { "met" }}"
+          )
+        }
+      }
+    })
+  }
+
+  expect seen == Set.of<Text>([
+    "200", "201", "204", "400", "403", "404", "409", "a circle listed",
+    "gift: met", "gift: set off", "gift: circle", "pledge: met", "pledge: set off",
+    "agreement: circle", "agreement: set off",
+  ])
 }
 
 fn set_up_donor(name: Str) -> Customer {

@@ -56,11 +56,21 @@ pub fn crowded(seed: Int) -> SmallPledges {
   })
 }
 
-pub data World { pledges: List<Pledge>, gifts: List<Gift> }
+pub data World { trustees: List<Int>, pledges: List<Pledge> = [], gifts: List<Gift> = [] }
 
 pub fn world_of(pledges: [SmallPledge], gifts: [SmallGift]) -> World {
-  World { pledges: appeal_of(pledges, []).pledges, gifts: gifts.map(small => small.gift()) }
+  World {
+    trustees,
+    pledges: appeal_of(pledges, []).pledges,
+    gifts: gifts.map(small => small.gift()),
+  }
 }
+
+pub fn World.pledge(self, id: Int) -> Pledge {
+  @pledges.first_where(pledge => pledge.id == id) else panic("no such pledge")
+}
+
+pub fn World.with_gift(self, gift: Gift) -> World { World { ..copy self, gifts: @gifts + [gift] } }
 
 // Whether the gifts, and the pledges with these ids other than this one, meet its condition.
 fn World.others_meet(self, ids: [Int], pledge: Pledge) -> Bool {
@@ -72,7 +82,7 @@ fn World.others_meet(self, ids: [Int], pledge: Pledge) -> Bool {
   match pledge.condition {
     :fund_reaches(fund, cents) =>
       given.filter(gift => gift.fund == fund).sum(gift => Int(gift.cents)) >= cents
-    :trustees_give(count) => trustees.count(who => given.any(gift => gift.donor == who)) >= count
+    :trustees_give(count) => @trustees.count(who => given.any(gift => gift.donor == who)) >= count
     :donor_gives(who) => given.any(gift => gift.donor == who)
   }
 }
@@ -88,12 +98,12 @@ fn World.waiting_sets(self, due: [Int]) -> List<List<Int>> {
 }
 
 fn World.stands(self, due: [Int], ids: [Int]) -> Bool {
-  ids.all(id => @others_meet(due + ids, @pledges[id]))
+  ids.all(id => @others_meet(due + ids, @pledge(id)))
 }
 
 // A pledge needs nobody's agreement to fall due by itself.
 fn World.may_release(self, due: [Int], ids: [Int]) -> Bool {
-  (ids.size == 1 or ids.all(id => @pledges[id].is_agreed)) and @stands(due, ids)
+  (ids.size == 1 or ids.all(id => @pledge(id).is_agreed)) and @stands(due, ids)
 }
 
 // The ids of the pledges that fall due, in ascending order.
@@ -106,14 +116,37 @@ pub fn World.due(self) -> List<Int> {
   }
 }
 
+pub data Wave { ids: List<Int>, is_circle: Bool }
+
+// What falls due next, step by step. Circles go only when no pledge can go by itself.
+pub fn World.waves(self, due: [Int]) -> List<Wave> {
+  sets = @waiting_sets(due).filter(ids => @may_release(due, ids))
+  if sets.is_empty() { return [] }
+  is_circle = sets.all(ids => ids.size > 1)
+  ids = @pledges
+    .map(pledge => pledge.id)
+    .filter(id => if is_circle { sets.any(set => set.has(id)) } else { sets.has([id]) })
+  [Wave { ids, is_circle }] + @waves(due + ids)
+}
+
+// The smallest gift that makes more fall due. No goal is higher than the last one that's tried.
+pub fn World.smallest_gift(self, due: [Int], fund: Int, donor: Int?) -> Gift? {
+  for cents in 1..=largest_goal {
+    gift = Gift { donor, fund, cents }
+    if not @with_gift(gift).waves(due).is_empty() { return gift }
+  }
+
+  none
+}
+
 // Whether the second pledge would bring the first one's condition any closer.
 fn World.waits_on(self, due: [Int], pledge: Pledge, other: Pledge) -> Bool {
   is_new_giver = not @gifts.any(gift => gift.donor == other.donor)
-    and not due.any(id => @pledges[id].donor == other.donor)
+    and not due.any(id => @pledge(id).donor == other.donor)
 
   match pledge.condition {
     :fund_reaches(fund, _) => other.fund == fund
-    :trustees_give(_) => is_new_giver and trustees.has(other.donor)
+    :trustees_give(_) => is_new_giver and @trustees.has(other.donor)
     :donor_gives(who) => is_new_giver and other.donor == who
   }
 }
@@ -122,7 +155,7 @@ fn World.waits_on_all(self, due: [Int], id: Int, ids: [Int]) -> Bool {
   var reached: List<Int> = [id]
   for _ in ids {
     reached = ids.filter(other => {
-      reached.has(other) or reached.any(each => @waits_on(due, @pledges[each], @pledges[other]))
+      reached.has(other) or reached.any(each => @waits_on(due, @pledge(each), @pledge(other)))
     })
   }
 

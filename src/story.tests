@@ -1,0 +1,253 @@
+// Sends the same writes to the server and to the model in books.tests, and compares all that they
+// then show.
+import json { Json }
+import random
+import server/scenarios { Reply }
+import ./books { Action, Book, Books, Change, Due, Outcome, Released, Write }
+import ./model { SmallGift, SmallPledge, Who, World }
+import ./rules { Condition, Gift, Pledge }
+import ./scene {
+  Donor, add_appeal, add_donor, add_fund, admin, give, if_donor_gives, if_fund_reaches,
+  if_trustees_give, pages,
+}
+
+// ## Moves
+
+// A change picks one of the appeal's waiting pledges, latest first, and is sent by that one's
+// donor. A stray change is anyone's, to any id, which may be due, withdrawn or another appeal's.
+pub type Pick = Int where 0 <= it <= 5
+pub type AnyId = Int where 1 <= it <= 12
+
+pub type Move =
+  | give(SmallGift)
+  | enter(SmallPledge)
+  | change(Change, Pick)
+  | stray(Change, Who, AnyId)
+
+// `supposed` is the gift that's previewed afterward.
+pub data Turn { is_in_spring: Bool, move: Move, supposed: SmallGift }
+
+// Generated lists are short, and seldom agree to a whole circle, so this makes long, busy ones.
+pub fn busy_turns(seed: Int, count: Int) -> List<Turn> {
+  var rng = random.new(u64(seed))
+  var turns = List<Turn>()
+  while turns.size < count {
+    change = Change.all[rng.below(3)]
+    enter = Move.enter(model.crowded(rng.below(1_000_000))[0])
+    moves: List<Move> = match rng.below(12) {
+      0..=1 => [:give(small_gift(edit rng))]
+      2..=3 => [enter]
+      4..=7 => [enter, :change(:agree, 0)]
+      8..=9 => [:change(change, rng.below(6))]
+      10 => [:change(:agree, rng.below(6))]
+      else => Change.all.map(each => Move.stray(each, rng.below(4), 1 + rng.below(6)))
+    }
+
+    is_in_spring = rng.below(5) == 0
+    for move in moves {
+      turns.push(Turn { is_in_spring, move, supposed: small_gift(edit rng) })
+    }
+  }
+
+  turns
+}
+
+fn small_gift(edit rng: random.Rng) -> SmallGift {
+  donor: Who? = if rng.below(2) == 0 { none } else { rng.below(4) }
+  SmallGift { donor, fund: rng.below(2), cents: 1 + rng.below(4) }
+}
+
+// ## Writing
+
+pub data Story { donors: List<Donor>, books: Books }
+
+// The appeals share their donors, and have different trustees.
+pub fn Story.new() -> Story {
+  donors = ["Ann", "Bo", "Cy", "Di"].map(name => add_donor(name))
+  appeals = [donors[..3], donors[2..]].map(board => {
+    trustees = board.map(donor => donor.id)
+    path = add_appeal(trustees)
+    Book {
+      path,
+      funds: ["Library", "Roof"].map(name => add_fund(path, name)),
+      world: World { trustees },
+    }
+  })
+
+  Story { donors, books: Books { appeals } }
+}
+
+fn Story.donor(self, id: Int) -> read Donor {
+  @donors.first_where(donor => donor.id == id) else panic("no such donor")
+}
+
+fn Story.gift(self, book: Book, small: SmallGift) -> Gift {
+  Gift {
+    donor: small.donor.map(who => @donors[who].id),
+    fund: book.funds[small.fund],
+    cents: small.cents,
+  }
+}
+
+// The model tries every set of the waiting pledges.
+const most_waiting = 6
+
+pub fn Story.write_for(self, turn: Turn) -> Write {
+  appeal = Int(turn.is_in_spring)
+  book = @books.appeals[appeal]
+  waiting = book.world.pledges.filter(pledge => not book.due_ids().has(pledge.id))
+  action: Action = match turn.move {
+    :give(small) => :give(@gift(book, small))
+    :enter(_) if waiting.size >= most_waiting => :give(@gift(book, turn.supposed))
+    :enter(small) => {
+      condition: Condition = match small.wish {
+        :reaches(fund, goal) => {
+          // A goal is set above what's been raised, or a long story would soon meet them all.
+          id = book.funds[fund]
+          :fund_reaches(id, book.gift_cents(id) + book.due_cents(id) + goal)
+        }
+        :trustees(count) => :trustees_give(count)
+        :gives(who) => :donor_gives(@donors[who].id)
+      }
+
+      (donor, fund) = (@donors[small.donor].id, book.funds[small.fund])
+      :enter(Pledge { id: 0, donor, fund, cents: small.cents, condition })
+    }
+    :change(change, _) if waiting.is_empty() => :change(change, @donors[0].id, 1)
+    :change(change, pick) => {
+      pledge = waiting.reversed()[pick % waiting.size]
+      :change(change, pledge.donor, pledge.id)
+    }
+    :stray(change, who, id) => :change(change, @donors[who].id, id)
+  }
+
+  Write { appeal, action }
+}
+
+fn terms(condition: Condition) -> Text {
+  match condition {
+    :fund_reaches(fund, cents) => if_fund_reaches(fund, cents)
+    :trustees_give(count) => if_trustees_give(count)
+    :donor_gives(donor) => if_donor_gives(donor)
+  }
+}
+
+fn released_in(reply: Reply) -> List<Released> {
+  json.decode<List<Released>>(reply.json_at("released"))
+}
+
+pub fn Story.send(self, write: Write) -> Outcome {
+  path = @books.appeals[write.appeal].path
+  reply = match write.action {
+    :give(gift) => give(path, gift.fund, gift.cents, gift.donor)
+    :enter(new) => @donor(new.donor).pledge(path, new.fund, new.cents, terms(new.condition))
+    :change(:agree, caller, id) => @donor(caller).agree(path, id)
+    :change(:withdraw, caller, id) => @donor(caller).client.delete("{path}/pledges/{id}")
+    :change(:take_back, caller, id) => @donor(caller).client.delete("{path}/pledges/{id}/agreement")
+  }
+
+  status = reply.status()
+  Outcome { status, released: if status is 200 | 201 { released_in(reply) } else { [] } }
+}
+
+pub fn Story.play(edit self, turn: Turn) -> Outcome {
+  write = @write_for(turn)
+  outcome = @send(write)
+  expect outcome == @books.apply(write)
+
+  book = @books.appeals[write.appeal]
+  @compare_saved(book)
+  compare_outlook(book, @gift(book, turn.supposed))
+  outcome
+}
+
+// ## Comparing
+
+fn listed<T: Json + Owned + Copy>(book: Book, list: Str) -> List<T> {
+  pages<T>(admin(), "{book.path}/{list}", 20, () => {}).flat_map(page => copy page)
+}
+
+data ShownPledge is Json {
+  id: Int,
+  donor_id: Int,
+  fund_id: Int,
+  cents: Int,
+  condition: json.RawJson,
+  is_agreed: Bool,
+  status: Text,
+}
+
+data ShownFund is Json { id: Int, gift_cents: Int, due_cents: Int }
+data ShownGift is Json { donor_id: Int?, fund_id: Int, cents: Int }
+
+pub fn Story.compare_saved(self, book: Book) {
+  (world, due_ids) = (book.world, book.due_ids())
+  expect listed<Due>(book, "due") == book.due
+
+  // However it came about, what's due is what the gifts and pledges that now stand would unlock.
+  expect due_ids.sorted() == world.due()
+
+  pledges = listed<ShownPledge>(book, "pledges")
+  expect pledges.map(shown => shown.id) == world.pledges.map(pledge => pledge.id)
+  for shown in pledges {
+    pledge = world.pledge(shown.id)
+    expect (shown.donor_id, shown.fund_id, shown.cents)
+      == (pledge.donor, pledge.fund, Int(pledge.cents))
+    expect shown.condition.text() == terms(pledge.condition) and shown.is_agreed == pledge.is_agreed
+    expect shown.status == if due_ids.has(shown.id) { "due" } else { "waiting" }
+  }
+
+  expect listed<ShownGift>(book, "gifts") == world.gifts.map(gift => ShownGift {
+    donor_id: gift.donor,
+    fund_id: gift.fund,
+    cents: gift.cents,
+  })
+
+  expect listed<ShownFund>(book, "funds") == book.funds.map(id => ShownFund {
+    id,
+    gift_cents: book.gift_cents(id),
+    due_cents: book.due_cents(id),
+  })
+}
+
+data ShownCircle is Json { pledge_ids: List<Int>, cents: Int, donor_ids_yet_to_agree: List<Int> }
+
+data ShownSmallest is Json {
+  fund_id: Int,
+  cents: Int?,
+  released_cents: Int,
+  released_pledge_ids: List<Int>,
+}
+
+fn compare_outlook(book: Book, supposed: Gift) {
+  world = book.world
+  expect listed<ShownCircle>(book, "circles") == world.circles().map(ids => {
+    pledges = ids.map(id => world.pledge(id))
+    var undecided =
+      pledges.filter(pledge => not pledge.is_agreed).map(pledge => pledge.donor).sorted()
+    undecided.dedup()
+    ShownCircle {
+      pledge_ids: ids,
+      cents: pledges.sum(pledge => Int(pledge.cents)),
+      donor_ids_yet_to_agree: undecided,
+    }
+  })
+
+  giver = if supposed.donor is some(id) { "donor_id={id}" } else { "donor_id=" }
+  preview =
+    admin().get("{book.path}/preview?fund_id={supposed.fund}&cents={supposed.cents}&{giver}")
+  released = book.releases(world.with_gift(supposed))
+  expect released_in(preview) == released
+  expect preview.int_at("released_cents") == released.sum(each => each.cents)
+
+  expect listed<ShownSmallest>(book, "smallest-gifts?{giver}") == book.funds.map(fund_id => {
+    gift = world.smallest_gift(book.due_ids(), fund_id, supposed.donor)
+    unlocked = if gift is some(enough) { book.releases(world.with_gift(enough)) } else { [] }
+    ShownSmallest {
+      fund_id,
+      cents: gift.map(enough => Int(enough.cents)),
+      released_cents: unlocked.sum(each => each.cents),
+      released_pledge_ids: unlocked.map(each => each.pledge_id),
+    }
+  })
+}
