@@ -82,8 +82,7 @@ fn Book.change(edit self, change: Change, caller: Int, id: Int) -> Outcome {
   Outcome { status: 204 }
 }
 
-// `pledgers` has the donor of each pledge that was ever entered, in any appeal.
-pub data Books { appeals: List<Book>, gift_count: Int = 0, pledgers: List<Int> = [] }
+pub data Books { appeals: List<Book>, gift_count: Int = 0, pledge_count: Int = 0 }
 
 pub fn Books.apply(edit self, write: Write) -> Outcome {
   edit book = @appeals[write.appeal]
@@ -98,10 +97,26 @@ pub fn Books.apply(edit self, write: Write) -> Outcome {
         return Outcome { status: 400 }
       }
 
-      @pledgers.push(pledge.donor)
-      book.world.pledges.push(Pledge { ..pledge, id: @pledgers.size })
-      book.settle(201, "pledge", @pledgers.size)
+      @pledge_count += 1
+      book.world.pledges.push(Pledge { ..pledge, id: @pledge_count })
+      book.settle(201, "pledge", @pledge_count)
     }
     :change(change, caller, id) => book.change(change, caller, id)
   }
+}
+
+// The books after each order of the writes in which they would have these outcomes.
+pub fn Books.after_any_order(self, writes: [Write], outcomes: [Outcome]) -> List<Books> {
+  if writes.is_empty() { return [copy self] }
+  var found = List<Books>()
+  for at, first in writes {
+    var books = copy self
+    if books.apply(first) != outcomes[at] { continue }
+    found += books.after_any_order(
+      writes[..at] + writes[at + 1..],
+      outcomes[..at] + outcomes[at + 1..],
+    )
+  }
+
+  found
 }

@@ -13,7 +13,7 @@ import ./scene {
   Donor, add_appeal, add_donor, add_fund, admin, admin_token, gift_body, give, if_donor_gives,
   if_fund_reaches, if_trustees_give, pages,
 }
-import ./story { Story, Turn, busy_turns }
+import ./story { Story, Turn, busy_turns, compare_saved }
 
 with scenarios
 
@@ -545,7 +545,7 @@ test "after each write to two appeals, its reply and every view agree with the m
   with_server(() => {
     var story = Story()
     for turn in turns { _ = story.play(turn) }
-    for book in story.books.appeals { story.compare_saved(book) }
+    for book in story.books.appeals { compare_saved(book) }
   })
 }
 
@@ -561,7 +561,7 @@ test "long, busy stories agree with the model, through many kinds of release and
       }
 
       for book in story.books.appeals {
-        story.compare_saved(book)
+        compare_saved(book)
         for due in book.due {
           release = due.release.value
           seen.add(
@@ -577,6 +577,14 @@ test "long, busy stories agree with the model, through many kinds of release and
     "gift: met", "gift: set off", "gift: circle", "pledge: met", "pledge: set off",
     "agreement: circle", "agreement: set off",
   ])
+}
+
+test "writes that arrive three at a time act as if they had taken turns" (seed: u16) {
+  set_time_limit(5m)
+  with_server(() => {
+    var story = Story()
+    for turns in busy_turns(seed, 24).chunks(3) { story.race(turns) }
+  })
 }
 
 fn set_up_donor(name: Str) -> Customer {

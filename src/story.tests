@@ -2,6 +2,7 @@
 // then show.
 import json { Json }
 import random
+import tasks
 import server/scenarios { Reply }
 import ./books { Action, Book, Books, Change, Due, Outcome, Released, Write }
 import ./model { SmallGift, SmallPledge, Who, World }
@@ -156,9 +157,20 @@ pub fn Story.play(edit self, turn: Turn) -> Outcome {
   expect outcome == @books.apply(write)
 
   book = @books.appeals[write.appeal]
-  @compare_saved(book)
+  compare_saved(book)
   compare_outlook(book, @gift(book, turn.supposed))
   outcome
+}
+
+// Sends the writes all at once. Their replies, and what's left saved, have to be those of some
+// order.
+pub fn Story.race(edit self, turns: [Turn]) {
+  writes = turns.map(turn => @write_for(turn))
+  outcomes = tasks.map_index(writes.size, at => @send(writes[at]))
+  saved = @books.appeals.map(book => saved_of(book))
+  @books = @books.after_any_order(writes, outcomes)
+      .first_where(books => books.appeals.map(book => expected_of(book)) == saved)
+    else panic("no order of {writes} explains {outcomes}")
 }
 
 // ## Comparing
@@ -180,34 +192,52 @@ data ShownPledge is Json {
 data ShownFund is Json { id: Int, gift_cents: Int, due_cents: Int }
 data ShownGift is Json { donor_id: Int?, fund_id: Int, cents: Int }
 
-pub fn Story.compare_saved(self, book: Book) {
-  (world, due_ids) = (book.world, book.due_ids())
-  expect listed<Due>(book, "due") == book.due
+data Saved {
+  due: List<Due>,
+  pledges: List<ShownPledge>,
+  gifts: List<ShownGift>,
+  funds: List<ShownFund>,
+}
+
+fn saved_of(book: Book) -> Saved {
+  Saved {
+    due: listed<Due>(book, "due"),
+    pledges: listed<ShownPledge>(book, "pledges"),
+    gifts: listed<ShownGift>(book, "gifts"),
+    funds: listed<ShownFund>(book, "funds"),
+  }
+}
+
+fn expected_of(book: Book) -> Saved {
+  Saved {
+    due: book.due,
+    pledges: book.world.pledges.map(pledge => ShownPledge {
+      id: pledge.id,
+      donor_id: pledge.donor,
+      fund_id: pledge.fund,
+      cents: pledge.cents,
+      condition: json.decode<json.RawJson>(terms(pledge.condition)),
+      is_agreed: pledge.is_agreed,
+      status: if book.due_ids().has(pledge.id) { "due" } else { "waiting" },
+    }),
+    gifts: book.world.gifts.map(gift => ShownGift {
+      donor_id: gift.donor,
+      fund_id: gift.fund,
+      cents: gift.cents,
+    }),
+    funds: book.funds.map(id => ShownFund {
+      id,
+      gift_cents: book.gift_cents(id),
+      due_cents: book.due_cents(id),
+    }),
+  }
+}
+
+pub fn compare_saved(book: Book) {
+  expect saved_of(book) == expected_of(book)
 
   // However it came about, what's due is what the gifts and pledges that now stand would unlock.
-  expect due_ids.sorted() == world.due()
-
-  pledges = listed<ShownPledge>(book, "pledges")
-  expect pledges.map(shown => shown.id) == world.pledges.map(pledge => pledge.id)
-  for shown in pledges {
-    pledge = world.pledge(shown.id)
-    expect (shown.donor_id, shown.fund_id, shown.cents)
-      == (pledge.donor, pledge.fund, Int(pledge.cents))
-    expect shown.condition.text() == terms(pledge.condition) and shown.is_agreed == pledge.is_agreed
-    expect shown.status == if due_ids.has(shown.id) { "due" } else { "waiting" }
-  }
-
-  expect listed<ShownGift>(book, "gifts") == world.gifts.map(gift => ShownGift {
-    donor_id: gift.donor,
-    fund_id: gift.fund,
-    cents: gift.cents,
-  })
-
-  expect listed<ShownFund>(book, "funds") == book.funds.map(id => ShownFund {
-    id,
-    gift_cents: book.gift_cents(id),
-    due_cents: book.due_cents(id),
-  })
+  expect book.due_ids().sorted() == book.world.due()
 }
 
 data ShownCircle is Json { pledge_ids: List<Int>, cents: Int, donor_ids_yet_to_agree: List<Int> }
