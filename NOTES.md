@@ -9,6 +9,9 @@
   that a pledge can stop being due. So gifts are final.
 - **Does "the first does" name a donor or a pledge?** A donor. Any gift or due pledge of theirs in
   the appeal meets the condition, whatever its fund and size.
+- **Do donors need a gift's id?** Gifts are numbered in turn, so their ids would count other people's
+  gifts. So only staff see them. For a donor, a gift's `id` is null, and so is the `cause_id` of
+  what a gift set off. If donors need a receipt number, it should be a random one.
 - **Does an appeal end?** The spec gives no deadline, so pledges wait for as long as it takes.
 
 ## What must always hold

@@ -133,10 +133,38 @@ pub fn gifts_to_tally(appeal: Int) -> sql.Rows<Gifts> {
   Gifts.rows().where("appeal_id = {appeal}").read_only()
 }
 
+// Gifts are numbered in turn, so the gap between two ids counts the gifts that others have made.
+pub fn sees_gift_ids(user: MaybeStaff<Text>) -> Bool { user.staff is not none }
+
+// A page's `next` shows its sort key, so these are paged by `place`, which for a donor counts
+// nobody else's gifts.
+pub data VisibleGift is Row {
+  place: Int = 0,
+  id: Int?,
+  fund_id: Int,
+  cents: Int,
+  donor_id: Int?,
+  recorded_at: Moment,
+}
+
+pub VisibleGift is Json {
+  writes_null = true
+  skip place
+}
+
 // Staff see everyone's gifts, and a donor only their own.
-pub fn visible_gifts(user: MaybeStaff<Text>, appeal: Int) -> sql.Rows<Gifts> {
-  if user.staff is not none { return gifts_to_tally(appeal) }
-  gifts_to_tally(appeal).where("donor_id = {account_id(user.caller)}")
+pub fn visible_gifts(user: MaybeStaff<Text>, appeal: Int) -> sql.Rows<VisibleGift> {
+  if user.staff is not none {
+    return """
+      select id as place, id, fund_id, cents, donor_id, recorded_at from {gifts_to_tally(appeal)}
+      """
+  }
+
+  """
+    select row_number() over (order by id) as place, null::bigint as id,
+      fund_id, cents, donor_id, recorded_at
+    from {gifts_to_tally(appeal)} where donor_id = {account_id(user.caller)}
+    """
 }
 
 pub fn gifts_for_staff(_: Staff<Text>, locked: Locked) -> sql.Writable<Gifts, sql.Everyone> {

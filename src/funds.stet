@@ -7,7 +7,7 @@ import server/http { Created, MaybeStaff, SignedIn, Staff }
 import server/row
 import server/row_ids { Id }
 import server/verbs { Verbs }
-import ./access { Funds }
+import ./access { Funds, VisibleGift }
 import ./accounts
 import ./inputs { Name, Paging }
 import ./ledger { Release }
@@ -78,7 +78,12 @@ fn record_gift(staff: Staff<Text>, edit tx: Tx, appeal: Int, new: NewGift) -> Cr
   Created(Recorded { gift, released: ledger.settle(edit tx, locked, :gift, gift.id) })
 }
 
-fn list_gifts(user: MaybeStaff<Text>, edit tx: Tx, appeal: Int, paging: Paging) -> Page<GiftView> {
+fn list_gifts(
+  user: MaybeStaff<Text>,
+  edit tx: Tx,
+  appeal: Int,
+  paging: Paging,
+) -> Page<VisibleGift> {
   access.require_appeal(edit tx, appeal)
-  tx.page<GiftView>(access.visible_gifts(user, appeal), "id", paging.page())
+  tx.page<VisibleGift>(access.visible_gifts(user, appeal), "place", paging.page())
 }

@@ -8,6 +8,7 @@ import server/access_test { Customer }
 import server/db { Db, Schema }
 import server/scenarios { Reply, TestClient, anonymous, as_user }
 import server/test_db
+import server/two_worlds
 import ./model { SmallGifts, SmallPledges }
 import ./scene {
   Donor, add_appeal, add_donor, add_fund, admin, admin_token, gift_body, give, if_donor_gives,
@@ -86,6 +87,8 @@ test "staff record gifts, and a donor sees the totals and their own" {
     expect admin().get("{appeal}/gifts").int_at("items.size") == 2
     expect ann.client.get("{appeal}/gifts").int_at("items.size") == 1
     expect bo.client.get("{appeal}/gifts").int_at("items.size") == 0
+    expect admin().get("{appeal}/gifts").int_at("items.1.id") == 2
+    expect ann.client.get("{appeal}/gifts").json_at("items.0.id") == "null"
   })
 }
 
@@ -192,7 +195,8 @@ test "one gift sets off the spec's three pledges, and each is explained" {
 
     due = cy.client.get("{appeal}/due")
     expect due.int_at("items.size") == 3 and due.int_at("items.2.round") == 2
-    expect due.text_at("items.2.cause") == "gift" and due.int_at("items.2.cause_id") == 3
+    expect due.text_at("items.2.cause") == "gift" and due.json_at("items.2.cause_id") == "null"
+    expect admin().get("{appeal}/due").int_at("items.2.cause_id") == 3
     funds = cy.client.get("{appeal}/funds")
     expect funds.int_at("items.0.due_cents") == 3 and funds.int_at("items.1.due_cents") == 120
   })
@@ -290,6 +294,7 @@ test "a circle is listed until its last donor agrees, and is then released" {
     expect last.json_at("released.1.in_circle") == "true"
     expect last.json_at("released.2.in_circle") == "false"
     expect cy.client.get("{appeal}/circles").int_at("items.size") == 0
+    expect cy.client.get("{appeal}/due").int_at("items.0.cause_id") == 2
     expect released_ids(bo.agree(appeal, 2)).is_empty()
     expect bo.client.delete("{appeal}/pledges/2/agreement").text_at("code") == "already_due"
   })
@@ -471,6 +476,69 @@ test "a page has up to 100 items, or 20 smallest gifts, and an altered cursor is
       }
     }
   })
+}
+
+// ## Others' gifts
+
+// Bo and Cy have pledges of each kind, and wait on Di and on Ed, who's a trustee. Nothing names
+// Ann. After her secret, Bo gives enough to release one pledge, so that he's shown later ids too.
+fn keep_from_others(
+  first: fn(Str, Int) -> Reply,
+  second: fn(Str, Int) -> Reply,
+  except: [Str] = [],
+) {
+  two_worlds.run(with_server, worlds => {
+    [ann, bo, cy, di, ed] =
+      ["Ann", "Bo", "Cy", "Di", "Ed"].map(name => add_donor(name)) else panic("five")
+    appeal = add_appeal([ed.id])
+    (library, roof) = (add_fund(appeal, "Library"), add_fund(appeal, "Roof"))
+    _ = bo.pledge(appeal, roof, 5, if_fund_reaches(library, 510))
+    _ = bo.pledge(appeal, library, 5, if_donor_gives(di.id))
+    _ = cy.pledge(appeal, library, 5, if_trustees_give(1))
+    for donor in [bo, cy] {
+      _ = donor.pledge(appeal, library, 500, if_fund_reaches(library, 1000))
+    }
+
+    _ = worlds.secretly_either(
+      owner: ann.client,
+      outsiders: [bo.client],
+      () => first(appeal, ann.id),
+      () => second(appeal, ann.id),
+    )
+
+    for cents in [4, 3, 3] { _ = give(appeal, library, cents, bo.id) }
+    expect bo.client.get("{appeal}/due").int_at("items.size") == 1
+    worlds.also_get([
+      "{appeal}/gifts?limit=1",
+      "{appeal}/gifts?donor_id={ann.id}",
+      "{appeal}/preview?fund_id={library}&cents=500",
+      "{appeal}/preview?fund_id={library}&cents=500&donor_id={ann.id}",
+      "{appeal}/smallest-gifts?donor_id={ann.id}",
+      "{appeal}/smallest-gifts?donor_id={bo.id}",
+    ])
+  }, except)
+}
+
+// A pledge that waits on Ann is meant to show whether she has given. The next test tries that
+// route.
+test "other donors can't tell who gave a gift" {
+  set_time_limit(5m)
+  keep_from_others(
+    (appeal, ann) => give(appeal, 1, 500, ann),
+    (appeal, _) => give(appeal, 1, 500),
+    except: ["POST /appeals/:appeal/pledges"],
+  )
+}
+
+test "other donors can't tell how much of a total a donor gave, or how many gifts are in it" {
+  set_time_limit(5m)
+  keep_from_others(
+    (appeal, ann) => {
+      _ = give(appeal, 1, 200, ann)
+      give(appeal, 1, 300)
+    },
+    (appeal, ann) => give(appeal, 1, 500, ann),
+  )
 }
 
 // ## The whole server

@@ -5,7 +5,7 @@ import format
 import json { Json }
 import sql { Row }
 import server/db { Page, Tx }
-import server/http { Created, SignedIn }
+import server/http { Created, MaybeStaff, SignedIn }
 import server/row
 import server/row_ids { Id }
 import server/verbs { Verbs }
@@ -109,18 +109,25 @@ fn list_pledges(
   Page { items: page.items.map(pledge => pledge.view()), next: page.next }
 }
 
-data Due is Json, Row {
+data Due is Row {
   id: Int,
   release: format.Flat<Release>,
   cause: Cause,
-  cause_id: Int,
+  cause_id: Int?,
   due_at: Moment,
 }
 
+Due is Json { writes_null = true }
+
 // In the order that they fell due.
-fn list_due(_: SignedIn<Text>, edit tx: Tx, appeal: Int, paging: Paging) -> Page<Due> {
+fn list_due(user: MaybeStaff<Text>, edit tx: Tx, appeal: Int, paging: Paging) -> Page<Due> {
   access.require_appeal(edit tx, appeal)
-  tx.page<Due>(access.due(appeal), "id", paging.page())
+  var page = tx.page<Due>(access.due(appeal), "id", paging.page())
+  for edit due in page.items {
+    if due.cause is :gift and not access.sees_gift_ids(user) { due.cause_id = none }
+  }
+
+  page
 }
 
 // ## Changing pledges
