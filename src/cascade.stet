@@ -31,6 +31,12 @@ pub spec fn due_after(due: [Bool], rounds: [Round]) -> [Bool] {
   with_all(due_after(due, rounds[..rounds.size - 1]), last.pledges)
 }
 
+// All the pledges of these rounds, in the order that they fall due.
+pub spec fn positions(rounds: [Round]) -> [Int] {
+  last = rounds.last() else return []
+  positions(rounds[..rounds.size - 1]) + last.pledges
+}
+
 // Whether each round may fall due after those before it.
 pub spec fn is_cascade(appeal: Appeal, due: [Bool], rounds: [Round]) -> Bool {
   last = rounds.last() else return true
@@ -38,9 +44,26 @@ pub spec fn is_cascade(appeal: Appeal, due: [Bool], rounds: [Round]) -> Bool {
   is_cascade(appeal, due, earlier) and may_fall_due(appeal, due_after(due, earlier), last)
 }
 
+// Whether the round takes every pledge whose condition is met, and is a circle only if there's
+// none.
+pub spec fn leaves_none_met(appeal: Appeal, due: [Bool], round: Round) -> Bool {
+  every at, pledge in appeal.pledges {
+    if is_waiting(appeal, due, at) and is_met(appeal, due, pledge.condition) {
+      round.pledges.has(at) and not round.is_circle
+    }
+  }
+}
+
+// Whether each pledge falls due in the first round that it can by itself, or else with a circle.
+pub spec fn is_prompt(appeal: Appeal, due: [Bool], rounds: [Round]) -> Bool {
+  last = rounds.last() else return true
+  earlier = rounds[..rounds.size - 1]
+  is_prompt(appeal, due, earlier) and leaves_none_met(appeal, due_after(due, earlier), last)
+}
+
 // Returns what falls due, beyond the pledges that are `due` already.
 pub fn follow(appeal: Appeal, due: [Bool]) -> List<Round> {
-  claim is_cascade(appeal, due, result)
+  claim is_cascade(appeal, due, result) and is_prompt(appeal, due, result)
   claim is_settled(appeal, due_after(due, result))
 
   // No donor ends up owing while all that others owe or have given falls short of their condition.
@@ -77,7 +100,10 @@ pub fn is_over(appeal: Appeal, due: [Bool]) -> Bool {
 // A pledge whose condition is met outright goes first, so a circle is only called on when needed.
 fn next_round(appeal: Appeal, due: Tally) -> Round? {
   proved require due.is_of(appeal)
-  claim if result is some(round) { may_fall_due(appeal, due.counted, round) }
+  claim if result is some(round) {
+    may_fall_due(appeal, due.counted, round) and leaves_none_met(appeal, due.counted, round)
+  }
+
   claim (result is none) == is_settled(appeal, due.counted)
 
   var ready = List<Int>(), agreed = List<Int>()

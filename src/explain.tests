@@ -1,5 +1,8 @@
+import ./cascade
 import ./model { SmallGift, SmallGifts, SmallPledges }
-import ./rules { Gift }
+import ./rules { Appeal, Condition, Gift, Pledge }
+
+data Explained { pledge: Pledge, explanation: Text }
 
 fn explained(appeal: Appeal) -> List<Explained> {
   names = Names {
@@ -8,7 +11,8 @@ fn explained(appeal: Appeal) -> List<Explained> {
   }
 
   due = appeal.pledges.map(_ => false)
-  each_pledge(appeal, due, cascade.follow(appeal, due), names)
+  grounds.of_cascade(appeal, due, cascade.follow(appeal, due))
+    .map(each => Explained { pledge: each.pledge, explanation: in_words(each, names) })
 }
 
 fn pledge(donor: Int, condition: Condition, is_agreed: Bool = false) -> Pledge {
@@ -39,8 +43,8 @@ test "a circle's explanation leaves the pledge itself out" {
     == "Ann's pledge of 500.00 to Roof falls due because it waited for Roof to reach 900.00, and without it that fund has 1,000.00. That counts Bo's pledge 11 and Cy's pledge 12 in its circle, whose donors have all agreed."
 }
 
-expect listed([1, 2, 3, 4, 5], n => "{n}") == "1, 2, 3, 4 and 5"
-expect listed([1, 2, 3, 4, 5, 6, 7], n => "{n}") == "1, 2, 3, 4, 5 and 2 more"
+expect listed(Few.of<Int>([1, 2, 3, 4, 5]), n => "{n}") == "1, 2, 3, 4 and 5"
+expect listed(Few.of<Int>([1, 2, 3, 4, 5, 6, 7]), n => "{n}") == "1, 2, 3, 4, 5 and 2 more"
 
 test "each pledge that falls due is explained once" (pledges: SmallPledges, gifts: SmallGifts) {
   expect explained(model.appeal_of(pledges, gifts)).map(each => each.pledge.id).sorted()

@@ -4,9 +4,10 @@ import sql { Row }
 import server/db { Tx }
 import server/row_ids { Id }
 import ./access { Locked, Person, Pledges }
-import ./cascade
+import ./cascade { Round }
 import ./conditions { Columns }
-import ./explain { Explained, Names }
+import ./explain { Names }
+import ./grounds
 import ./rules { Appeal, Cents, Pledge }
 
 // ## Reading
@@ -99,16 +100,18 @@ pub data Release is Json, Row {
   explanation: Text,
 }
 
-pub fn release_of(explained: Explained) -> Release {
-  Release {
-    pledge_id: Id<Pledges>(explained.pledge.id),
-    donor_id: explained.pledge.donor,
-    fund_id: explained.pledge.fund,
-    cents: explained.pledge.cents,
-    round: explained.round,
-    in_circle: explained.in_circle,
-    explanation: explained.explanation,
-  }
+pub fn releases_of(appeal: Appeal, due: [Bool], rounds: [Round], names: Names) -> List<Release> {
+  proved require cascade.is_cascade(appeal, due, rounds) and cascade.is_prompt(appeal, due, rounds)
+
+  grounds.of_cascade(appeal, due, rounds).map(each => Release {
+    pledge_id: Id<Pledges>(each.pledge.id),
+    donor_id: each.pledge.donor,
+    fund_id: each.pledge.fund,
+    cents: each.pledge.cents,
+    round: each.round,
+    in_circle: each.in_circle,
+    explanation: explain.in_words(each, names),
+  })
 }
 
 data DueRow is Row { appeal_id: Int, cause: Cause, cause_id: Int, release: Release }
@@ -121,7 +124,7 @@ pub fn settle(edit tx: Tx, locked: Locked, cause: Cause, cause_id: Int) -> List<
   if rounds.is_empty() { return [] }
 
   names = load_names(edit tx, locked.appeal)
-  releases = explain.each_pledge(appeal, due, rounds, names).map(each => release_of(each))
+  releases = releases_of(appeal, due, rounds, names)
   _ = tx.insert_all(
     access.due_to_add(locked),
     releases.map(release => DueRow { appeal_id: locked.appeal, cause, cause_id, release }),

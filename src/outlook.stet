@@ -9,7 +9,6 @@ import ./access
 import ./accounts
 import ./cascade
 import ./circles
-import ./explain
 import ./funds { Fund }
 import ./ledger { Loaded, Release }
 import ./rules { Cents, Gift, Pledge }
@@ -73,7 +72,7 @@ fn preview_gift(
   released = request.compute(() => {
     after = loaded.appeal.with_gift(gift)
     rounds = cascade.follow(after, loaded.due)
-    explain.each_pledge(after, loaded.due, rounds, names).map(each => ledger.release_of(each))
+    ledger.releases_of(after, loaded.due, rounds, names)
   })
 
   Preview { released_cents: released.sum(release => release.cents), released }

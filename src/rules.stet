@@ -123,6 +123,28 @@ pub spec fn others_meet(appeal: Appeal, counted: [Bool], at: Int) -> Bool {
     and is_met(appeal, counted.with_item_at(at, false), appeal.pledges[at].condition)
 }
 
+// Whether another pledge would bring a condition any closer than the `counted` ones do.
+pub spec fn brings_closer(
+  appeal: Appeal,
+  counted: [Bool],
+  other: Int,
+  condition: Condition,
+) -> Bool {
+  pledge = appeal.pledges.get(other) else return false
+  is_new_giver = not has_given(appeal, counted, pledge.donor)
+  match condition {
+    :fund_reaches(fund, _) => pledge.fund == fund
+    :trustees_give(_) => is_new_giver and appeal.trustees.has(pledge.donor)
+    :donor_gives(donor) => is_new_giver and pledge.donor == donor
+  }
+}
+
+pub spec fn waits_on(appeal: Appeal, due: [Bool], at: Int, other: Int) -> Bool {
+  0 <= at < appeal.pledges.size
+    and other != at
+    and brings_closer(appeal, due, other, appeal.pledges[at].condition)
+}
+
 // A group of waiting pledges stands if each one's condition is met by what's been given and by the
 // others in the group.
 pub spec fn stands(appeal: Appeal, due: [Bool], group: [Int]) -> Bool {

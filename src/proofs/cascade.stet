@@ -25,3 +25,17 @@ proof fn nobody_is_wronged(appeal: Appeal, due: [Bool], rounds: [Round]) {
     }
   }
 }
+
+// What a cascade says of any one of its rounds.
+pub proof fn holds_at(appeal: Appeal, due: [Bool], rounds: [Round], index: Int) {
+  spec before = due_after(due, rounds[..index])
+
+  require is_cascade(appeal, due, rounds), is_prompt(appeal, due, rounds), 0 <= index < rounds.size
+
+  claim may_fall_due(appeal, before, rounds[index])
+    and leaves_none_met(appeal, before, rounds[index])
+  claim due_after(due, rounds[..index + 1]) == with_all(before, rounds[index].pledges)
+  claim positions(rounds[..index + 1]) == positions(rounds[..index]) + rounds[index].pledges
+
+  if index < rounds.size - 1 { holds_at(appeal, due, rounds[..rounds.size - 1], index) }
+}

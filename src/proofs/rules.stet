@@ -38,3 +38,11 @@ pub proof fn was_settled(earlier: Appeal, later: Appeal, due: [Bool]) {
     }
   }
 }
+
+// A condition can only come to be met through a pledge that brings it closer.
+pub proof fn something_helped(appeal: Appeal, few: [Bool], many: [Bool], condition: Condition) {
+  require is_subset(few, many), not is_met(appeal, few, condition), is_met(appeal, many, condition)
+  claim any other in 0..many.size {
+    many[other] and not few[other] and brings_closer(appeal, few, other, condition)
+  }
+}
