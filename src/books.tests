@@ -4,6 +4,7 @@ import format { Flat }
 import json { Json }
 import ./model { World }
 import ./rules { Gift, Pledge }
+import ./wording
 
 pub type Change = withdraw | agree | take_back
 
@@ -20,6 +21,7 @@ pub data Released is Json {
   cents: Int,
   round: Int,
   in_circle: Bool,
+  explanation: Text,
 }
 
 pub data Outcome { status: Int, released: List<Released> = [] }
@@ -40,7 +42,8 @@ pub fn Book.due_cents(self, fund: Int) -> Int {
 // What would fall due in `world`, beyond what has already.
 pub fn Book.releases(self, world: World) -> List<Released> {
   var released = List<Released>()
-  for index, wave in world.waves(@due_ids()) {
+  waves = world.waves(@due_ids())
+  for index, wave in waves {
     for id in wave.ids {
       pledge = world.pledge(id)
       released.push(Released {
@@ -50,6 +53,7 @@ pub fn Book.releases(self, world: World) -> List<Released> {
         cents: pledge.cents,
         round: index + 1,
         in_circle: wave.is_circle,
+        explanation: wording.explanation(world, @due_ids(), waves[..=index], pledge),
       })
     }
   }

@@ -72,13 +72,15 @@ pub fn World.pledge(self, id: Int) -> Pledge {
 
 pub fn World.with_gift(self, gift: Gift) -> World { World { ..copy self, gifts: @gifts + [gift] } }
 
-// Whether the gifts, and the pledges with these ids other than this one, meet its condition.
-fn World.others_meet(self, ids: [Int], pledge: Pledge) -> Bool {
-  given = @gifts
-    + @pledges
-      .filter(other => ids.has(other.id) and other.id != pledge.id)
-      .map(other => Gift { donor: other.donor, fund: other.fund, cents: other.cents })
+// The gifts, and the pledges with these ids other than this one.
+pub fn World.given_by_others(self, ids: [Int], pledge: Pledge) -> List<Gift> {
+  @gifts + @pledges
+    .filter(other => ids.has(other.id) and other.id != pledge.id)
+    .map(other => Gift { donor: other.donor, fund: other.fund, cents: other.cents })
+}
 
+fn World.others_meet(self, ids: [Int], pledge: Pledge) -> Bool {
+  given = @given_by_others(ids, pledge)
   match pledge.condition {
     :fund_reaches(fund, cents) =>
       given.filter(gift => gift.fund == fund).sum(gift => Int(gift.cents)) >= cents
@@ -140,7 +142,7 @@ pub fn World.smallest_gift(self, due: [Int], fund: Int, donor: Int?) -> Gift? {
 }
 
 // Whether the second pledge would bring the first one's condition any closer.
-fn World.waits_on(self, due: [Int], pledge: Pledge, other: Pledge) -> Bool {
+pub fn World.waits_on(self, due: [Int], pledge: Pledge, other: Pledge) -> Bool {
   is_new_giver = not @gifts.any(gift => gift.donor == other.donor)
     and not due.any(id => @pledge(id).donor == other.donor)
 

@@ -11,6 +11,7 @@ import ./scene {
   Donor, add_appeal, add_donor, add_fund, admin, give, if_donor_gives, if_fund_reaches,
   if_trustees_give, pages,
 }
+import ./wording
 
 // ## Moves
 
@@ -64,13 +65,13 @@ pub data Story { donors: List<Donor>, books: Books }
 
 // The appeals share their donors, and have different trustees.
 pub fn Story.new() -> Story {
-  donors = ["Ann", "Bo", "Cy", "Di"].map(name => add_donor(name))
+  donors = wording.donor_names.map(name => add_donor(name))
   appeals = [donors[..3], donors[2..]].map(board => {
     trustees = board.map(donor => donor.id)
     path = add_appeal(trustees)
     Book {
       path,
-      funds: ["Library", "Roof"].map(name => add_fund(path, name)),
+      funds: wording.fund_names.map(name => add_fund(path, name)),
       world: World { trustees },
     }
   })
