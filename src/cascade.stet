@@ -78,6 +78,12 @@ pub fn follow(appeal: Appeal, due: [Bool]) -> List<Round> {
     }
   }
 
+  // Listed one after another, they're just the pledges that have become due, with none repeated.
+  claim every at: Int {
+    positions(result).count_of(at)
+      == Int(rules.has(due_after(due, result), at) and not rules.has(due, at))
+  }
+
   var tally = Tally(appeal, due), rounds = List<Round>()
   while next_round(appeal, tally) is some(round) {
     invariant tally.is_of(appeal) and tally.counted == due_after(due, rounds)
@@ -87,6 +93,7 @@ pub fn follow(appeal: Appeal, due: [Bool]) -> List<Round> {
   }
 
   proof nobody_is_wronged(appeal, due, rounds)
+  proof each_is_listed_once(appeal, due, rounds)
   rounds
 }
 

@@ -100,8 +100,23 @@ pub data Release is Json, Row {
   explanation: Text,
 }
 
+// Whether these are just the cascade's pledges, in order, each for exactly what was promised.
+spec fn are_releases(releases: [Release], appeal: Appeal, rounds: [Round]) -> Bool {
+  positions = cascade.positions(rounds)
+  releases.size == positions.size and every i, release in releases {
+    appeal.pledges.get(positions[i]) is some(pledge)
+      and release.pledge_id.value == pledge.id
+      and (release.donor_id, release.fund_id, release.cents)
+        == (pledge.donor, pledge.fund, Int(pledge.cents))
+      and rounds.get(release.round - 1) is some(round)
+      and round.pledges.has(positions[i])
+      and release.in_circle == round.is_circle
+  }
+}
+
 pub fn releases_of(appeal: Appeal, due: [Bool], rounds: [Round], names: Names) -> List<Release> {
   proved require cascade.is_cascade(appeal, due, rounds) and cascade.is_prompt(appeal, due, rounds)
+  claim are_releases(result, appeal, rounds)
 
   grounds.of_cascade(appeal, due, rounds).map(each => Release {
     pledge_id: Id<Pledges>(each.pledge.id),
@@ -119,15 +134,38 @@ data DueRow is Row { appeal_id: Int, cause: Cause, cause_id: Int, release: Relea
 // Makes due all that now unlocks, and returns it in order. Every write that could meet a condition
 // has to end with this.
 pub fn settle(edit tx: Tx, locked: Locked, cause: Cause, cause_id: Int) -> List<Release> {
+  // It follows the locked appeal, as that was loaded, and returns what falls due in it.
+  claim before cascade.follow(appeal, due) {
+    any load(_, id) returned loaded {
+      id == locked.appeal and identical(loaded.appeal, appeal) and loaded.due == due
+    }
+  }
+
+  claim if succeeds {
+    any cascade.follow(appeal, _) returned rounds { are_releases(result, appeal, rounds) }
+  }
+
+  // It saves just those, and doesn't return until it has.
+  claim before add_due(_, _, _, _, releases) {
+    not add_due called
+      and any cascade.follow(appeal, _) returned rounds { are_releases(releases, appeal, rounds) }
+  }
+
+  claim if succeeds { result.is_empty() or add_due(releases: result) returned _ }
+
   Loaded { appeal, due } = load(edit tx, locked.appeal)
   rounds = cascade.follow(appeal, due)
   if rounds.is_empty() { return [] }
 
   names = load_names(edit tx, locked.appeal)
   releases = releases_of(appeal, due, rounds, names)
+  add_due(edit tx, locked, cause, cause_id, releases)
+  releases
+}
+
+fn add_due(edit tx: Tx, locked: Locked, cause: Cause, cause_id: Int, releases: [Release]) {
   _ = tx.insert_all(
     access.due_to_add(locked),
     releases.map(release => DueRow { appeal_id: locked.appeal, cause, cause_id, release }),
   )
-  releases
 }

@@ -110,13 +110,20 @@ fn list_smallest_gifts(
 }
 
 fn smallest_gift(loaded: Loaded, fund: Fund, donor: Int?) -> SmallestGift {
+  // A gift that's shown does release something.
+  claim (result.cents is none) == result.released_pledge_ids.is_empty()
+
   Loaded { appeal, due } = loaded
   (fund_id, fund_name) = (fund.id.value, fund.name)
   cents = tipping.smallest_gift(appeal, due, fund_id, donor)
     else return SmallestGift { fund_id, fund_name }
 
-  rounds = cascade.follow(appeal.with_gift(Gift { donor, fund: fund_id, cents }), due)
+  gift = Gift { donor, fund: fund_id, cents }
+  after = appeal.with_gift(gift)
+  proof tipping.unsettles(appeal, due, gift, after)
+  rounds = cascade.follow(after, due)
   released = rounds.flat_map(round => round.pledges.map(at => appeal.pledges[at]))
+  prove rounds.size > 0 and rounds[rounds.size - 1].pledges.size > 0
   SmallestGift {
     fund_id,
     fund_name,

@@ -39,3 +39,23 @@ pub proof fn holds_at(appeal: Appeal, due: [Bool], rounds: [Round], index: Int) 
 
   if index < rounds.size - 1 { holds_at(appeal, due, rounds[..rounds.size - 1], index) }
 }
+
+proof fn each_is_listed_once(appeal: Appeal, due: [Bool], rounds: [Round]) {
+  require is_cascade(appeal, due, rounds)
+  claim every at: Int {
+    positions(rounds).count_of(at)
+      == Int(rules.has(due_after(due, rounds), at) and not rules.has(due, at))
+  }
+
+  if rounds.last() is some(last) {
+    each_is_listed_once(appeal, due, rounds[..rounds.size - 1])
+    prove every at: Int { last.pledges.count_of(at) == Int(last.pledges.has(at)) } by {
+      has_no_repeat(last.pledges, at)
+    }
+  }
+}
+
+proof fn has_no_repeat(list: [Int], at: Int) {
+  require is_ascending(list)
+  claim list.count_of(at) == Int(list.has(at))
+}

@@ -10,3 +10,10 @@ proof fn less_is_too_little(appeal: Appeal, due: [Bool], gift: Gift, after: Appe
     rules.was_settled(less, after, due)
   }
 }
+
+pub proof fn unsettles(appeal: Appeal, due: [Bool], gift: Gift, after: Appeal) {
+  require follows_gift(appeal, gift, after), not is_too_little(appeal, due, gift)
+  claim not is_settled(after, due)
+
+  if is_settled(after, due) { less_is_too_little(appeal, due, gift, after, gift.cents) }
+}
