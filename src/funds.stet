@@ -67,6 +67,8 @@ GiftView is Json { writes_null = true }
 data Recorded is Json { gift: GiftView, released: List<Release> }
 
 fn record_gift(staff: Staff<Text>, edit tx: Tx, appeal: Int, new: NewGift) -> Created<Recorded> {
+  claim if succeeds { ledger.ends_settled(appeal, result.value.released) }
+
   locked = access.lock_appeal(edit tx, appeal)
   _ = require_fund(edit tx, appeal, new.fund_id)
   if new.donor_id is some(id) { accounts.require_donor(edit tx, id) }

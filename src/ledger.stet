@@ -1,7 +1,7 @@
 // Reads an appeal's rows into plain values, and saves what falls due.
 import json { Json }
 import sql { Row }
-import server/db { Tx }
+import server/db { Db, Tx }
 import server/row_ids { Id }
 import ./access { Locked, Person, Pledges }
 import ./cascade { Round }
@@ -168,4 +168,13 @@ fn add_due(edit tx: Tx, locked: Locked, cause: Cause, cause_id: Int, releases: [
     access.due_to_add(locked),
     releases.map(release => DueRow { appeal_id: locked.appeal, cause, cause_id, release }),
   )
+}
+
+// What a handler that could meet a condition claims. It follows the cascade under the appeal's
+// lock, writes nothing after that, and replies with what was released.
+pub spec fn ends_settled(appeal: Int, released: [Release]) -> Bool {
+  (after settle returned _ { Db.write never called })
+    and any settle(_, locked, _, _) returned fallen {
+      fallen == released and access.lock_appeal(_, appeal) returned locked
+    }
 }

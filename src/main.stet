@@ -13,8 +13,25 @@ import ./accounts
 import ./appeals
 import ./database
 import ./funds
+import ./ledger
 import ./outlook
 import ./pledges
+
+// Only these write gifts, pledges or what's due. A handler that's added here has to claim
+// `ledger.ends_settled`, unless all that it does is take back a waiting pledge or its agreement.
+claim never uses access.gifts_for_staff except [funds.record_gift]
+
+claim never uses access.own_pledges except [
+  pledges.enter_pledge,
+  pledges.agree,
+  pledges.withdraw,
+  pledges.take_back_agreement,
+]
+
+claim never uses access.due_to_add except [ledger.settle]
+
+// Everyone's gifts are only read for their totals, and to list those that the caller may see.
+claim never uses access.gifts_to_tally except [ledger.load, funds.list_funds, access.visible_gifts]
 
 fn add_routes(edit router: http.Router<Text>) {
   accounts.add_routes(edit router)

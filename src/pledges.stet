@@ -141,6 +141,8 @@ fn enter_pledge(
   appeal: Int,
   new: NewPledge,
 ) -> Created<Changed> {
+  claim if succeeds { ledger.ends_settled(appeal, result.value.released) }
+
   locked = access.lock_appeal(edit tx, appeal)
   _ = funds.require_fund(edit tx, appeal, new.fund_id)
   awaited = check_terms(edit tx, appeal, new.condition)
@@ -206,6 +208,8 @@ fn withdraw(donor: SignedIn<Text>, edit tx: Tx, appeal: Int, id: Int) {
 
 // Agreeing to a pledge that's due changes nothing, so it's safe to send this again.
 fn agree(donor: SignedIn<Text>, edit tx: Tx, appeal: Int, id: Int) -> Changed {
+  claim if succeeds { ledger.ends_settled(appeal, result.released) }
+
   locked = access.lock_appeal(edit tx, appeal)
   if find_own(edit tx, donor, locked, id).status() is :waiting {
     tx.must_change(
