@@ -1,103 +1,198 @@
-// Proves that the same gifts unlock the same pledges in whatever order they arrive. None of this is
-// built into the program.
-import ./cascade { Round, due_after, is_cascade, may_fall_due }
-import ./rules { Appeal, has, has_grown, is_settled, is_subset, stands, with_all }
+// Proves that what's due depends only on the gifts, pledges and agreements that an appeal ends up
+// with, and not on the order that they came in, or on what was withdrawn along the way. None of
+// this is built into the program.
+part proofs/order
 
-// An appeal as it stood after a gift arrived, and the rounds that then fell due.
-pub spec data Step { appeal: Appeal, rounds: List<Round> }
+import ./cascade { Round, due_after, is_cascade }
+import ./rules { Appeal, Pledge, has, is_met, is_settled, others_meet, stands, with_all }
+import ./tally
 
-pub spec fn due_at_end(due: [Bool], history: [Step]) -> [Bool] {
-  claim is_subset(due, result)
+// An appeal as `ledger.load` would find it.
+pub spec data State { appeal: Appeal, due: List<Bool> }
 
-  last = history.last() else return due
-  due_after(due_at_end(due, history[..history.size - 1]), last.rounds)
+pub spec fn State.is_valid(self) -> Bool {
+  @due.size == @appeal.pledges.size and every i, pledge in @appeal.pledges {
+    every j in 0..i { @appeal.pledges[j].id != pledge.id }
+  }
 }
 
-// Whether each step had some of the gifts that the appeal has in the `end`, and was a cascade from
-// what was due by then. `cascade.follow` claims that of its result.
-pub spec fn leads_to(end: Appeal, due: [Bool], history: [Step]) -> Bool {
-  last = history.last() else return true
+// A pledge's position changes as others are withdrawn. It's -1 if the pledge isn't there.
+pub spec fn State.place(self, pledge: Pledge) -> Int { @appeal.pledges.find(pledge) else -1 }
+
+pub spec fn State.owes(self, pledge: Pledge) -> Bool { has(@due, @place(pledge)) }
+
+// Whether each pledge that's due here is due in `other` too, unchanged.
+pub spec fn State.owes_no_more_than(self, other: State) -> Bool {
+  every at, pledge in @appeal.pledges {
+    if has(@due, at) { other.owes(pledge) }
+  }
+}
+
+// Whether `later` has the same trustees, and at least the same gifts.
+pub spec fn keeps_gifts(earlier: Appeal, later: Appeal) -> Bool {
+  identical(earlier.trustees, later.trustees)
+    and (every fund: Int { earlier.gift_cents(fund) <= later.gift_cents(fund) })
+    and every donor: Int {
+      if earlier.givers.has(donor) { later.givers.has(donor) }
+    }
+}
+
+// What a write may do. It can add gifts, and add, remove or change any pledges that are waiting.
+pub spec fn may_follow(before: State, after: State) -> Bool {
+  before.is_valid()
+    and after.is_valid()
+    and keeps_gifts(before.appeal, after.appeal)
+    and before.owes_no_more_than(after)
+    and after.owes_no_more_than(before)
+}
+
+// Each of the service's writes is one of those, so the lemmas below don't leave any out.
+pub proof fn every_write_may_follow(before: State, after: State) {
+  spec pledges = before.appeal.pledges
+
+  require before.is_valid(), keeps_gifts(before.appeal, after.appeal)
+
+  claim if after.appeal.pledges == pledges and after.due == before.due { may_follow(before, after) }
+  claim every new: Pledge {
+    if after.appeal.pledges == pledges + [new]
+        and after.due == before.due + [false]
+        and (every pledge in pledges { pledge.id != new.id }) {
+      may_follow(before, after)
+    }
+  }
+
+  claim every at, _ in pledges {
+    if not before.due[at]
+        and after.appeal.pledges == pledges.without(at)
+        and after.due == before.due.without(at) {
+      may_follow(before, after)
+    }
+  }
+
+  claim every at, pledge in pledges {
+    if not before.due[at]
+        and after.due == before.due
+        and after.appeal.pledges
+          == pledges.with_item_at(at, Pledge { ..pledge, is_agreed: not pledge.is_agreed }) {
+      may_follow(before, after)
+    }
+  }
+}
+
+// The appeal as a write left it, and the rounds that then fell due.
+pub spec data Step { written: State, rounds: List<Round> }
+
+pub spec fn end_of(start: State, history: [Step]) -> State {
+  last = history.last() else return start
+  State { appeal: last.written.appeal, due: due_after(last.written.due, last.rounds) }
+}
+
+// `cascade.follow` claims that its result is a cascade, and so is a step with no rounds.
+pub spec fn is_history(start: State, history: [Step]) -> Bool {
+  last = history.last() else return start.is_valid()
   earlier = history[..history.size - 1]
-  leads_to(end, due, earlier)
-    and has_grown(last.appeal, end)
-    and is_cascade(last.appeal, due_at_end(due, earlier), last.rounds)
+  is_history(start, earlier)
+    and may_follow(end_of(start, earlier), last.written)
+    and is_cascade(last.written.appeal, last.written.due, last.rounds)
 }
 
-// Two histories that arrive at the same gifts, and leave the appeal settled, as `cascade.follow`
-// also claims to, have made the same pledges due.
-pub proof fn order_is_ignored(end: Appeal, due: [Bool], one: [Step], other: [Step]) {
-  require leads_to(end, due, one), is_settled(end, due_at_end(due, one))
-  require leads_to(end, due, other), is_settled(end, due_at_end(due, other))
-  claim due_at_end(due, one) == due_at_end(due, other)
+// The pledges may be listed in another order.
+pub spec fn have_same_promises(one: Appeal, other: Appeal) -> Bool {
+  keeps_gifts(one, other)
+    and keeps_gifts(other, one)
+    and (every pledge in one.pledges { other.pledges.has(pledge) })
+    and every pledge in other.pledges { one.pledges.has(pledge) }
+}
+
+// Two histories that arrive at the same gifts, pledges and agreements have made the same pledges
+// due. Each has to leave the appeal settled, as `cascade.follow` claims to, and as the last two
+// lemmas here show of the writes that don't call it.
+pub proof fn order_is_ignored(start: State, one: [Step], other: [Step]) {
+  spec first = end_of(start, one)
+  spec second = end_of(start, other)
+
+  require is_history(start, one), is_settled(first.appeal, first.due)
+  require is_history(start, other), is_settled(second.appeal, second.due)
+  require have_same_promises(first.appeal, second.appeal)
+
+  claim every pledge in first.appeal.pledges { first.owes(pledge) == second.owes(pledge) }
+
+  only_grows(start, one)
+  only_grows(start, other)
 
   // One's outcome is within the other's.
-  history_stays_within(end, due_at_end(due, other), due, one)
+  history_stays_within(second, start, one)
 
   // And the other way around.
-  history_stays_within(end, due_at_end(due, one), due, other)
+  history_stays_within(first, start, other)
 }
 
-// Nothing outside a settled set can be the first to fall due.
-proof fn history_stays_within(end: Appeal, settled: [Bool], due: [Bool], history: [Step]) {
-  require is_settled(end, settled), is_subset(due, settled), leads_to(end, due, history)
-  claim is_subset(due_at_end(due, history), settled)
+pub spec fn State.is_fair(self) -> Bool {
+  every at, is_due in @due {
+    if is_due { others_meet(@appeal, @due, at) }
+  }
+}
+
+// Whatever others go on to withdraw, no donor is left owing on a condition that isn't met.
+pub proof fn nobody_is_left_owing(start: State, history: [Step]) {
+  require start.is_fair(), is_history(start, history)
+  claim end_of(start, history).is_fair()
 
   if history.last() is some(last) {
     earlier = history[..history.size - 1]
-    history_stays_within(end, settled, due, earlier)
-    cascade_stays_within(end, settled, last.appeal, due_at_end(due, earlier), last.rounds)
+    nobody_is_left_owing(start, earlier)
+    write_is_fair(end_of(start, earlier), last.written)
+    cascade_is_fair(last.written, last.rounds)
   }
 }
 
-proof fn cascade_stays_within(
-  end: Appeal,
-  settled: [Bool],
-  appeal: Appeal,
-  due: [Bool],
-  rounds: [Round],
-) {
-  require is_settled(end, settled), is_subset(due, settled)
-  require has_grown(appeal, end), is_cascade(appeal, due, rounds)
-  claim is_subset(due_after(due, rounds), settled)
+// `after` has some of the pledges, including all that are due.
+pub proof fn withdrawing_unlocks_nothing(before: State, after: State) {
+  require may_follow(before, after), keeps_gifts(after.appeal, before.appeal)
+  require every pledge in after.appeal.pledges { before.appeal.pledges.has(pledge) }
+  require is_settled(before.appeal, before.due)
+  claim is_settled(after.appeal, after.due)
 
-  if rounds.last() is some(last) {
-    earlier = rounds[..rounds.size - 1]
-    cascade_stays_within(end, settled, appeal, due, earlier)
-    round_stays_within(end, settled, appeal, due_after(due, earlier), last)
+  prove every at, pledge in after.appeal.pledges {
+    if is_met(after.appeal, after.due, pledge.condition) { after.due[at] }
+  } by {
+    met_stays_within(before, after, pledge)
+    is_placed(after, at)
   }
-}
 
-proof fn round_stays_within(
-  end: Appeal,
-  settled: [Bool],
-  appeal: Appeal,
-  due: [Bool],
-  round: Round,
-) {
-  require is_settled(end, settled), is_subset(due, settled)
-  require has_grown(appeal, end), may_fall_due(appeal, due, round)
-  claim every at in round.pledges { has(settled, at) }
-
-  if round.is_circle {
-    // Any of the circle that were left out would stand, and have all agreed.
-    left_out = round.pledges.filter(at => not has(settled, at))
-    prove every at in left_out { rules.others_meet(end, with_all(settled, left_out), at) } by {
-      rules.others_still_meet(
-        appeal,
-        with_all(due, round.pledges),
-        end,
-        with_all(settled, left_out),
-        at,
-      )
+  prove every group: List<Int> {
+    if rules.have_agreed(after.appeal, group) and stands(after.appeal, after.due, group) {
+      group.is_empty()
     }
+  } by {
+    circle_stays_within(before, after, group)
+    if group.size > 0 { is_placed(after, group[0]) }
+  }
+}
 
-    prove stands(end, settled, left_out) and rules.have_agreed(end, left_out)
+pub proof fn taking_back_unlocks_nothing(before: Appeal, after: Appeal, due: [Bool], at: Int) {
+  require is_settled(before, due), 0 <= at < before.pledges.size
+  require identical(after, Appeal { ..before, pledges: after.pledges })
+  require after.pledges
+    == before.pledges.with_item_at(at, Pledge { ..before.pledges[at], is_agreed: false })
+  claim is_settled(after, due)
 
-    // But a settled appeal has no such group.
-    prove left_out.is_empty()
-  } else {
-    prove every at in round.pledges { has(settled, at) } by {
-      rules.stays_met(appeal, due, end, settled, appeal.pledges[at].condition)
+  prove every pledge in after.pledges {
+    is_met(after, due, pledge.condition) == is_met(before, due, pledge.condition)
+  } by {
+    ignores_agreements(before, after, due, pledge.condition)
+  }
+
+  prove every group: List<Int> {
+    if stands(after, due, group) { stands(before, due, group) }
+  } by {
+    prove every each in group { others_meet(before, with_all(due, group), each) } by {
+      ignores_agreements(
+        before,
+        after,
+        with_all(due, group).with_item_at(each, false),
+        after.pledges[each].condition,
+      )
     }
   }
 }

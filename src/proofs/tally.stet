@@ -46,7 +46,7 @@ proof fn stays_right(appeal: Appeal, before: Tally, after: Tally, at: Int) {
   trustees_move(appeal, before.counted, at)
 }
 
-proof fn raised_moves(appeal: Appeal, counted: [Bool], at: Int, fund: Int) {
+pub proof fn raised_moves(appeal: Appeal, counted: [Bool], at: Int, fund: Int) {
   require counted.size == appeal.pledges.size, 0 <= at < counted.size
   claim rules.raised(appeal, counted.with_item_at(at, not counted[at]), fund)
     == rules.raised(appeal, counted, fund)
