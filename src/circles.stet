@@ -17,9 +17,7 @@ pub spec fn is_circle(appeal: Appeal, due: [Bool], group: [Int]) -> Bool {
 
 // Returns the largest circles, as positions in ascending order.
 pub fn find(appeal: Appeal, due: [Bool]) -> List<List<Int>> {
-  claim every circle in result {
-    circle.size >= 2 and is_ascending(circle) and stands(appeal, due, circle)
-  }
+  claim every circle in result { is_circle(appeal, due, circle) }
 
   // They don't overlap.
   claim every at: Int { result.count(circle => circle.has(at)) <= 1 }
@@ -45,9 +43,7 @@ pub fn find(appeal: Appeal, due: [Bool]) -> List<List<Int>> {
   // Splitting a group can leave a part that no longer stands, and shrinking that can split it.
   var circles = List<List<Int>>(), unsure: List<List<Int>> = [waiting]
   while unsure.pop() is some(candidates) {
-    invariant every circle in circles {
-      circle.size >= 2 and is_ascending(circle) and stands(appeal, due, circle)
-    }
+    invariant every circle in circles { is_circle(appeal, due, circle) }
 
     invariant every each in unsure { is_ascending(each) }
     invariant every at: Int { times_in(circles, at) + times_in(unsure, at) <= 1 }

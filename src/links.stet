@@ -34,6 +34,7 @@ pub fn split(appeal: Appeal, due: Tally, group: [Int]) -> List<List<Int>> {
   proved require due.is_of(appeal) and is_ascending(group)
   claim every part in result { is_ascending(part) }
   claim every at: Int { times_in(result, at) <= Int(group.has(at)) }
+  claim if result.size == 1 { is_interdependent(appeal, due.counted, group) }
   claim every inner: List<Int> {
     if inner.size > 0 and holds(group, inner) and is_interdependent(appeal, due.counted, inner) {
       any part in result { holds(part, inner) }
@@ -68,7 +69,65 @@ pub fn split(appeal: Appeal, due: Tally, group: [Int]) -> List<List<Int>> {
     }
   }
 
+  if parts.size == 1 { check_connected(appeal, due, group, links) }
   parts
+}
+
+// The first pledge has to lead to every other, both along the links and against them.
+fn check_connected(appeal: Appeal, due: Tally, group: [Int], links: [Link]) {
+  proved require are_links(appeal, due.counted, group, links)
+  claim is_interdependent(appeal, due.counted, group)
+
+  first = group.first() else return
+  reversed = links.map(((from, to)) => (to, from))
+  (ahead, behind) = (search(:pledge(first), links), search(:pledge(first), reversed))
+  if not group.all(at => ahead.has(:pledge(at)) and behind.has(:pledge(at))) {
+    panic("a component's nodes all lead to each other")
+  }
+
+  prove every side: List<Int> {
+    if is_closed(appeal, due.counted, group, side) {
+      every at in group { side.has(at) == side.has(first) }
+    }
+  } by {
+    links_stay_inside(appeal, due.counted, group, links, side)
+    if side.has(first) {
+      search_keeps(
+        :pledge(first),
+        links,
+        ahead.keys(),
+        node => is_inside(appeal, group, side, node),
+      )
+    } else {
+      search_keeps(
+        :pledge(first),
+        reversed,
+        behind.keys(),
+        node => not is_inside(appeal, group, side, node),
+      )
+    }
+  }
+}
+
+spec fn is_search(start: Node, links: [Link], found: [Node]) -> Bool {
+  every i, node in found {
+    node == start or any earlier in 0..i { links.has((found[earlier], node)) }
+  }
+}
+
+fn search(start: Node, links: [Link]) -> Set<Node> {
+  claim is_search(start, links, result.keys())
+
+  var targets = Map<Node, List<Node>>()
+  for (from, to) in links {
+    invariant every source, nodes in targets {
+      every node in nodes { links.has((source, node)) }
+    }
+
+    targets.get_or_insert(from, []).push(to)
+  }
+
+  graph.reachable([start], node => copy targets.get(node) else [])
 }
 
 // Pledges are linked through what they wait for, since linking each pair could take millions of

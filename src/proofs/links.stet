@@ -51,3 +51,32 @@ proof fn none_outranks(
 
   prove is_closed(appeal, due, inner, side) and side.has(top)
 }
+
+// The pledges on one side, and the gauges that they watch.
+spec fn is_inside(appeal: Appeal, group: [Int], side: [Int], node: Node) -> Bool {
+  match node {
+    :pledge(at) => side.has(at)
+    :gauge(gauge) => any at in group {
+      side.has(at) and appeal.pledges.get(at) is some(pledge) and pledge.condition.gauge() == gauge
+    }
+  }
+}
+
+proof fn links_stay_inside(appeal: Appeal, due: [Bool], group: [Int], links: [Link], side: [Int]) {
+  require are_links(appeal, due, group, links), is_closed(appeal, due, group, side)
+  claim every (from, to) in links {
+    if is_inside(appeal, group, side, from) { is_inside(appeal, group, side, to) }
+  }
+}
+
+// What's true of the start, and is passed along each link, is true of all that's found.
+proof fn search_keeps(start: Node, links: [Link], found: [Node], is_kept: fn(Node) -> Bool) {
+  require is_search(start, links, found), is_kept(start)
+  require every (from, to) in links {
+    if is_kept(from) { is_kept(to) }
+  }
+
+  claim every node in found { is_kept(node) }
+
+  if found.size > 0 { search_keeps(start, links, found[..found.size - 1], is_kept) }
+}
