@@ -70,6 +70,12 @@ def trustee_ladder(size, funds):
     return [rung[:-1] + (False,) for rung in rungs], 1, 0
 
 
+def trustee_circle(size, funds):
+    """Each waits for the others, and for the starter's pledge, so each explanation counts them all."""
+    members = [pledge(4 + i % (TRUSTEES - 1), funds[0], trustees=TRUSTEES) for i in range(size - 1)]
+    return members + [pledge(3, funds[0], awaits=STARTER, agreed=False)], 0, size
+
+
 def circles_beside_a_dead_chain(size, funds):
     """Each pair frees a pledge that frees the next pair, so the search for a circle is run again
     and again, and has to rule out a long chain each time."""
@@ -144,7 +150,8 @@ try:
     wait_for_server()
     sql(f"""insert into account (name, role)
         select rpad('Donor ' || n, 100, 'x'), 'donor' from generate_series(2, {PLEDGES + 10}) n""")
-    for shape in [long_chain, ladder, one_circle, pairs, trustee_ladder, circles_beside_a_dead_chain]:
+    shapes = [long_chain, ladder, one_circle, pairs, trustee_ladder, trustee_circle]
+    for shape in shapes + [circles_beside_a_dead_chain]:
         check(shape)
 finally:
     server.terminate()
