@@ -117,5 +117,29 @@ pub Migrations is db.Schema {
       "due",
       "not in_circle or exists (select 1 from pledge where pledge.id = due.pledge_id and is_agreed)",
     ),
+    // What a due pledge rested on has to stay as it was, which src/order.stet supposes.
+    db_rules.on_update(
+      "pledge_keeps_its_terms",
+      "pledge",
+      """
+        (new.appeal_id, new.donor_id, new.fund_id, new.cents, new.awaited_fund_id,
+          new.awaited_cents, new.awaited_trustees, new.awaited_donor_id)
+        is not distinct from (old.appeal_id, old.donor_id, old.fund_id, old.cents,
+          old.awaited_fund_id, old.awaited_cents, old.awaited_trustees, old.awaited_donor_id)
+        """,
+    ),
+    db_rules.on_update(
+      "due_pledge_stays_agreed",
+      "pledge",
+      "new.is_agreed or not old.is_agreed or not exists (select 1 from due where due.pledge_id = new.id)",
+    ),
+    db_rules.on_update("fund_keeps_its_target", "fund", "new.target_cents = old.target_cents"),
+    db_rules.on_insert(
+      "trustee_precedes_pledges",
+      "trustee",
+      "not exists (select 1 from pledge where pledge.appeal_id = new.appeal_id)",
+    ),
+    db_rules.on_update("trustee_is_never_changed", "trustee", "false"),
+    db_rules.on_delete("trustee_is_never_deleted", "trustee", "false"),
   ]
 }

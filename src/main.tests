@@ -261,6 +261,30 @@ test "the database refuses to repeat, resize or undo a pledge that's due" {
   })
 }
 
+test "the database refuses to change what a pledge promises, or what it rests on" {
+  with_server(() => {
+    (ann, bo) = (add_donor("Ann"), add_donor("Bo"))
+    appeal = add_appeal([bo.id])
+    library = add_fund(appeal, "Library")
+    for goal in [1, 1000] {
+      id = ann.pledge(appeal, library, 5, if_fund_reaches(library, goal)).int_at("pledge.id")
+      _ = ann.agree(appeal, id)
+    }
+
+    expect released_ids(give(appeal, library, 1)) == [1]
+    with db.Pool = db.new_pool(), Db = test_db.of_scene() {
+      expect db.execute("update pledge set awaited_cents = 9 where id = 1") fails error.Error { .. }
+      expect db.execute("update pledge set cents = 6 where id = 2") fails error.Error { .. }
+      expect db.execute("update pledge set is_agreed = false where id = 1") fails error.Error { .. }
+      expect db.execute("update fund set target_cents = 1") fails error.Error { .. }
+      expect db.execute("insert into trustee values (1, {ann.id})") fails error.Error { .. }
+      expect db.execute("update trustee set donor_id = {ann.id}") fails error.Error { .. }
+      expect db.execute("delete from trustee") fails error.Error { .. }
+      expect db.execute("update pledge set is_agreed = false where id = 2") == 1
+    }
+  })
+}
+
 fn add_due(pledge_id: Int, cents: Int, in_circle: Bool = false) -> Int {
   db.execute("""
     insert into due (pledge_id, appeal_id, donor_id, fund_id, cents, cause, cause_id, round, in_circle, explanation)
