@@ -6,6 +6,7 @@ import random
 import tasks
 import server/access_test { Customer }
 import server/db { Db, Schema }
+import server/request_search
 import server/scenarios { Reply, TestClient, anonymous, as_user }
 import server/test_db
 import server/two_worlds
@@ -680,10 +681,15 @@ test "writes that arrive three at a time act as if they had taken turns" (seed: 
 }
 
 fn set_up_donor(name: Str) -> Customer {
-  (donor, other, appeal) = (add_donor(name), add_donor("{name}'s friend"), add_appeal())
+  (donor, other) = (add_donor(name), add_donor("{name}'s friend"))
+  appeal = add_appeal([other.id])
   fund = add_fund(appeal, "Library")
   for cents in [10, 20] { _ = give(appeal, fund, cents, donor.id) }
   _ = donor.pledge(appeal, fund, 5, if_fund_reaches(fund, 1))
+  for condition in [if_trustees_give(1), if_donor_gives(other.id)] {
+    _ = donor.pledge(appeal, fund, 5, condition)
+  }
+
   for each in [donor, other] {
     _ = each.agree(appeal, each.pledge(appeal, fund, 5, if_fund_reaches(fund)).int_at("pledge.id"))
   }
@@ -709,4 +715,11 @@ fn set_up_donor(name: Str) -> Customer {
 test "no route lets anyone change another's pledge, or a donor record a gift" {
   set_time_limit(5m)
   access_test.run(with_server, set_up_donor, [:shared("/appeals/*")], read_rows: test_db.rows)
+}
+
+test "no run of generated requests breaks a rule of the database, or gets a 500" (
+  seed: request_search.Seed,
+) {
+  set_time_limit(5m)
+  request_search.run(with_server, seed, set_up_donor, requests: 300)
 }
