@@ -485,6 +485,19 @@ test "a withdrawal between pages doesn't make the next one skip a pledge" {
   })
 }
 
+test "someone else's cursor shows a donor no gifts but their own" {
+  with_server(() => {
+    (appeal, ann, bo) = (add_appeal(), add_donor("Ann"), add_donor("Bo"))
+    library = add_fund(appeal, "Library")
+    for cents, donor in [ann, bo, ann, bo, ann] { _ = give(appeal, library, 1 + cents, donor.id) }
+    for other in [admin(), ann.client] {
+      next = other.get("{appeal}/gifts?limit=1").text_at("next")
+      page = bo.client.get("{appeal}/gifts?after={next}")
+      expect page.int_at("items.size") == 1 and page.int_at("items.0.cents") == 4
+    }
+  })
+}
+
 test "a page has up to 100 items, or 20 smallest gifts, and an altered cursor is refused" {
   with_server(() => {
     appeal = add_appeal()
