@@ -66,9 +66,7 @@ pub fn find(appeal: Appeal, due: [Bool]) -> List<List<Int>> {
       circles.push(group)
     } else {
       larger = parts.filter(part => part.size > 1)
-      prove every at: Int { times_in(larger, at) <= Int(group.has(at)) } by {
-        fewer_parts(parts, at)
-      }
+      prove every at: Int { times_in(larger, at) <= Int(group.has(at)) }
 
       prove every sought: List<Int> {
         if is_circle(appeal, due, sought) and holds(group, sought) { holders(larger, sought) >= 1 }

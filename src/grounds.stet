@@ -124,7 +124,6 @@ pub fn of_cascade(appeal: Appeal, due: [Bool], rounds: [Round]) -> List<Grounds>
       invariant tally.is_of(appeal) and tally.counted == counted_for(before, round)
       invariant found.map(each => each.at)
         == cascade.positions(rounds[..index]) + round.pledges[..done]
-      invariant every each in found { each.are_true(appeal, due, rounds) }
 
       pledge = appeal.pledges[at]
       tally.set(appeal, at, false)

@@ -90,7 +90,6 @@ fn check_connected(appeal: Appeal, due: Tally, group: [Int], links: [Link]) {
       every at in group { side.has(at) == side.has(first) }
     }
   } by {
-    links_stay_inside(appeal, due.counted, group, links, side)
     if side.has(first) {
       search_keeps(
         :pledge(first),
@@ -162,9 +161,7 @@ fn links_among(appeal: Appeal, due: Tally, group: [Int]) -> List<Link> {
   claim are_links(appeal, due.counted, group, result)
 
   var links = List<Link>()
-  for done, at in group {
-    invariant are_links(appeal, due.counted, group[..done], links)
-
+  for at in group {
     pledge = appeal.pledges[at]
     links.push((:pledge(at), :gauge(pledge.condition.gauge())))
     links.push((:gauge(:fund(pledge.fund)), :pledge(at)))

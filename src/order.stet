@@ -7,7 +7,7 @@ import ./cascade { Round, due_after, is_cascade }
 import ./rules { Appeal, Pledge, has, is_met, is_settled, others_meet, stands, with_all }
 import ./tally
 
-// An appeal as `ledger.load` would find it.
+// An appeal at one moment. It has every giver, where `ledger.load` skips those that nothing awaits.
 pub spec data State { appeal: Appeal, due: List<Bool> }
 
 pub spec fn State.is_valid(self) -> Bool {
@@ -117,7 +117,10 @@ pub proof fn order_is_ignored(start: State, one: [Step], other: [Step]) {
 
   claim every pledge in first.appeal.pledges { first.owes(pledge) == second.owes(pledge) }
 
+  // One keeps what was due at the start.
   only_grows(start, one)
+
+  // So does the other.
   only_grows(start, other)
 
   // One's outcome is within the other's.
@@ -156,7 +159,6 @@ pub proof fn withdrawing_unlocks_nothing(before: State, after: State) {
   prove every at, pledge in after.appeal.pledges {
     if is_met(after.appeal, after.due, pledge.condition) { after.due[at] }
   } by {
-    met_stays_within(before, after, pledge)
     is_placed(after, at)
   }
 
@@ -179,8 +181,6 @@ pub proof fn taking_back_unlocks_nothing(before: Appeal, after: Appeal, due: [Bo
 
   prove every pledge in after.pledges {
     is_met(after, due, pledge.condition) == is_met(before, due, pledge.condition)
-  } by {
-    ignores_agreements(before, after, due, pledge.condition)
   }
 
   prove every group: List<Int> {

@@ -49,13 +49,6 @@ proof fn each_is_listed_once(appeal: Appeal, due: [Bool], rounds: [Round]) {
 
   if rounds.last() is some(last) {
     each_is_listed_once(appeal, due, rounds[..rounds.size - 1])
-    prove every at: Int { last.pledges.count_of(at) == Int(last.pledges.has(at)) } by {
-      has_no_repeat(last.pledges, at)
-    }
+    prove every at: Int { last.pledges.count_of(at) == Int(last.pledges.has(at)) }
   }
-}
-
-proof fn has_no_repeat(list: [Int], at: Int) {
-  require is_ascending(list)
-  claim list.count_of(at) == Int(list.has(at))
 }

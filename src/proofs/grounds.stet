@@ -34,13 +34,10 @@ proof fn grounds_are_true(appeal: Appeal, due: [Bool], rounds: [Round], each: Gr
 
   cascade.holds_at(appeal, due, rounds, index)
   prove if not round.is_circle { others == before }
-  prove is_met(appeal, others, each.pledge.condition)
   if source >= 0 {
     cascade.holds_at(appeal, due, rounds, source)
     earlier = due_after(due, rounds[..source])
-    prove not is_met(appeal, earlier, each.pledge.condition)
     rules.something_helped(appeal, earlier, others, each.pledge.condition)
     prove any other in rounds[source].pledges { waits_on(appeal, earlier, each.at, other) }
-    prove each.needed(appeal, earlier, rounds[source].pledges)
   }
 }

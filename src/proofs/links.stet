@@ -17,12 +17,6 @@ proof fn in_one_part(group: [Int], ranks: Ranks, keys: [Int], parts: [List<Int>]
   }
 }
 
-proof fn waiting_is_linked(appeal: Appeal, due: [Bool], at: Int, other: Int) {
-  require 0 <= at < appeal.pledges.size
-  claim waits_on(appeal, due, at, other)
-    == (other != at and raises(appeal, due, other, appeal.pledges[at].condition.gauge()))
-}
-
 // Links never lead to a higher rank, so those that rank no higher than `top` make a closed side.
 proof fn none_outranks(
   appeal: Appeal,
@@ -45,7 +39,6 @@ proof fn none_outranks(
     }
   } by {
     gauge = Node.gauge(appeal.pledges[at].condition.gauge())
-    waiting_is_linked(appeal, due, at, other)
     prove links.has((:pledge(at), gauge)) and links.has((gauge, :pledge(other)))
   }
 
@@ -59,13 +52,6 @@ spec fn is_inside(appeal: Appeal, group: [Int], side: [Int], node: Node) -> Bool
     :gauge(gauge) => any at in group {
       side.has(at) and appeal.pledges.get(at) is some(pledge) and pledge.condition.gauge() == gauge
     }
-  }
-}
-
-proof fn links_stay_inside(appeal: Appeal, due: [Bool], group: [Int], links: [Link], side: [Int]) {
-  require are_links(appeal, due, group, links), is_closed(appeal, due, group, side)
-  claim every (from, to) in links {
-    if is_inside(appeal, group, side, from) { is_inside(appeal, group, side, to) }
   }
 }
 

@@ -19,7 +19,6 @@ proof fn pledged_is_carried(from: State, to: State, fund: Int, count: Int) {
     at = count - 1
     if from.due[at] {
       place = to.place(from.appeal.pledges[at])
-      both_drop(from, to, at)
       pledged_is_carried(from.without(at), to.without(place), fund, at)
       tally.raised_moves(from.appeal, from.due, at, fund)
       tally.raised_moves(to.appeal, to.due, place, fund)
@@ -32,11 +31,6 @@ proof fn pledged_is_carried(from: State, to: State, fund: Int, count: Int) {
 // The same appeal, in which one pledge isn't counted.
 spec fn State.without(self, at: Int) -> State {
   if 0 <= at < @due.size { State { ..self, due: @due.with_item_at(at, false) } } else { self }
-}
-
-proof fn both_drop(from: State, to: State, at: Int) {
-  require from.is_valid(), to.is_valid(), from.owes_no_more_than(to), 0 <= at < from.due.size
-  claim from.without(at).owes_no_more_than(to.without(to.place(from.appeal.pledges[at])))
 }
 
 proof fn met_is_carried(from: State, to: State, condition: rules.Condition) {
@@ -63,7 +57,6 @@ proof fn others_are_carried(from: State, to: State, at: Int) {
   claim others_meet(to.appeal, to.due, to.place(from.appeal.pledges[at]))
 
   pledge = from.appeal.pledges[at]
-  both_drop(from, to, at)
   met_is_carried(from.without(at), to.without(to.place(pledge)), pledge.condition)
 }
 
@@ -81,10 +74,6 @@ proof fn ignores_agreements(
   }
 
   claim is_met(one, counted, condition) == is_met(other, counted, condition)
-
-  prove every donor: Int {
-    rules.has_given(one, counted, donor) == rules.has_given(other, counted, donor)
-  }
 }
 
 // ## Nothing outside a settled appeal's due pledges can be the first to fall due
@@ -103,15 +92,6 @@ spec fn State.owes_only_from(self, end: State) -> Bool {
   every at, pledge in @appeal.pledges {
     if has(@due, at) { end.appeal.pledges.has(pledge) }
   }
-}
-
-proof fn met_stays_within(end: State, state: State, pledge: Pledge) {
-  require state.is_within(end),
-    end.appeal.pledges.has(pledge),
-    is_met(state.appeal, state.due, pledge.condition)
-  claim end.owes(pledge)
-
-  met_is_carried(state, end, pledge.condition)
 }
 
 proof fn circle_stays_within(end: State, state: State, group: [Int]) {
@@ -138,7 +118,6 @@ proof fn circle_stays_within(end: State, state: State, group: [Int]) {
 
   prove hoped.owes_no_more_than(hoped_at_end)
   prove every place in left_out { others_meet(end.appeal, hoped_at_end.due, place) } by {
-    is_placed(end, place)
     others_are_carried(hoped, hoped_at_end, state.place(end.appeal.pledges[place]))
   }
 
@@ -164,8 +143,9 @@ proof fn cascade_stays_within(end: State, state: State, rounds: [Round]) {
     if last.is_circle {
       circle_stays_within(end, state.after(earlier), last.pledges)
     } else {
+      // A condition that's met here is met in the end, where no such pledge is left waiting.
       prove every at in last.pledges { end.owes(state.appeal.pledges[at]) } by {
-        met_stays_within(end, state.after(earlier), state.appeal.pledges[at])
+        met_is_carried(state.after(earlier), end, state.appeal.pledges[at].condition)
       }
     }
   }
@@ -193,13 +173,7 @@ proof fn only_grows(start: State, history: [Step]) {
   require is_history(start, history)
   claim end_of(start, history).is_valid() and start.owes_no_more_than(end_of(start, history))
 
-  if history.size > 0 {
-    only_grows(start, history[..history.size - 1])
-  } else {
-    prove every at in 0..start.due.size { start.place(start.appeal.pledges[at]) == at } by {
-      is_placed(start, at)
-    }
-  }
+  if history.size > 0 { only_grows(start, history[..history.size - 1]) }
 }
 
 // ## A due pledge's condition stays met
@@ -211,7 +185,6 @@ proof fn write_is_fair(before: State, after: State) {
   prove every at, is_due in after.due {
     if is_due { others_meet(after.appeal, after.due, at) }
   } by {
-    is_placed(after, at)
     others_are_carried(before, after, before.place(after.appeal.pledges[at]))
   }
 }
@@ -226,8 +199,6 @@ proof fn cascade_is_fair(state: State, rounds: [Round]) {
     cascade_is_fair(state, earlier)
     prove every at in 0..before.size {
       if others_meet(state.appeal, before, at) { others_meet(state.appeal, after, at) }
-    } by {
-      rules.others_still_meet(state.appeal, before, state.appeal, after, at)
     }
 
     prove every at in last.pledges { others_meet(state.appeal, after, at) }

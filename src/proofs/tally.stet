@@ -100,9 +100,4 @@ proof fn trustees_move(appeal: Appeal, counted: [Bool], at: Int) {
       } else {
         0
       }
-
-  prove every other: Int {
-    other == donor
-      or rules.has_given(appeal, flipped, other) == rules.has_given(appeal, counted, other)
-  }
 }
