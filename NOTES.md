@@ -22,6 +22,10 @@
 5. The same gifts unlock the same pledges, in whatever order they arrive.
 6. The smallest gift that's shown for a fund does start a cascade, and one cent less doesn't.
 7. Nobody else can make, withdraw or agree to my pledge, and only staff record gifts.
+8. Other donors see my gifts only in a fund's total, except that a condition or an explanation can
+   show that a named donor or a trustee has given.
+9. Each pledge that falls due is explained, and the figures and names in that are true.
+10. Every circle is listed, by itself or within a larger one, and no pledge is listed in two.
 
 ## Other rules
 - Appeals are separate. A gift or a pledge in one counts for nothing in another.
@@ -34,8 +38,9 @@
 - It does matter whether a withdrawal comes before or after a gift, since it's too late once the
   pledge is due. The same goes for taking back an agreement.
 - An agreed pledge that only follows a circle is released in the same step, and shown as part of it.
-- Everyone who's signed in sees every pledge and its donor's name. A condition or an explanation can
-  also show that a named donor or a trustee has given. Others' gifts only show in a fund's total.
+- Everyone who's signed in sees every pledge and its donor's name.
+- Anyone can learn whether a donor has given, by pledging on that condition. And anyone who watches a
+  fund's total can see it move with each gift.
 - Staff can pledge for themselves. They also issue tokens, so they're trusted not to use a donor's.
 - An amount is 1 to 100,000,000,000 cents, in one currency. A name has up to 100 characters.
 - An appeal has up to 200 trustees and 2,000 pledges, of which one donor may have 50. Withdrawn

@@ -44,7 +44,6 @@ pub fn find(appeal: Appeal, due: [Bool]) -> List<List<Int>> {
   var circles = List<List<Int>>(), unsure: List<List<Int>> = [waiting]
   while unsure.pop() is some(candidates) {
     invariant every circle in circles { is_circle(appeal, due, circle) }
-
     invariant every each in unsure { is_ascending(each) }
     invariant every at: Int { times_in(circles, at) + times_in(unsure, at) <= 1 }
     invariant every sought: List<Int> {
