@@ -76,18 +76,32 @@ def trustee_circle(size, funds):
     return members + [pledge(3, funds[0], awaits=STARTER, agreed=False)], 0, size
 
 
-def circles_beside_a_dead_chain(size, funds):
+def stairs_of_circles(steps, funds):
     """Each pair frees a pledge that frees the next pair, so the search for a circle is run again
-    and again, and has to rule out a long chain each time."""
-    steps = size // 6
+    and again."""
     pledges = [pledge(3, funds[0], awaits=STARTER, agreed=False)]
     for step in range(steps):
         a, b, link = (4 + 3 * step + i for i in range(3))
         goal = 100 * (3 * step + 2)
         pledges += [pledge(a, funds[0], funds[0], goal), pledge(b, funds[0], funds[0], goal)]
         pledges.append(pledge(link, funds[0], funds[0], goal + 100, agreed=False))
-    released = len(pledges)
-    return pledges + chain(3 + released, size - released, 1, funds[1]), None, released
+    return pledges
+
+
+def circles_beside_a_dead_chain(size, funds):
+    """Each search has to rule out a long chain."""
+    stairs = stairs_of_circles(size // 6, funds)
+    return stairs + chain(3 + len(stairs), size - len(stairs), 1, funds[1]), None, len(stairs)
+
+
+def circles_beside_a_dead_board(size, funds):
+    """Each search has to rule out the trustees one by one. The nth waits for n trustees, as does a
+    donor who isn't one, and many more donors wait for the first."""
+    stairs = [(each[0] + TRUSTEES,) + each[1:] for each in stairs_of_circles(size // 8, funds)]
+    board = [pledge(3 + i, funds[1], trustees=1 + i) for i in range(TRUSTEES)]
+    counts = list(range(1, TRUSTEES + 1)) + [1] * (size - len(stairs) - 2 * TRUSTEES)
+    others = [pledge(PLEDGES - i // 2, funds[1], trustees=count) for i, count in enumerate(counts)]
+    return stairs + board + others, None, len(stairs)
 
 
 def check(shape):
@@ -151,7 +165,7 @@ try:
     sql(f"""insert into account (name, role)
         select rpad('Donor ' || n, 100, 'x'), 'donor' from generate_series(2, {PLEDGES + 10}) n""")
     shapes = [long_chain, ladder, one_circle, pairs, trustee_ladder, trustee_circle]
-    for shape in shapes + [circles_beside_a_dead_chain]:
+    for shape in shapes + [circles_beside_a_dead_chain, circles_beside_a_dead_board]:
         check(shape)
 finally:
     server.terminate()
