@@ -2,7 +2,7 @@
 // stand also stand together, so there's one largest.
 part proofs/groups
 
-import ./rules { Appeal, Gauge, Pledge, is_subset, is_waiting, others_meet, stands, with_all }
+import ./rules { Appeal, Gauge, is_subset, is_waiting, others_meet, stands, with_all }
 import ./tally { Tally }
 
 // Returns the largest group of the candidates that stands, in their order. It may be empty.
@@ -84,29 +84,47 @@ fn Search.drop_each_unmet(edit self) -> List<Int> {
   dropped
 }
 
-// The pledges that watch each gauge, with those that ask the most of it last.
-type Watchers = Map<Gauge, List<Int>>
+// The pledge at this position has to be looked at again once a gauge falls below this level. The
+// pledge itself is counted in the gauge.
+data Mark { level: Int, at: Int }
 
+// Each gauge's marks, with the highest last.
+type Watchers = Map<Gauge, List<Mark>>
+
+fn add_mark(edit watchers: Watchers, gauge: Gauge, level: Int, at: Int) {
+  watchers.get_or_insert(gauge, []).push(Mark { level, at })
+}
+
+// A condition can only stop being met as a gauge falls below one of its pledge's marks.
 fn watchers_among(appeal: Appeal, candidates: [Int]) -> Watchers {
   var watchers = Watchers()
-  for at in candidates.sorted_by(at => demand(appeal.pledges[at])) {
-    watchers.get_or_insert(appeal.pledges[at].condition.gauge(), []).push(at)
+  for at in candidates {
+    pledge = appeal.pledges[at]
+    match pledge.condition {
+      :fund_reaches(fund, cents) => {
+        own_cents = if fund == pledge.fund { Int(pledge.cents) } else { 0 }
+        add_mark(edit watchers, :fund(fund), cents + own_cents, at)
+      }
+      :donor_gives(donor) =>
+        add_mark(edit watchers, :donor(donor), if donor == pledge.donor { 2 } else { 1 }, at)
+      :trustees_give(count) => {
+        add_mark(edit watchers, :trustees, count, at)
+
+        // A trustee needs one more, once this is the last of their own pledges.
+        if appeal.trustees.has(pledge.donor) {
+          add_mark(edit watchers, :trustees, count + 1, at)
+          add_mark(edit watchers, :donor(pledge.donor), 2, at)
+        }
+      }
+    }
   }
 
+  for _, edit marks in watchers { marks.sort_by_int(mark => mark.level) }
   watchers
 }
 
-// How high a pledge needs its gauge to be, while the pledge itself is counted in that.
-fn demand(pledge: Pledge) -> Int {
-  match pledge.condition {
-    :fund_reaches(fund, cents) => cents + if fund == pledge.fund { pledge.cents } else { 0 }
-    :trustees_give(count) => count
-    :donor_gives(donor) => if donor == pledge.donor { 2 } else { 1 }
-  }
-}
-
 // This is only for speed. Without it, a chain of pledges would lose one link in each pass over all
-// of them. It may miss a pledge, such as a trustee's own, which the next pass then finds.
+// of them. It misses none, so the next pass only confirms its answer.
 fn Search.drop_dependents(edit self, edit watchers: Watchers, take dropped: List<Int>) {
   claim @carries_on_from(old self)
 
@@ -115,11 +133,10 @@ fn Search.drop_dependents(edit self, edit watchers: Watchers, take dropped: List
 
     pledge = @appeal.pledges[gone]
     for gauge in [Gauge.fund(pledge.fund), :donor(pledge.donor), :trustees] {
-      edit watching = watchers.get(gauge) else continue
-      while watching.last() is some(at) {
-        if @drop_if_unmet(at) { dropped.push(at) }
-        if @hoped.counted[at] { break }
-        _ = watching.pop()
+      edit marks = watchers.get(gauge) else continue
+      while marks.last() is some(mark) and @hoped.level(@appeal, gauge) < mark.level {
+        if @drop_if_unmet(mark.at) { dropped.push(mark.at) }
+        _ = marks.pop()
       }
     }
   }

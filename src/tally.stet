@@ -2,7 +2,7 @@
 // takes one lookup.
 part proofs/tally
 
-import ./rules { Appeal, Condition, has }
+import ./rules { Appeal, Condition, Gauge, has }
 
 pub type Tally {
   pub readonly counted: List<Bool>,
@@ -86,6 +86,15 @@ pub fn Tally.has_given(self, appeal: Appeal, donor: Int) -> Bool {
   claim if @is_of(appeal) { result == rules.has_given(appeal, @counted, donor) }
 
   appeal.givers.has(donor) or (@pledge_counts.get(donor) else 0) > 0
+}
+
+// A donor's gauge is the number of their pledges that are counted.
+pub fn Tally.level(self, appeal: Appeal, gauge: Gauge) -> Int {
+  match gauge {
+    :fund(fund) => @raised(appeal, fund)
+    :trustees => @giving_trustees
+    :donor(donor) => @pledge_counts.get(donor) else 0
+  }
 }
 
 pub fn Tally.meets(self, appeal: Appeal, condition: Condition) -> Bool {
