@@ -34,6 +34,32 @@ test "only staff hand out tokens, and a new token ends the last one" {
   })
 }
 
+test "a write that's still arriving when its token is ended does nothing" {
+  with_server(() => {
+    (appeal, sam) = (add_appeal(), add_donor("Sam", "staff"))
+    library = add_fund(appeal, "Library")
+    _ = sam.pledge(appeal, library, 5, if_fund_reaches(library))
+    (method, path, body) = each(
+      ("POST", "/accounts/{sam.id}/token", "\{}"),
+      ("POST", "{appeal}/gifts", gift_body(library, 5)),
+      ("PUT", "{appeal}/pledges/1/agreement", "\{}"),
+    )
+
+    statuses = tasks.map_index(2, i => {
+      if i == 0 {
+        return sam.client.with_slow_body(1s).call(method, path, body).status()
+      }
+
+      scenarios.wait(300ms)
+      admin().post("/accounts/{sam.id}/token", "").status()
+    })
+
+    expect statuses == [401, 201]
+    expect admin().get("{appeal}/gifts").int_at("items.size") == 0
+    expect admin().get("{appeal}/pledges/1").json_at("is_agreed") == "false"
+  })
+}
+
 test "only staff start an appeal" {
   with_server(() => {
     body = `{"name":"Year end"}`

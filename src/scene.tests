@@ -12,8 +12,8 @@ pub fn admin() -> TestClient { with_token("admin", admin_token) }
 
 pub data Donor { id: Int, client: TestClient }
 
-pub fn add_donor(name: Str) -> Donor {
-  body = json.object().put("name", name).put("role", "donor").finish()
+pub fn add_donor(name: Str, role: Str = "donor") -> Donor {
+  body = json.object().put("name", name).put("role", role).finish()
   id = admin().post("/accounts", body).int_at("id")
   Donor { id, client: with_token(name, admin().post("/accounts/{id}/token", "").text_at("token")) }
 }
