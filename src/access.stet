@@ -19,32 +19,54 @@ pub Role is Json
 pub Role is Row
 
 // The first migration adds this account, which is staff.
-const admin_id: Str = "1"
+const admin_id = 1
+
+// An account, and the stored token that it signed in with, which the admin doesn't have.
+pub type User { id: Int, token_hash: [u8; 32]? }
 
 data TokenOwner is Row { id: Int, role: Role }
 
 // The admin's token is a setting. Every other is stored, as its hash.
-pub fn sign_in(request: http.SignInRequest, admin_token: keys.Key) -> auth.SignIn<Text> {
+pub fn sign_in(request: http.SignInRequest, admin_token: keys.Key) -> auth.SignIn<User> {
   proof = auth.verify_key("ADMIN_TOKEN", request.bearer(), admin_token) catch e {
     return auth.key_unavailable(e)
   }
 
   if proof is not none {
-    return auth.by_proof_lookup(proof, _ => :found(copy admin_id, Int(Role.staff)))
+    admin = User { id: admin_id, token_hash: none }
+    return auth.by_proof_lookup_with_id(
+      proof,
+      _ => :found(admin, Int(Role.staff)),
+      user => "{user.id}",
+    )
   }
 
-  auth.by_hash(request.bearer(), hash => {
-    owner = Accounts.whole().find_by_token<TokenOwner>("token_hash", hash) else return :unknown
-    :found("{owner.id}", Int(owner.role))
-  })
+  auth.by_hash_with_id(
+    request.bearer(),
+    hash => {
+      owner = Accounts.whole().find_by_token<TokenOwner>("token_hash", hash) else return :unknown
+      :found(User { id: owner.id, token_hash: hash }, Int(owner.role))
+    },
+    user => "{user.id}",
+  )
 }
 
-pub fn account_id(caller: SignedIn<Text>) -> Int {
-  caller.id.to_int() else panic("sign_in only gives an account's number")
+// Fails with 401 if the caller's token has been replaced since they signed in, and otherwise keeps
+// that from happening until the commit. A shared lock would do that too, but overlapping writes
+// could then keep it for good.
+pub fn hold_token(edit tx: Tx, user: User) {
+  hash = user.token_hash else return
+  held = tx.one<Int>("""
+    select id from {Accounts.whole().shared()} where id = {user.id} and token_hash = {hash}
+    for no key update
+    """)
+  if held is none { fail error.new(401, "That token has been replaced.") }
 }
+
+pub fn account_id(caller: SignedIn<User>) -> Int { caller.id.id }
 
 // What a donor's gift would release can show whether they've given, so others may not ask that.
-pub fn require_self_or_staff(user: MaybeStaff<Text>, donor_id: Int) {
+pub fn require_self_or_staff(user: MaybeStaff<User>, donor_id: Int) {
   if user.staff is none and account_id(user.caller) != donor_id {
     fail error.forbidden("Only staff can ask about another donor's gift.")
   }
@@ -69,7 +91,7 @@ pub data Person is Json, Row { id: Id<Accounts>, name: Text }
 // All that one donor is shown of another's account.
 pub fn people() -> sql.Rows<Person> { "select id, name from {Accounts.whole().shared()}" }
 
-pub fn accounts_for_staff(staff: Staff<Text>) -> sql.Writable<Accounts, sql.Everyone> {
+pub fn accounts_for_staff(staff: Staff<User>) -> sql.Writable<Accounts, sql.Everyone> {
   Accounts.whole().for_staff(staff)
 }
 
@@ -81,7 +103,7 @@ pub Appeals is row_ids.Table {
   fn column() -> row_ids.Column { Appeals.whole().ids_in("id") }
 }
 
-pub fn appeals_for_staff(_: Staff<Text>) -> sql.Writable<Appeals, sql.Everyone> { Appeals.rows() }
+pub fn appeals_for_staff(_: Staff<User>) -> sql.Writable<Appeals, sql.Everyone> { Appeals.rows() }
 
 pub fn appeals() -> sql.Rows<Appeals> { Appeals.rows().read_only() }
 
@@ -101,7 +123,7 @@ pub fn lock_appeal(edit tx: Tx, id: Int) -> Locked {
 pub type Trustees {}
 Trustees is tables.Shared { name = "trustee" }
 
-pub fn trustees_for_staff(_: Staff<Text>) -> sql.Writable<Trustees, sql.Everyone> {
+pub fn trustees_for_staff(_: Staff<User>) -> sql.Writable<Trustees, sql.Everyone> {
   Trustees.rows()
 }
 
@@ -121,7 +143,7 @@ pub fn funds(appeal: Int) -> sql.Rows<Funds> {
   Funds.rows().where("appeal_id = {appeal}").read_only()
 }
 
-pub fn funds_for_staff(_: Staff<Text>, locked: Locked) -> sql.Writable<Funds, sql.Everyone> {
+pub fn funds_for_staff(_: Staff<User>, locked: Locked) -> sql.Writable<Funds, sql.Everyone> {
   Funds.rows().restrict_to("appeal_id = {locked.appeal}")
 }
 
@@ -134,7 +156,7 @@ pub fn gifts_to_tally(appeal: Int) -> sql.Rows<Gifts> {
 }
 
 // Gifts are numbered in turn, so the gap between two ids counts the gifts that others have made.
-pub fn sees_gift_ids(user: MaybeStaff<Text>) -> Bool { user.staff is not none }
+pub fn sees_gift_ids(user: MaybeStaff<User>) -> Bool { user.staff is not none }
 
 // A page's `next` shows its sort key, so these are paged by `place`, which for a donor counts
 // nobody else's gifts.
@@ -153,7 +175,7 @@ pub VisibleGift is Json {
 }
 
 // Staff see everyone's gifts, and a donor only their own.
-pub fn visible_gifts(user: MaybeStaff<Text>, appeal: Int) -> sql.Rows<VisibleGift> {
+pub fn visible_gifts(user: MaybeStaff<User>, appeal: Int) -> sql.Rows<VisibleGift> {
   if user.staff is not none {
     return """
       select id as place, id, fund_id, cents, donor_id, recorded_at from {gifts_to_tally(appeal)}
@@ -167,7 +189,7 @@ pub fn visible_gifts(user: MaybeStaff<Text>, appeal: Int) -> sql.Rows<VisibleGif
     """
 }
 
-pub fn gifts_for_staff(_: Staff<Text>, locked: Locked) -> sql.Writable<Gifts, sql.Everyone> {
+pub fn gifts_for_staff(_: Staff<User>, locked: Locked) -> sql.Writable<Gifts, sql.Everyone> {
   Gifts.rows().restrict_to("appeal_id = {locked.appeal}")
 }
 
@@ -185,7 +207,7 @@ pub fn pledges(appeal: Int) -> sql.Rows<Pledges> {
 }
 
 // This is the only way to write a pledge, so staff can't make one, or agree to one, for a donor.
-pub fn own_pledges(donor: SignedIn<Text>, locked: Locked) -> sql.Writable<Pledges, sql.Everyone> {
+pub fn own_pledges(donor: SignedIn<User>, locked: Locked) -> sql.Writable<Pledges, sql.Everyone> {
   Pledges.rows().restrict_to("appeal_id = {locked.appeal} and donor_id = {account_id(donor)}")
 }
 

@@ -7,10 +7,10 @@ import server/http { Created, SignedIn, Staff }
 import server/row
 import server/row_ids { Id }
 import server/verbs { Verbs }
-import ./access { Appeals, Person }
+import ./access { Appeals, Person, User }
 import ./inputs { Name, Paging }
 
-pub fn add_routes(edit router: http.Router<Text>) {
+pub fn add_routes(edit router: http.Router<User>) {
   router.change("POST /appeals", add_appeal)
   router.read("GET /appeals", list_appeals)
   router.query("GET /appeals/:appeal", show_appeal)
@@ -23,7 +23,7 @@ data Summary is Json, Row { id: Id<Appeals>, name: Text }
 data AppealView is Json { id: Id<Appeals>, name: Text, trustees: List<Person> }
 
 // The trustees are fixed here, since changing them would change what donors have promised.
-fn add_appeal(staff: Staff<Text>, edit tx: Tx, new: NewAppeal) -> Created<AppealView> {
+fn add_appeal(staff: Staff<User>, edit tx: Tx, new: NewAppeal) -> Created<AppealView> {
   trustees =
     tx.all<Person>("select * from {access.people()} where id = any({new.trustee_ids}) order by id")
   error.check(
@@ -47,11 +47,11 @@ fn add_appeal(staff: Staff<Text>, edit tx: Tx, new: NewAppeal) -> Created<Appeal
   Created(AppealView { id: added.id, name: added.name, trustees })
 }
 
-fn list_appeals(_: SignedIn<Text>, paging: Paging) -> Page<Summary> {
+fn list_appeals(_: SignedIn<User>, paging: Paging) -> Page<Summary> {
   db.page<Summary>(access.appeals(), "id", paging.page())
 }
 
-fn show_appeal(_: SignedIn<Text>, edit tx: Tx, appeal: Int) -> AppealView {
+fn show_appeal(_: SignedIn<User>, edit tx: Tx, appeal: Int) -> AppealView {
   Summary { id, name } = error.found(tx.find<Summary>(access.appeals(), appeal))
   trustees = tx.all<Person>("""
     select * from {access.people()}

@@ -7,13 +7,13 @@ import server/http { Created, MaybeStaff, SignedIn, Staff }
 import server/row
 import server/row_ids { Id }
 import server/verbs { Verbs }
-import ./access { Funds, VisibleGift }
+import ./access { Funds, User, VisibleGift }
 import ./accounts
 import ./inputs { Name, Paging }
 import ./ledger { Release }
 import ./rules { Cents }
 
-pub fn add_routes(edit router: http.Router<Text>) {
+pub fn add_routes(edit router: http.Router<User>) {
   router.change("POST /appeals/:appeal/funds", add_fund)
   router.query("GET /appeals/:appeal/funds", list_funds)
   router.change("POST /appeals/:appeal/gifts", record_gift)
@@ -23,7 +23,7 @@ pub fn add_routes(edit router: http.Router<Text>) {
 data NewFund is Json { name: Name, target_cents: Cents }
 pub data Fund is Json, Row { id: Id<Funds>, name: Text, target_cents: Cents }
 
-fn add_fund(staff: Staff<Text>, edit tx: Tx, appeal: Int, new: NewFund) -> Created<Fund> {
+fn add_fund(staff: Staff<User>, edit tx: Tx, appeal: Int, new: NewFund) -> Created<Fund> {
   funds = access.funds_for_staff(staff, access.lock_appeal(edit tx, appeal))
   added = tx.execute_one<Fund>("""
     insert into {funds} (appeal_id, name, target_cents)
@@ -41,7 +41,7 @@ data Progress is Json, Row {
   due_cents: Int,
 }
 
-fn list_funds(_: SignedIn<Text>, edit tx: Tx, appeal: Int, paging: Paging) -> Page<Progress> {
+fn list_funds(_: SignedIn<User>, edit tx: Tx, appeal: Int, paging: Paging) -> Page<Progress> {
   access.require_appeal(edit tx, appeal)
   rows: sql.Rows<Progress> = """
     select id, name, target_cents,
@@ -66,7 +66,7 @@ GiftView is Json { writes_null = true }
 
 data Recorded is Json { gift: GiftView, released: List<Release> }
 
-fn record_gift(staff: Staff<Text>, edit tx: Tx, appeal: Int, new: NewGift) -> Created<Recorded> {
+fn record_gift(staff: Staff<User>, edit tx: Tx, appeal: Int, new: NewGift) -> Created<Recorded> {
   claim if succeeds { ledger.ends_settled(appeal, result.value.released) }
 
   locked = access.lock_appeal(edit tx, appeal)
@@ -81,7 +81,7 @@ fn record_gift(staff: Staff<Text>, edit tx: Tx, appeal: Int, new: NewGift) -> Cr
 }
 
 fn list_gifts(
-  user: MaybeStaff<Text>,
+  user: MaybeStaff<User>,
   edit tx: Tx,
   appeal: Int,
   paging: Paging,

@@ -8,7 +8,7 @@ import system
 import server/config
 import server/db { Db, Tx }
 import server/http
-import ./access { Role }
+import ./access { Role, User }
 import ./accounts
 import ./appeals
 import ./database
@@ -16,6 +16,9 @@ import ./funds
 import ./ledger
 import ./outlook
 import ./pledges
+
+// Nobody saves anything once their token has been ended.
+claim before Db.write inside db.change { access.hold_token returned _ }
 
 // Only these write gifts, pledges or what's due. A handler that's added here has to claim
 // `ledger.ends_settled`, unless all that it does is take back a waiting pledge or its agreement.
@@ -33,7 +36,7 @@ claim never uses access.due_to_add except [ledger.settle]
 // Everyone's gifts are only read for their totals, and to list those that the caller may see.
 claim never uses access.gifts_to_tally except [ledger.load, funds.list_funds, access.visible_gifts]
 
-fn add_routes(edit router: http.Router<Text>) {
+fn add_routes(edit router: http.Router<User>) {
   accounts.add_routes(edit router)
   appeals.add_routes(edit router)
 

@@ -5,7 +5,7 @@ import server/db { Page, Tx }
 import server/http { MaybeStaff, SignedIn }
 import server/owned
 import server/verbs { Verbs }
-import ./access
+import ./access { User }
 import ./accounts
 import ./cascade
 import ./circles
@@ -14,7 +14,7 @@ import ./ledger { Loaded, Release }
 import ./rules { Cents, Gift, Pledge }
 import ./tipping
 
-pub fn add_routes(edit router: http.Router<Text>) {
+pub fn add_routes(edit router: http.Router<User>) {
   router.read("GET /appeals/:appeal/circles", list_circles)
   router.read("GET /appeals/:appeal/preview", preview_gift)
   router.read("GET /appeals/:appeal/smallest-gifts", list_smallest_gifts)
@@ -25,7 +25,7 @@ pub fn add_routes(edit router: http.Router<Text>) {
 data Circle is Json { pledge_ids: List<Int>, cents: Int, donor_ids_yet_to_agree: List<Int> }
 data Circles is Json { items: List<Circle> }
 
-fn list_circles(_: SignedIn<Text>, request: http.Request, appeal: Int) -> Circles {
+fn list_circles(_: SignedIn<User>, request: http.Request, appeal: Int) -> Circles {
   loaded = db.snapshot(tx => {
     access.require_appeal(edit tx, appeal)
     ledger.load(edit tx, appeal)
@@ -46,7 +46,7 @@ fn circle_of(pledges: [Pledge]) -> Circle {
 
 // ## One more gift
 
-fn check_giver(edit tx: Tx, user: MaybeStaff<Text>, donor_id: Int?) {
+fn check_giver(edit tx: Tx, user: MaybeStaff<User>, donor_id: Int?) {
   id = donor_id else return
   access.require_self_or_staff(user, id)
   accounts.require_donor(edit tx, id)
@@ -56,7 +56,7 @@ data Proposed is http.Query { fund_id: Int, cents: Cents, donor_id: Int? = none 
 data Preview is Json { released_cents: Int, released: List<Release> }
 
 fn preview_gift(
-  user: MaybeStaff<Text>,
+  user: MaybeStaff<User>,
   request: http.Request,
   appeal: Int,
   proposed: Proposed,
@@ -93,7 +93,7 @@ SmallestGift is Json { writes_null = true }
 
 // Each fund takes a search and a cascade, so these pages are shorter than others.
 fn list_smallest_gifts(
-  user: MaybeStaff<Text>,
+  user: MaybeStaff<User>,
   request: http.Request,
   appeal: Int,
   giver: Giver,

@@ -9,7 +9,7 @@ import server/http { Created, MaybeStaff, SignedIn }
 import server/row
 import server/row_ids { Id }
 import server/verbs { Verbs }
-import ./access { Locked, Pledges }
+import ./access { Locked, Pledges, User }
 import ./accounts
 import ./conditions { Columns, Terms }
 import ./funds
@@ -17,7 +17,7 @@ import ./inputs { Paging }
 import ./ledger { Cause, Release }
 import ./rules { Cents }
 
-pub fn add_routes(edit router: http.Router<Text>) {
+pub fn add_routes(edit router: http.Router<User>) {
   router.change("POST /appeals/:appeal/pledges", enter_pledge)
   router.query("GET /appeals/:appeal/pledges", list_pledges)
   router.query("GET /appeals/:appeal/pledges/:id", show_pledge)
@@ -89,14 +89,14 @@ fn find(edit tx: Tx, appeal: Int, id: Int) -> Stored {
   error.found(tx.find<Stored>(stored(appeal), id))
 }
 
-fn show_pledge(_: SignedIn<Text>, edit tx: Tx, appeal: Int, id: Int) -> PledgeView {
+fn show_pledge(_: SignedIn<User>, edit tx: Tx, appeal: Int, id: Int) -> PledgeView {
   find(edit tx, appeal, id).view()
 }
 
 data Filter is http.Query { donor_id: Int? = none }
 
 fn list_pledges(
-  _: SignedIn<Text>,
+  _: SignedIn<User>,
   edit tx: Tx,
   appeal: Int,
   filter: Filter,
@@ -120,7 +120,7 @@ data Due is Row {
 Due is Json { writes_null = true }
 
 // In the order that they fell due.
-fn list_due(user: MaybeStaff<Text>, edit tx: Tx, appeal: Int, paging: Paging) -> Page<Due> {
+fn list_due(user: MaybeStaff<User>, edit tx: Tx, appeal: Int, paging: Paging) -> Page<Due> {
   access.require_appeal(edit tx, appeal)
   var page = tx.page<Due>(access.due(appeal), "id", paging.page())
   for edit due in page.items {
@@ -136,7 +136,7 @@ data NewPledge is Json { fund_id: Int, cents: Cents, condition: Terms }
 data Changed is Json { pledge: PledgeView, released: List<Release> }
 
 fn enter_pledge(
-  donor: SignedIn<Text>,
+  donor: SignedIn<User>,
   edit tx: Tx,
   appeal: Int,
   new: NewPledge,
@@ -200,14 +200,14 @@ fn check_room(edit tx: Tx, locked: Locked, donor_id: Int) {
   }
 }
 
-fn withdraw(donor: SignedIn<Text>, edit tx: Tx, appeal: Int, id: Int) {
+fn withdraw(donor: SignedIn<User>, edit tx: Tx, appeal: Int, id: Int) {
   locked = access.lock_appeal(edit tx, appeal)
   require_waiting(find_own(edit tx, donor, locked, id))
   tx.must_change("delete from {access.own_pledges(donor, locked)} where id = {id}")
 }
 
 // Agreeing to a pledge that's due changes nothing, so it's safe to send this again.
-fn agree(donor: SignedIn<Text>, edit tx: Tx, appeal: Int, id: Int) -> Changed {
+fn agree(donor: SignedIn<User>, edit tx: Tx, appeal: Int, id: Int) -> Changed {
   claim if succeeds { ledger.ends_settled(appeal, result.released) }
 
   locked = access.lock_appeal(edit tx, appeal)
@@ -221,13 +221,13 @@ fn agree(donor: SignedIn<Text>, edit tx: Tx, appeal: Int, id: Int) -> Changed {
   Changed { pledge: find(edit tx, appeal, id).view(), released }
 }
 
-fn take_back_agreement(donor: SignedIn<Text>, edit tx: Tx, appeal: Int, id: Int) {
+fn take_back_agreement(donor: SignedIn<User>, edit tx: Tx, appeal: Int, id: Int) {
   locked = access.lock_appeal(edit tx, appeal)
   require_waiting(find_own(edit tx, donor, locked, id))
   tx.must_change("update {access.own_pledges(donor, locked)} set is_agreed = false where id = {id}")
 }
 
-fn find_own(edit tx: Tx, donor: SignedIn<Text>, locked: Locked, id: Int) -> Stored {
+fn find_own(edit tx: Tx, donor: SignedIn<User>, locked: Locked, id: Int) -> Stored {
   pledge = find(edit tx, locked.appeal, id)
   if pledge.donor_id != access.account_id(donor) {
     fail error.forbidden("Only its donor can change a pledge.")
