@@ -26,6 +26,7 @@
    show that a named donor or a trustee has given.
 9. Each pledge that falls due is explained, and the figures and names in that are true.
 10. Every circle is listed, by itself or within a larger one, and no pledge is listed in two.
+11. Once my token has been replaced, nothing more is saved with it, even by a request that had begun.
 
 ## Other rules
 - Appeals are separate. A gift or a pledge in one counts for nothing in another.

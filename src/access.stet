@@ -10,6 +10,7 @@ import server/db { Tx }
 import server/http { MaybeStaff, SignedIn, Staff }
 import server/row_ids { Id }
 import server/tables
+import server/verbs
 
 // ## Callers
 
@@ -63,7 +64,29 @@ pub fn hold_token(edit tx: Tx, user: User) {
   if held is none { fail error.new(401, "That token has been replaced.") }
 }
 
-pub fn account_id(caller: SignedIn<User>) -> Int { caller.id.id }
+// The caller of a route that writes is one of these two.
+pub check StaffWriter { pub staff: Staff<User> }
+
+pub StaffWriter is verbs.Caller<User> {
+  checks = ["current token"]
+  fn admit(take by: Staff<User>, _: (), edit tx: Tx) -> StaffWriter {
+    hold_token(edit tx, by.id)
+    StaffWriter { staff: by }
+  }
+}
+
+// Anyone with an account, who's changing their own pledges.
+pub check Pledger { pub id: Int }
+
+pub Pledger is verbs.Caller<User> {
+  checks = ["current token"]
+  fn admit(take by: SignedIn<User>, _: (), edit tx: Tx) -> Pledger {
+    hold_token(edit tx, by.id)
+    Pledger { id: account_id(by) }
+  }
+}
+
+fn account_id(caller: SignedIn<User>) -> Int { caller.id.id }
 
 // What a donor's gift would release can show whether they've given, so others may not ask that.
 pub fn require_self_or_staff(user: MaybeStaff<User>, donor_id: Int) {
@@ -103,7 +126,7 @@ pub Appeals is row_ids.Table {
   fn column() -> row_ids.Column { Appeals.whole().ids_in("id") }
 }
 
-pub fn appeals_for_staff(_: Staff<User>) -> sql.Writable<Appeals, sql.Everyone> { Appeals.rows() }
+pub fn appeals_for_staff(_: StaffWriter) -> sql.Writable<Appeals, sql.Everyone> { Appeals.rows() }
 
 pub fn appeals() -> sql.Rows<Appeals> { Appeals.rows().read_only() }
 
@@ -123,7 +146,7 @@ pub fn lock_appeal(edit tx: Tx, id: Int) -> Locked {
 pub type Trustees {}
 Trustees is tables.Shared { name = "trustee" }
 
-pub fn trustees_for_staff(_: Staff<User>) -> sql.Writable<Trustees, sql.Everyone> {
+pub fn trustees_for_staff(_: StaffWriter) -> sql.Writable<Trustees, sql.Everyone> {
   Trustees.rows()
 }
 
@@ -143,7 +166,7 @@ pub fn funds(appeal: Int) -> sql.Rows<Funds> {
   Funds.rows().where("appeal_id = {appeal}").read_only()
 }
 
-pub fn funds_for_staff(_: Staff<User>, locked: Locked) -> sql.Writable<Funds, sql.Everyone> {
+pub fn funds_for_staff(_: StaffWriter, locked: Locked) -> sql.Writable<Funds, sql.Everyone> {
   Funds.rows().restrict_to("appeal_id = {locked.appeal}")
 }
 
@@ -189,7 +212,7 @@ pub fn visible_gifts(user: MaybeStaff<User>, appeal: Int) -> sql.Rows<VisibleGif
     """
 }
 
-pub fn gifts_for_staff(_: Staff<User>, locked: Locked) -> sql.Writable<Gifts, sql.Everyone> {
+pub fn gifts_for_staff(_: StaffWriter, locked: Locked) -> sql.Writable<Gifts, sql.Everyone> {
   Gifts.rows().restrict_to("appeal_id = {locked.appeal}")
 }
 
@@ -207,8 +230,8 @@ pub fn pledges(appeal: Int) -> sql.Rows<Pledges> {
 }
 
 // This is the only way to write a pledge, so staff can't make one, or agree to one, for a donor.
-pub fn own_pledges(donor: SignedIn<User>, locked: Locked) -> sql.Writable<Pledges, sql.Everyone> {
-  Pledges.rows().restrict_to("appeal_id = {locked.appeal} and donor_id = {account_id(donor)}")
+pub fn own_pledges(donor: Pledger, locked: Locked) -> sql.Writable<Pledges, sql.Everyone> {
+  Pledges.rows().restrict_to("appeal_id = {locked.appeal} and donor_id = {donor.id}")
 }
 
 pub type DuePledges {}

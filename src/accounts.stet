@@ -7,7 +7,7 @@ import server/db { Page, Tx }
 import server/http { Created, Staff }
 import server/row
 import server/verbs { Verbs }
-import ./access { Person, Role, User }
+import ./access { Person, Role, StaffWriter, User }
 import ./inputs { Name, Paging }
 
 pub fn add_routes(edit router: http.Router<User>) {
@@ -21,9 +21,9 @@ pub fn add_routes(edit router: http.Router<User>) {
 data NewAccount is Json { name: Name, role: Role }
 data Added is Json, Row { id: Int }
 
-fn add_account(staff: Staff<User>, edit tx: Tx, new: NewAccount) -> Created<Added> {
+fn add_account(by: StaffWriter, edit tx: Tx, new: NewAccount) -> Created<Added> {
   Created(row.required(tx.execute_one<Added>("""
-    insert into {access.accounts_for_staff(staff)} (name, role) values ({new.name}, {new.role})
+    insert into {access.accounts_for_staff(by.staff)} (name, role) values ({new.name}, {new.role})
     returning *
     """)))
 }
@@ -35,10 +35,10 @@ fn list_accounts(staff: Staff<User>, paging: Paging) -> Page<Account> {
 }
 
 // The account's last token stops working. `must_change` fails with 404 if no row matches.
-fn replace_token(staff: Staff<User>, edit tx: Tx, id: Int) -> http.Response {
+fn replace_token(by: StaffWriter, edit tx: Tx, id: Int) -> http.Response {
   token = auth.new_token()
   tx.must_change(
-    "update {access.accounts_for_staff(staff)} set token_hash = {token.hash} where id = {id}"
+    "update {access.accounts_for_staff(by.staff)} set token_hash = {token.hash} where id = {id}"
   )
   http.json_with_token(201, "token", token)
 }

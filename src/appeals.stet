@@ -3,11 +3,11 @@ import error
 import json { Json }
 import sql { Row }
 import server/db { Page, Tx }
-import server/http { Created, SignedIn, Staff }
+import server/http { Created, SignedIn }
 import server/row
 import server/row_ids { Id }
 import server/verbs { Verbs }
-import ./access { Appeals, Person, User }
+import ./access { Appeals, Person, StaffWriter, User }
 import ./inputs { Name, Paging }
 
 pub fn add_routes(edit router: http.Router<User>) {
@@ -23,7 +23,7 @@ data Summary is Json, Row { id: Id<Appeals>, name: Text }
 data AppealView is Json { id: Id<Appeals>, name: Text, trustees: List<Person> }
 
 // The trustees are fixed here, since changing them would change what donors have promised.
-fn add_appeal(staff: Staff<User>, edit tx: Tx, new: NewAppeal) -> Created<AppealView> {
+fn add_appeal(staff: StaffWriter, edit tx: Tx, new: NewAppeal) -> Created<AppealView> {
   trustees =
     tx.all<Person>("select * from {access.people()} where id = any({new.trustee_ids}) order by id")
   error.check(

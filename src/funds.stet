@@ -3,11 +3,11 @@ import error
 import json { Json }
 import sql { Row }
 import server/db { Page, Tx }
-import server/http { Created, MaybeStaff, SignedIn, Staff }
+import server/http { Created, MaybeStaff, SignedIn }
 import server/row
 import server/row_ids { Id }
 import server/verbs { Verbs }
-import ./access { Funds, User, VisibleGift }
+import ./access { Funds, StaffWriter, User, VisibleGift }
 import ./accounts
 import ./inputs { Name, Paging }
 import ./ledger { Release }
@@ -23,7 +23,7 @@ pub fn add_routes(edit router: http.Router<User>) {
 data NewFund is Json { name: Name, target_cents: Cents }
 pub data Fund is Json, Row { id: Id<Funds>, name: Text, target_cents: Cents }
 
-fn add_fund(staff: Staff<User>, edit tx: Tx, appeal: Int, new: NewFund) -> Created<Fund> {
+fn add_fund(staff: StaffWriter, edit tx: Tx, appeal: Int, new: NewFund) -> Created<Fund> {
   funds = access.funds_for_staff(staff, access.lock_appeal(edit tx, appeal))
   added = tx.execute_one<Fund>("""
     insert into {funds} (appeal_id, name, target_cents)
@@ -66,7 +66,7 @@ GiftView is Json { writes_null = true }
 
 data Recorded is Json { gift: GiftView, released: List<Release> }
 
-fn record_gift(staff: Staff<User>, edit tx: Tx, appeal: Int, new: NewGift) -> Created<Recorded> {
+fn record_gift(staff: StaffWriter, edit tx: Tx, appeal: Int, new: NewGift) -> Created<Recorded> {
   claim if succeeds { ledger.ends_settled(appeal, result.value.released) }
 
   locked = access.lock_appeal(edit tx, appeal)

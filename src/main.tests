@@ -13,7 +13,7 @@ import server/two_worlds
 import ./model { SmallGifts, SmallPledges }
 import ./scene {
   Donor, add_appeal, add_donor, add_fund, admin, admin_token, gift_body, give, if_donor_gives,
-  if_fund_reaches, if_trustees_give, pages,
+  if_fund_reaches, if_trustees_give, pages, with_token,
 }
 import ./story { Story, Turn, busy_turns, compare_saved }
 
@@ -57,6 +57,24 @@ test "a write that's still arriving when its token is ended does nothing" {
     expect statuses == [401, 201]
     expect admin().get("{appeal}/gifts").int_at("items.size") == 0
     expect admin().get("{appeal}/pledges/1").json_at("is_agreed") == "false"
+  })
+}
+
+test "staff who keep renewing their own token can still be shut out" {
+  with_server(() => {
+    sam = add_donor("Sam", "staff")
+    path = "/accounts/{sam.id}/token"
+    replies = simulate(only: [], () => tasks.map_index(3, i => {
+      [sam.client, sam.client, admin()][i].post(path, "")
+    }))
+
+    // Whichever came first, the admin's is the one that works.
+    working = replies.map(reply => {
+      reply.status() == 201
+        and with_token("Sam", reply.text_at("token")).get("/accounts").status() == 200
+    })
+
+    expect working == [false, false, true]
   })
 }
 

@@ -9,7 +9,7 @@ import server/http { Created, MaybeStaff, SignedIn }
 import server/row
 import server/row_ids { Id }
 import server/verbs { Verbs }
-import ./access { Locked, Pledges, User }
+import ./access { Locked, Pledger, Pledges, User }
 import ./accounts
 import ./conditions { Columns, Terms }
 import ./funds
@@ -135,24 +135,18 @@ fn list_due(user: MaybeStaff<User>, edit tx: Tx, appeal: Int, paging: Paging) ->
 data NewPledge is Json { fund_id: Int, cents: Cents, condition: Terms }
 data Changed is Json { pledge: PledgeView, released: List<Release> }
 
-fn enter_pledge(
-  donor: SignedIn<User>,
-  edit tx: Tx,
-  appeal: Int,
-  new: NewPledge,
-) -> Created<Changed> {
+fn enter_pledge(donor: Pledger, edit tx: Tx, appeal: Int, new: NewPledge) -> Created<Changed> {
   claim if succeeds { ledger.ends_settled(appeal, result.value.released) }
 
   locked = access.lock_appeal(edit tx, appeal)
   _ = funds.require_fund(edit tx, appeal, new.fund_id)
   awaited = check_terms(edit tx, appeal, new.condition)
-  donor_id = access.account_id(donor)
-  check_room(edit tx, locked, donor_id)
+  check_room(edit tx, locked, donor.id)
 
   id = row.required(tx.execute_one<Int>("""
     insert into {access.own_pledges(donor, locked)} (appeal_id, donor_id, fund_id, cents,
       awaited_fund_id, awaited_cents, awaited_trustees, awaited_donor_id)
-    values ({appeal}, {donor_id}, {new.fund_id}, {new.cents}, {awaited.awaited_fund_id},
+    values ({appeal}, {donor.id}, {new.fund_id}, {new.cents}, {awaited.awaited_fund_id},
       {awaited.awaited_cents}, {awaited.awaited_trustees}, {awaited.awaited_donor_id})
     returning id
     """))
@@ -200,14 +194,14 @@ fn check_room(edit tx: Tx, locked: Locked, donor_id: Int) {
   }
 }
 
-fn withdraw(donor: SignedIn<User>, edit tx: Tx, appeal: Int, id: Int) {
+fn withdraw(donor: Pledger, edit tx: Tx, appeal: Int, id: Int) {
   locked = access.lock_appeal(edit tx, appeal)
   require_waiting(find_own(edit tx, donor, locked, id))
   tx.must_change("delete from {access.own_pledges(donor, locked)} where id = {id}")
 }
 
 // Agreeing to a pledge that's due changes nothing, so it's safe to send this again.
-fn agree(donor: SignedIn<User>, edit tx: Tx, appeal: Int, id: Int) -> Changed {
+fn agree(donor: Pledger, edit tx: Tx, appeal: Int, id: Int) -> Changed {
   claim if succeeds { ledger.ends_settled(appeal, result.released) }
 
   locked = access.lock_appeal(edit tx, appeal)
@@ -221,17 +215,15 @@ fn agree(donor: SignedIn<User>, edit tx: Tx, appeal: Int, id: Int) -> Changed {
   Changed { pledge: find(edit tx, appeal, id).view(), released }
 }
 
-fn take_back_agreement(donor: SignedIn<User>, edit tx: Tx, appeal: Int, id: Int) {
+fn take_back_agreement(donor: Pledger, edit tx: Tx, appeal: Int, id: Int) {
   locked = access.lock_appeal(edit tx, appeal)
   require_waiting(find_own(edit tx, donor, locked, id))
   tx.must_change("update {access.own_pledges(donor, locked)} set is_agreed = false where id = {id}")
 }
 
-fn find_own(edit tx: Tx, donor: SignedIn<User>, locked: Locked, id: Int) -> Stored {
+fn find_own(edit tx: Tx, donor: Pledger, locked: Locked, id: Int) -> Stored {
   pledge = find(edit tx, locked.appeal, id)
-  if pledge.donor_id != access.account_id(donor) {
-    fail error.forbidden("Only its donor can change a pledge.")
-  }
+  if pledge.donor_id != donor.id { fail error.forbidden("Only its donor can change a pledge.") }
 
   pledge
 }
