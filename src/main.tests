@@ -34,6 +34,14 @@ test "only staff hand out tokens, and a new token ends the last one" {
   })
 }
 
+test "the admin can't be given a second token, which would outlast ADMIN_TOKEN" {
+  with_server(() => {
+    for staff in [admin(), add_donor("Sam", "staff").client] {
+      expect staff.post("/accounts/1/token", "").status() == 409
+    }
+  })
+}
+
 test "a write that's still arriving when its token is ended does nothing" {
   with_server(() => {
     (appeal, sam) = (add_appeal(), add_donor("Sam", "staff"))
