@@ -141,5 +141,14 @@ pub Migrations is db.Schema {
     ),
     db_rules.on_update("trustee_is_never_changed", "trustee", "false"),
     db_rules.on_delete("trustee_is_never_deleted", "trustee", "false"),
+    // The admin's only token is ADMIN_TOKEN, so changing that has to shut out all who had it.
+    db.step(
+      "admin_has_no_stored_token",
+      """
+        update account set token_hash = null where id = 1;
+        alter table account add constraint admin_has_no_stored_token
+          check (id <> 1 or token_hash is null)
+        """,
+    ),
   ]
 }

@@ -3,6 +3,7 @@ import error
 import json { Json }
 import keys { FakeKeys }
 import random
+import sql
 import tasks
 import server/access_test { Customer }
 import server/db { Db, Schema }
@@ -39,6 +40,19 @@ test "the admin can't be given a second token, which would outlast ADMIN_TOKEN" 
     for staff in [admin(), add_donor("Sam", "staff").client] {
       expect staff.post("/accounts/1/token", "").status() == 409
     }
+  })
+}
+
+test "an upgrade ends a token that was stored for the admin, and nobody else's" {
+  earlier = database.Migrations.steps[..20]
+  inserts: List<Sql> = [
+    "update account set token_hash = sha256('the first old token')",
+    "insert into account (name, role, token_hash) values ('Sam', 'staff', sha256('the second old token'))",
+  ]
+
+  test_db.run(main, earlier, inserts: inserts, () => {
+    expect with_token("old admin", "the first old token").get("/accounts").status() == 401
+    expect with_token("Sam", "the second old token").get("/accounts").status() == 200
   })
 }
 
