@@ -20,7 +20,7 @@ pub Role is Json
 pub Role is Row
 
 // The first migration adds this account, which is staff.
-const admin_id = 1
+pub const admin_id = 1
 
 // An account, and the stored token that it signed in with, which the admin doesn't have.
 pub type User { id: Int, token_hash: [u8; 32]? }
