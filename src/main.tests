@@ -233,6 +233,20 @@ test "one donor can't fill an appeal" {
   })
 }
 
+// Each write that's sent with a new key leaves its reply in the database for a day.
+fn with_key(donor: Donor, key: Int) -> Donor {
+  Donor { id: donor.id, client: donor.client.with_header("idempotency-key", "write {key}") }
+}
+
+test "one donor can't fill the database by sending the same write again and again" {
+  set_time_limit(5m)
+  with_server(() => {
+    (appeal, ann, _, _) = add_circle()
+    expect List.filled_by(600, n => with_key(ann, n).agree(appeal, 1).status()).has(429)
+    expect test_db.rows("select 1 from acted_once").size <= 510
+  })
+}
+
 // ## Cascades
 
 fn released_ids(reply: Reply) -> List<Int> {
