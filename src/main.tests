@@ -247,6 +247,37 @@ test "one donor can't fill the database by sending the same write again and agai
   })
 }
 
+test "a donor can use every route on all their pledges at once, but no mix of writes is unlimited" {
+  set_time_limit(5m)
+  with_server(() => {
+    (appeal, ann, bo) = (add_appeal(), add_donor("Ann"), add_donor("Bo"))
+    library = add_fund(appeal, "Library")
+    condition = if_fund_reaches(library)
+    for _ in 0..125 {
+      id = ann.pledge(appeal, library, 1, condition).int_at("pledge.id")
+      expect every_change(ann, appeal, id) == [200, 204, 204]
+    }
+
+    expect ann.pledge(appeal, library, 1, condition).status() == 429
+    expect every_change(ann, appeal, 1) == [429, 429, 429]
+
+    // Nobody else is held up, and she's soon let in again.
+    expect bo.pledge(appeal, library, 1, condition).status() == 201
+    expect ann.client.get("{appeal}/pledges").status() == 200
+    scenarios.wait(8s)
+    expect ann.pledge(appeal, library, 1, condition).status() == 201
+  })
+}
+
+// Agrees to a pledge, takes that back and withdraws it.
+fn every_change(donor: Donor, appeal: Str, id: Int) -> List<Int> {
+  [
+    donor.agree(appeal, id).status(),
+    donor.client.delete("{appeal}/pledges/{id}/agreement").status(),
+    donor.client.delete("{appeal}/pledges/{id}").status(),
+  ]
+}
+
 // ## Cascades
 
 fn released_ids(reply: Reply) -> List<Int> {
