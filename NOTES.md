@@ -46,4 +46,6 @@
 - An amount is 1 to 100,000,000,000 cents, in one currency. A name has up to 100 characters.
 - An appeal has up to 200 trustees and 2,000 pledges, of which one donor may have 50. Withdrawn
   pledges don't count. There's no limit on gifts or funds.
+- An account can make 500 writes to its pledges at once, and then 500 an hour, on each copy of the
+  server. More get 429. Recording gifts has no such limit.
 - A page has up to 100 items, or 20 funds' smallest gifts.

@@ -8,6 +8,7 @@ import sql { Row }
 import server/auth
 import server/db { Tx }
 import server/http { MaybeStaff, SignedIn, Staff }
+import server/rate
 import server/row_ids { Id }
 import server/tables
 import server/verbs
@@ -78,8 +79,14 @@ pub StaffWriter is verbs.Caller<User> {
 // Anyone with an account, who's changing their own pledges.
 pub check Pledger { pub id: Int }
 
+// A write with an idempotency key leaves its reply in the database for a day. The burst is enough
+// to enter, agree to, take back and withdraw all of one's pledges in two appeals.
+const pledge_writes = rate.Rate { name: "pledge_writes", n: 500, per: 1h, burst: 500 }
+
 pub Pledger is verbs.Caller<User> {
   checks = ["current token"]
+  fn enter(by: SignedIn<User>, _: http.Request) { rate.enforce(pledge_writes, "{account_id(by)}") }
+
   fn admit(take by: SignedIn<User>, _: (), edit tx: Tx) -> Pledger {
     hold_token(edit tx, by.id)
     Pledger { id: account_id(by) }

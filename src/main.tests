@@ -253,9 +253,16 @@ test "a donor can use every route on all their pledges at once, but no mix of wr
     (appeal, ann, bo) = (add_appeal(), add_donor("Ann"), add_donor("Bo"))
     library = add_fund(appeal, "Library")
     condition = if_fund_reaches(library)
+    began = Clock.now()
     for _ in 0..125 {
       id = ann.pledge(appeal, library, 1, condition).int_at("pledge.id")
       expect every_change(ann, appeal, id) == [200, 204, 204]
+    }
+
+    // She earns another write every 7.2 s, including while she sent those.
+    scenarios.wait(began + 74s - Clock.now())
+    for _ in 0..10 {
+      expect ann.pledge(appeal, library, 1, condition).status() == 201
     }
 
     expect ann.pledge(appeal, library, 1, condition).status() == 429
