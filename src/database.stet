@@ -150,5 +150,14 @@ pub Migrations is db.Schema {
           check (id <> 1 or token_hash is null)
         """,
     ),
+    // now() is when the transaction began, which is before it waited for the appeal's lock.
+    db.step(
+      "gift_is_dated_in_its_turn",
+      "alter table gift alter column recorded_at set default statement_timestamp()",
+    ).ignorable(),
+    db.step(
+      "due_is_dated_in_its_turn",
+      "alter table due alter column due_at set default statement_timestamp()",
+    ).ignorable(),
   ]
 }
