@@ -443,6 +443,17 @@ test "a circle is listed until its last donor agrees, and is then released" {
   })
 }
 
+test "a donor who only follows a circle isn't told that they're in it, even if they've agreed" {
+  with_server(() => {
+    (appeal, ann, bo, cy) = add_circle()
+    _ = cy.agree(appeal, 3)
+    _ = ann.agree(appeal, 1)
+    expect cy.client.get("{appeal}/circles").json_at("items.0.pledge_ids") == "[1,2]"
+    expect released_ids(bo.agree(appeal, 2)) == [1, 2, 3]
+    expect not cy.client.get("{appeal}/pledges/3").text_at("explanation").contains("its circle")
+  })
+}
+
 test "nobody agrees for a donor, and an agreement that's taken back doesn't count" {
   with_server(() => {
     (appeal, ann, bo, _) = add_circle()
