@@ -1,4 +1,5 @@
-import ./model { SmallGifts, SmallPledges }
+import ./cascade
+import ./model { SmallGifts, SmallPledge, SmallPledges, World }
 import ./rules { Condition, Pledge }
 
 fn circles_of(pledges: [(Int, Condition)]) -> List<List<Int>> {
@@ -29,6 +30,30 @@ test "the circles agree with the model" (pledges: SmallPledges, gifts: SmallGift
   (appeal, world) = (model.appeal_of(pledges, gifts), model.world_of(pledges, gifts))
   due = world.due()
   expect find(appeal, appeal.pledges.map(each => due.has(each.id))) == world.circles()
+}
+
+// An explanation says so of each pledge of such a round.
+test "pledges are only released together once all the donors of some circle have agreed" {
+  set_time_limit(120s)
+  var followers = 0
+  for seed in 0..1000 {
+    pledges =
+      model.crowded(seed).map(pledge => SmallPledge { ..pledge, is_agreed: pledge.cents > 1 })
+    appeal = model.appeal_of(pledges, [])
+    var due = List<Int>()
+    for round in cascade.follow(appeal, pledges.map(_ => false)) {
+      if round.is_circle {
+        agreed = appeal.pledges.filter(pledge => pledge.is_agreed or due.has(pledge.id))
+        circles = World { trustees: model.trustees, pledges: agreed }.circles_after(due)
+        expect not circles.is_empty()
+        followers += round.pledges.count(id => not circles.any(circle => circle.has(id)))
+      }
+
+      due += round.pledges
+    }
+  }
+
+  expect followers >= 100
 }
 
 test "the circles of crowded appeals agree with the model" {

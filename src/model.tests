@@ -165,8 +165,9 @@ fn World.waits_on_all(self, due: [Int], id: Int, ids: [Int]) -> Bool {
 }
 
 // The groups that wait only on each other, and aren't part of a larger one.
-pub fn World.circles(self) -> List<List<Int>> {
-  due = @due()
+pub fn World.circles(self) -> List<List<Int>> { @circles_after(@due()) }
+
+pub fn World.circles_after(self, due: [Int]) -> List<List<Int>> {
   circles = @waiting_sets(due)
     .filter(ids => @stands(due, ids) and ids.all(id => @waits_on_all(due, id, ids)))
   circles

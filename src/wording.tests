@@ -41,8 +41,9 @@ pub fn explanation(world: World, due: [Int], waves: [Wave], pledge: Pledge) -> T
     .filter(id => id != pledge.id and world.waits_on(before, pledge, world.pledge(id)))
     .map(id => "{donor_name(world.pledge(id).donor)}'s pledge {id}")
 
+  // Such a wave has a circle in it, but this pledge or its helpers may only follow that.
   if is_circle {
-    "{opening} That counts {joined(helpers)} in its circle, whose donors have all agreed."
+    "{opening} That counts {joined(helpers)}, released with it once a circle's donors had all agreed."
   } else {
     "{opening} It was set off by {joined(helpers)}."
   }
