@@ -38,7 +38,7 @@
 - A donor can agree before any circle exists, and the agreement lasts until it's taken back.
 - It does matter whether a withdrawal comes before or after a gift, since it's too late once the
   pledge is due. The same goes for taking back an agreement.
-- An agreed pledge that only follows a circle is released in the same step, and shown as part of it.
+- An agreed pledge that only follows a circle is released in the same step, with `in_circle` true.
 - Everyone who's signed in sees every pledge and its donor's name.
 - Anyone can learn whether a donor has given, by pledging on that condition. And anyone who watches a
   fund's total can see it move with each gift.

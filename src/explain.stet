@@ -15,7 +15,8 @@ pub fn in_words(given: Grounds, names: Names) -> Text {
 
   helpers = listed(given.helpers, other => "{names.donor(other.donor)}'s pledge {other.id}")
   if given.in_circle {
-    "{opening} That counts {helpers} in its circle, whose donors have all agreed."
+    // This pledge or its helpers may only follow that circle.
+    "{opening} That counts {helpers}, released with it once a circle's donors had all agreed."
   } else {
     "{opening} It was set off by {helpers}."
   }

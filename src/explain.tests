@@ -40,7 +40,7 @@ test "an explanation says what was met, and which pledges set it off" {
 test "a circle's explanation leaves the pledge itself out" {
   appeal = Appeal { pledges: [0, 1, 2].map(donor => pledge(donor, :fund_reaches(1, 90_000), true)) }
   expect explained(appeal)[0].explanation
-    == "Ann's pledge of 500.00 to Roof falls due because it waited for Roof to reach 900.00, and without it that fund has 1,000.00. That counts Bo's pledge 11 and Cy's pledge 12 in its circle, whose donors have all agreed."
+    == "Ann's pledge of 500.00 to Roof falls due because it waited for Roof to reach 900.00, and without it that fund has 1,000.00. That counts Bo's pledge 11 and Cy's pledge 12, released with it once a circle's donors had all agreed."
 }
 
 expect listed(Few.of<Int>([1, 2, 3, 4, 5]), n => "{n}") == "1, 2, 3, 4 and 5"
