@@ -36,6 +36,14 @@ claim never uses access.due_to_add except [ledger.settle]
 // Everyone's gifts are only read for their totals, and to list those that the caller may see.
 claim never uses access.gifts_to_tally except [ledger.load, funds.list_funds, access.visible_gifts]
 
+// What's loaded says who has given, so a new caller of it has to keep that from other donors.
+claim never uses ledger.load except [
+  ledger.settle,
+  outlook.list_circles,
+  outlook.preview_gift,
+  outlook.list_smallest_gifts,
+]
+
 fn add_routes(edit router: http.Router<User>) {
   accounts.add_routes(edit router)
   appeals.add_routes(edit router)

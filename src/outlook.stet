@@ -113,6 +113,16 @@ fn smallest_gift(loaded: Loaded, fund: Fund, donor: Int?) -> SmallestGift {
   // A gift that's shown does release something.
   claim (result.cents is none) == result.released_pledge_ids.is_empty()
 
+  // It's the amount that's shown which is enough, and no smaller one is.
+  claim every cents: Cents {
+    if cents <= (result.cents else rules.max_cents) {
+      tipping.is_too_little(loaded.appeal, loaded.due, Gift { donor, fund: fund.id.value, cents })
+        == (result.cents != some(Int(cents)))
+    }
+  }
+
+  claim if result.cents is some(cents) { 1 <= cents <= rules.max_cents }
+
   Loaded { appeal, due } = loaded
   (fund_id, fund_name) = (fund.id.value, fund.name)
   cents = tipping.smallest_gift(appeal, due, fund_id, donor)
