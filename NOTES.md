@@ -5,6 +5,18 @@
   given for a pledge, and not for one list of names. It says "release this together with other
   agreed pledges, if they meet its condition". If part of a large circle can stand by itself, it's
   released once all of *its* donors agree. The rest then fall due only if their conditions are met.
+  So all of a listed circle can fall due though one of its donors never agreed. The alternative is
+  to let that donor block the others.
+- **Is a follower part of a circle?** `/circles` says no. But if its donor has agreed, it's released
+  in the same round, with `in_circle` true. The alternative is a later round, for the same money.
+- **May one donor work out another's gift?** Today they can. Two pledges of one cent, on "Ann gives"
+  and on the fund's next cent, show when she first gave, and how much. Hiding that would need her
+  consent to be named in a condition, or totals that lag.
+- **Are staff trusted to act for donors?** Staff can issue a donor's token, and so pledge or agree as
+  them, and can add more staff. The alternative is for donors to set their own credentials. No
+  account can be closed, so to shut someone out, replace their token and those they've issued.
+- **Are 2,000 pledges enough for an appeal, and 50 for a donor?** The spec sets no limit, and these
+  keep a gift quick. Due pledges count too, so 40 donors can fill an appeal for good.
 - **Can a gift be corrected?** Not today. A gift may have set pledges off, and the spec doesn't say
   that a pledge can stop being due. So gifts are final.
 - **Does "the first does" name a donor or a pledge?** A donor. Any gift or due pledge of theirs in
@@ -21,7 +33,7 @@
 4. No pledge is left waiting once its condition is met, or once its whole circle has agreed.
 5. The same gifts unlock the same pledges, in whatever order they arrive.
 6. The smallest gift that's shown for a fund does start a cascade, and one cent less doesn't.
-7. Nobody else can make, withdraw or agree to my pledge, and only staff record gifts.
+7. Nobody can make, withdraw or agree to my pledge without my token, and only staff record gifts.
 8. Other donors see my gifts only in a fund's total, except that a condition or an explanation can
    show that a named donor or a trustee has given.
 9. Each pledge that falls due is explained, and the figures and names in that are true.
@@ -38,14 +50,15 @@
 - A donor can agree before any circle exists, and the agreement lasts until it's taken back.
 - It does matter whether a withdrawal comes before or after a gift, since it's too late once the
   pledge is due. The same goes for taking back an agreement.
-- An agreed pledge that only follows a circle is released in the same step, with `in_circle` true.
 - Everyone who's signed in sees every pledge and its donor's name.
 - Anyone can learn whether a donor has given, by pledging on that condition. And anyone who watches a
   fund's total can see it move with each gift.
-- Staff can pledge for themselves. They also issue tokens, so they're trusted not to use a donor's.
+- Staff can pledge for themselves.
 - An amount is 1 to 100,000,000,000 cents, in one currency. A name has up to 100 characters.
 - An appeal has up to 200 trustees and 2,000 pledges, of which one donor may have 50. Withdrawn
   pledges don't count. There's no limit on gifts or funds.
 - An account can make 500 writes to its pledges at once, and then 500 an hour, on each copy of the
   server. More get 429. Recording gifts has no such limit.
+- A repeated write whose reply was over 1 MiB gets 409 `already_done`, and isn't done again.
+- `/healthz` says that the server is up, even while the database is down.
 - A page has up to 100 items, or 20 funds' smallest gifts.
