@@ -1,0 +1,109 @@
+import random
+import ./model { SmallGift, SmallGifts, SmallPledges }
+import ./rules { Condition, Gift, Pledge }
+
+const library = 1
+const roof = 2
+
+fn pledge(donor: Int, fund: Int, condition: Condition, is_agreed: Bool = false) -> Pledge {
+  Pledge { id: donor, donor, fund, cents: 100, condition, is_agreed }
+}
+
+test "pledges that only meet each other's conditions stay due only if both have agreed" {
+  is_agreed = each(false, true)
+  pledges = [
+    pledge(1, library, :fund_reaches(library, 100), true),
+    pledge(2, library, :fund_reaches(library, 100), is_agreed),
+  ]
+
+  recount = of(Appeal { pledges: copy pledges }, [true, true])
+  expect recount.suspended == if is_agreed { [] } else { [1, 2] }
+  expect recount.kept.all(each => each.in_circle) and recount.released.is_empty()
+}
+
+test "what a replacement releases starts at round 1, and counts the pledges that stay due" {
+  var appeal = Appeal {
+    pledges: [
+      pledge(1, library, :fund_reaches(library, 50)),
+      pledge(2, roof, :fund_reaches(library, 300)),
+    ],
+  }
+
+  appeal.record(Gift { fund: library, cents: 200 })
+  [released] = of(appeal, [true, false]).released else panic("one")
+  expect released.round == 1 and released.reason == :fund_has(library, 300, 300)
+}
+
+test "a pledge that stays due through a new release doesn't count toward that" {
+  var appeal = Appeal {
+    pledges: [
+      pledge(1, roof, :fund_reaches(library, 100)),
+      pledge(2, library, :fund_reaches(roof, 150)),
+    ],
+  }
+
+  appeal.record(Gift { fund: roof, cents: 150 })
+  recount = of(appeal, [true, false])
+  expect recount.suspended.is_empty() and ids_of(recount.kept[..]) == [1]
+  expect recount.kept[0].helpers.first == [appeal.pledges[1]]
+  expect recount.released[0].reason == :fund_has(roof, 150, 150)
+}
+
+fn compare(
+  pledges: SmallPledges,
+  others: [SmallGift],
+  wrong: SmallGift,
+  replacement: SmallGift?,
+) -> Recount {
+  standing = if replacement is some(gift) { others + [gift] } else { copy others }
+  (before, world) =
+    (model.world_of(pledges, others + [wrong]).due(), model.world_of(pledges, standing))
+  after = world.due()
+
+  appeal = model.appeal_of(pledges, standing)
+  recount = of(appeal, appeal.pledges.map(each => before.has(each.id)))
+  expect recount.suspended == before.filter(id => not after.has(id))
+  expect ids_of(recount.kept).sorted() == before.filter(id => after.has(id))
+  expect ids_of(recount.released).sorted() == after.filter(id => not before.has(id))
+  if replacement is none { expect recount.released.is_empty() }
+
+  // No explanation counts anything but the gifts that stand and other pledges that are due.
+  for each in recount.kept + recount.released {
+    given = world.given_by_others(after, each.pledge)
+    expect each.helpers.first.all(helper => after.has(helper.id))
+    expect match each.reason {
+      :fund_has(fund, goal, cents) =>
+        goal <= cents <= given.filter(gift => gift.fund == fund).sum(gift => Int(gift.cents))
+      :trustees_gave(_, givers) => givers.first.all(who => given.any(gift => gift.donor == who))
+      :donor_gave(who) => given.any(gift => gift.donor == who)
+    }
+  }
+
+  recount
+}
+
+test "a recount agrees with the model" (
+  pledges: SmallPledges,
+  others: SmallGifts,
+  wrong: SmallGift,
+  replacement: SmallGift?,
+) {
+  _ = compare(pledges, others, wrong, replacement)
+}
+
+test "recounts of crowded appeals agree with the model, and some suspend, keep and release at once" {
+  set_time_limit(120s)
+  var rng = random.new(1), mixed = 0
+  for seed in 0..1000 {
+    gifts = List.filled_by(3, _ => SmallGift {
+      donor: rng.below(4),
+      fund: rng.below(2),
+      cents: 1 + rng.below(4),
+    })
+
+    recount = compare(model.crowded(seed), gifts[2..], gifts[0], gifts[1])
+    if recount.suspended.size * recount.kept.size * recount.released.size > 0 { mixed += 1 }
+  }
+
+  expect mixed > 0
+}
