@@ -231,9 +231,15 @@ pub Pledges is row_ids.Table {
   fn column() -> row_ids.Column { Pledges.whole().ids_in("id") }
 }
 
-// A pledge is a challenge to others, so everyone who's signed in sees it.
+// A pledge is a challenge to others, so everyone who's signed in sees it. One that's withdrawn
+// while suspended keeps its row, which its entry in what's due refers to.
 pub fn pledges(appeal: Int) -> sql.Rows<Pledges> {
-  Pledges.rows().where("appeal_id = {appeal}").read_only()
+  Pledges.rows()
+    .where("""
+      appeal_id = {appeal}
+      and id not in (select due.pledge_id from {due(appeal)} where due.status = 'withdrawn')
+      """)
+    .read_only()
 }
 
 // This is the only way to write a pledge, so staff can't make one, or agree to one, for a donor.
@@ -244,6 +250,7 @@ pub fn own_pledges(donor: Pledger, locked: Locked) -> sql.Writable<Pledges, sql.
 pub type DuePledges {}
 DuePledges is tables.Shared { name = "due" }
 
+// An entry for each pledge that has ever fallen due. Its `status` says whether it still is.
 pub fn due(appeal: Int) -> sql.Rows<DuePledges> {
   DuePledges.rows().where("appeal_id = {appeal}").read_only()
 }
@@ -251,4 +258,8 @@ pub fn due(appeal: Int) -> sql.Rows<DuePledges> {
 // package.stet lets only ledger.stet call this.
 pub fn due_to_add(locked: Locked) -> sql.Writable<DuePledges, sql.Everyone> {
   DuePledges.rows().restrict_to("appeal_id = {locked.appeal}")
+}
+
+pub fn own_entries(donor: Pledger, locked: Locked) -> sql.Writable<DuePledges, sql.Everyone> {
+  DuePledges.rows().restrict_to("appeal_id = {locked.appeal} and donor_id = {donor.id}")
 }

@@ -159,5 +159,49 @@ pub Migrations is db.Schema {
       "due_is_dated_in_its_turn",
       "alter table due alter column due_at set default statement_timestamp()",
     ).ignorable(),
+    // An older build would bill for a suspended pledge.
+    db.step(
+      "due_has_a_status",
+      """
+        alter table due
+          add column status text not null default 'due'
+            check (status in ('due', 'suspended', 'withdrawn')),
+          add column restored_at timestamptz;
+        create index due_withdrawn on due (appeal_id) where status = 'withdrawn'
+        """,
+    ).block_rollback(),
+    db_rules.on_update(
+      "due_keeps_its_entry",
+      "due",
+      """
+        (new.id, new.pledge_id, new.appeal_id, new.donor_id, new.fund_id, new.cents, new.due_at)
+        = (old.id, old.pledge_id, old.appeal_id, old.donor_id, old.fund_id, old.cents, old.due_at)
+        """,
+    ),
+    // So a pledge that's due can't be released again.
+    db_rules.on_update(
+      "only_suspended_is_restored",
+      "due",
+      """
+        case when old.status = 'suspended' and new.status = 'due' then new.restored_at is not null
+        else (new.cause, new.cause_id, new.round, new.restored_at)
+          is not distinct from (old.cause, old.cause_id, old.round, old.restored_at) end
+        """,
+    ),
+    db_rules.on_update(
+      "only_suspended_is_withdrawn",
+      "due",
+      "old.status = 'suspended' or (old.status = 'due' and new.status <> 'withdrawn')",
+    ),
+    db_rules.drop("due_is_never_changed"),
+    db_rules.on_update(
+      "only_due_pledge_stays_agreed",
+      "pledge",
+      """
+        new.is_agreed or not old.is_agreed
+        or not exists (select 1 from due where due.pledge_id = new.id and due.status = 'due')
+        """,
+    ),
+    db_rules.drop("due_pledge_stays_agreed"),
   ]
 }

@@ -48,7 +48,7 @@ fn list_funds(_: SignedIn<User>, edit tx: Tx, appeal: Int, paging: Paging) -> Pa
       (select coalesce(sum(cents), 0)::bigint from {access.gifts_to_tally(appeal)}
         where gift.fund_id = fund.id) as gift_cents,
       (select coalesce(sum(cents), 0)::bigint from {access.due(appeal)}
-        where due.fund_id = fund.id) as due_cents
+        where due.fund_id = fund.id and due.status = 'due') as due_cents
     from {access.funds(appeal)}
     """
   tx.page<Progress>(rows, "id", paging.page())

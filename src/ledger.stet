@@ -12,7 +12,13 @@ import ./rules { Appeal, Cents, Pledge }
 
 // ## Reading
 
-pub data Loaded { appeal: Appeal, due: List<Bool> }
+// To the calculation, a suspended pledge is just one that isn't due. `suspended` has their ids.
+pub data Loaded { appeal: Appeal, due: List<Bool>, suspended: Set<Int> }
+
+// The status of a pledge's entry in what's due.
+pub type EntryStatus = due | suspended | withdrawn
+pub EntryStatus is Json
+pub EntryStatus is Row
 
 data PledgeRow is Row {
   id: Int,
@@ -21,7 +27,7 @@ data PledgeRow is Row {
   cents: Cents,
   awaited: Columns,
   is_agreed: Bool,
-  is_due: Bool,
+  entry: EntryStatus?,
 }
 
 data FundTotal is Row { fund_id: Int, cents: Int }
@@ -29,7 +35,7 @@ data FundTotal is Row { fund_id: Int, cents: Int }
 // The statements have to see one moment, so call this in a snapshot or under the appeal's lock.
 pub fn load(edit tx: Tx, appeal: Int) -> Loaded {
   rows = tx.all<PledgeRow>("""
-    select pledge.*, due.pledge_id is not null as is_due
+    select pledge.*, due.status as entry
     from {access.pledges(appeal)} left join {access.due(appeal)} on due.pledge_id = pledge.id
     order by pledge.id
     """)
@@ -52,7 +58,8 @@ pub fn load(edit tx: Tx, appeal: Int) -> Loaded {
       cents_by_fund: Map.of(totals, total => (total.fund_id, total.cents)),
       givers: Set.of(givers),
     },
-    due: rows.map(row => row.is_due),
+    due: rows.map(row => row.entry == :due),
+    suspended: Set.of(rows.filter(row => row.entry == :suspended).map(row => row.id)),
   }
 }
 
@@ -90,7 +97,7 @@ pub type Cause = gift | pledge | agreement
 pub Cause is Json
 pub Cause is Row
 
-pub data Release is Json, Row {
+pub data Release is Json {
   pledge_id: Id<Pledges>,
   donor_id: Int,
   fund_id: Int,
@@ -98,7 +105,11 @@ pub data Release is Json, Row {
   round: Int,
   in_circle: Bool,
   explanation: Text,
+  restored: Bool = false,
 }
+
+pub Release is Row { skip restored }
+pub Release is row_ids.Searchable
 
 // Whether these are just the cascade's pledges, in order, each for exactly what was promised.
 spec fn are_releases(releases: [Release], appeal: Appeal, rounds: [Round]) -> Bool {
@@ -114,7 +125,13 @@ spec fn are_releases(releases: [Release], appeal: Appeal, rounds: [Round]) -> Bo
   }
 }
 
-pub fn releases_of(appeal: Appeal, due: [Bool], rounds: [Round], names: Names) -> List<Release> {
+pub fn releases_of(
+  appeal: Appeal,
+  due: [Bool],
+  rounds: [Round],
+  suspended: Set<Int>,
+  names: Names,
+) -> List<Release> {
   proved require cascade.is_cascade(appeal, due, rounds) and cascade.is_prompt(appeal, due, rounds)
   claim are_releases(result, appeal, rounds)
 
@@ -126,6 +143,7 @@ pub fn releases_of(appeal: Appeal, due: [Bool], rounds: [Round], names: Names) -
     round: each.round,
     in_circle: each.in_circle,
     explanation: explain.in_words(each, names),
+    restored: suspended.has(each.pledge.id),
   })
 }
 
@@ -153,20 +171,26 @@ pub fn settle(edit tx: Tx, locked: Locked, cause: Cause, cause_id: Int) -> List<
 
   claim if succeeds { result.is_empty() or add_due(releases: result) returned _ }
 
-  Loaded { appeal, due } = load(edit tx, locked.appeal)
+  Loaded { appeal, due, suspended } = load(edit tx, locked.appeal)
   rounds = cascade.follow(appeal, due)
   if rounds.is_empty() { return [] }
 
   names = load_names(edit tx, locked.appeal)
-  releases = releases_of(appeal, due, rounds, names)
+  releases = releases_of(appeal, due, rounds, suspended, names)
   add_due(edit tx, locked, cause, cause_id, releases)
   releases
 }
 
+// A pledge that's restored has an entry already.
 fn add_due(edit tx: Tx, locked: Locked, cause: Cause, cause_id: Int, releases: [Release]) {
   _ = tx.insert_all(
     access.due_to_add(locked),
     releases.map(release => DueRow { appeal_id: locked.appeal, cause, cause_id, release }),
+    on_conflict: """
+      (pledge_id) do update set status = 'due', restored_at = statement_timestamp(),
+        cause = excluded.cause, cause_id = excluded.cause_id, round = excluded.round,
+        in_circle = excluded.in_circle, explanation = excluded.explanation
+      """,
   )
 }
 

@@ -21,7 +21,7 @@ import ./pledges
 claim before Db.write inside db.change { access.hold_token returned _ }
 
 // Only these write gifts, pledges or what's due. A handler that's added here has to claim
-// `ledger.ends_settled`, unless all that it does is take back a waiting pledge or its agreement.
+// `ledger.ends_settled`, unless it only takes back a pledge that isn't due, or its agreement.
 claim never uses access.gifts_for_staff except [funds.record_gift]
 
 claim never uses access.own_pledges except [
@@ -32,6 +32,7 @@ claim never uses access.own_pledges except [
 ]
 
 claim never uses access.due_to_add except [ledger.settle]
+claim never uses access.own_entries except [pledges.withdraw]
 
 // Everyone's gifts are only read for their totals, and to list those that the caller may see.
 claim never uses access.gifts_to_tally except [ledger.load, funds.list_funds, access.visible_gifts]

@@ -500,6 +500,55 @@ test "the database refuses a circle's pledge that its donor hasn't agreed to" {
   })
 }
 
+// ## Suspended pledges
+
+fn suspend_all() {
+  with db.Pool = db.new_pool(), Db = test_db.of_scene() {
+    _ = db.execute("update due set status = 'suspended', in_circle = false")
+  }
+}
+
+test "a suspended pledge owes nothing, can be withdrawn, and is otherwise restored in its entry" {
+  with_server(() => {
+    (appeal, ann, bo, cy) = add_circle()
+    _ = ann.agree(appeal, 1)
+    expect bo.agree(appeal, 2).json_at("released.0.restored") == "false"
+    suspend_all()
+    expect cy.client.get("{appeal}/funds").int_at("items.0.due_cents") == 0
+    expect ann.client.delete("{appeal}/pledges/1/agreement").status() == 204
+    expect cy.client.delete("{appeal}/pledges/3").status() == 204
+    expect cy.client.get("{appeal}/pledges/3").status() == 404
+    expect paged_cents(cy.client, "{appeal}/pledges?status=suspended") == [100, 20]
+    expect paged_cents(cy.client, "{appeal}/pledges?status=suspended&donor_id={bo.id}") == [20]
+    expect paged_cents(cy.client, "{appeal}/due?status=withdrawn") == [3]
+
+    restored = ann.agree(appeal, 1)
+    expect released_ids(restored) == [1, 2] and restored.json_at("released.0.restored") == "true"
+    expect paged_ids(cy.client, "{appeal}/due?status=due") == [[1, 2]]
+    expect cy.client.get("{appeal}/funds").int_at("items.0.due_cents") == 120
+  })
+}
+
+test "the database only restores or withdraws an entry that's suspended, and never moves one" {
+  with_server(() => {
+    (appeal, _, bo, _) = add_circle()
+    _ = give(appeal, 1, 1, bo.id)
+    with db.Pool = db.new_pool(), Db = test_db.of_scene() {
+      expect db.execute("update due set restored_at = now()") fails error.Error { .. }
+      expect db.execute("update due set status = 'withdrawn'") fails error.Error { .. }
+      expect db.execute("update due set due_at = due_at + {1s}") fails error.Error { .. }
+      expect db.execute("update due set id = id + 10") fails error.Error { .. }
+      expect db.execute("update due set status = 'suspended'") == 3
+      expect db.execute("update due set status = 'due'") fails error.Error { .. }
+      expect db.execute("update due set status = 'withdrawn' where id = 1") == 1
+      expect db.execute(
+        "update due set status = 'due', restored_at = now() where id = 1"
+      ) fails error.Error { .. }
+      expect db.execute("update due set status = 'due', restored_at = now() where id = 2") == 1
+    }
+  })
+}
+
 // ## One more gift
 
 test "a preview saves nothing, and shows just what the gift then releases" {

@@ -72,7 +72,7 @@ fn preview_gift(
   released = request.compute(() => {
     after = loaded.appeal.with_gift(gift)
     rounds = cascade.follow(after, loaded.due)
-    ledger.releases_of(after, loaded.due, rounds, names)
+    ledger.releases_of(after, loaded.due, rounds, loaded.suspended, names)
   })
 
   Preview { released_cents: released.sum(release => release.cents), released }
@@ -123,7 +123,7 @@ fn smallest_gift(loaded: Loaded, fund: Fund, donor: Int?) -> SmallestGift {
 
   claim if result.cents is some(cents) { 1 <= cents <= rules.max_cents }
 
-  Loaded { appeal, due } = loaded
+  Loaded { appeal, due, .. } = loaded
   (fund_id, fund_name) = (fund.id.value, fund.name)
   cents = tipping.smallest_gift(appeal, due, fund_id, donor)
     else return SmallestGift { fund_id, fund_name }

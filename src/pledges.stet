@@ -1,7 +1,6 @@
-// Donors enter their pledges. While one waits, its donor may withdraw it, or agree to its release
-// with a circle.
+// Donors enter their pledges. While one waits or is suspended, its donor may withdraw it, or agree
+// to its release with a circle.
 import error
-import format
 import json { Json }
 import sql { Row }
 import server/db { Page, Tx }
@@ -14,7 +13,7 @@ import ./accounts
 import ./conditions { Columns, Terms }
 import ./funds
 import ./inputs { Paging }
-import ./ledger { Cause, Release }
+import ./ledger { Cause, EntryStatus, Release }
 import ./rules { Cents }
 
 pub fn add_routes(edit router: http.Router<User>) {
@@ -33,8 +32,9 @@ const max_pledges_per_donor = 50
 
 // ## Showing pledges
 
-type Status = waiting | due
+type Status = waiting | due | suspended
 Status is Json
+Status is Row
 
 data Stored is Row {
   id: Id<Pledges>,
@@ -44,12 +44,14 @@ data Stored is Row {
   cents: Int,
   awaited: Columns,
   is_agreed: Bool,
-  explanation: Text?,  // It has one once it's due.
+  status: Status,
+  explanation: Text?,  // It has one unless it's waiting.
 }
 
 fn stored(appeal: Int) -> sql.Rows<Stored> {
   """
-    select pledge.*, person.name as donor_name, due.explanation
+    select pledge.*, person.name as donor_name, coalesce(due.status, 'waiting') as status,
+      due.explanation
     from {access.pledges(appeal)} join {access.people()} person on person.id = pledge.donor_id
       left join {access.due(appeal)} on due.pledge_id = pledge.id
     """
@@ -67,10 +69,6 @@ data PledgeView is Json {
   explanation: Text?,
 }
 
-fn Stored.status(self) -> Status {
-  if @explanation is none { :waiting } else { :due }
-}
-
 fn Stored.view(self) -> PledgeView {
   PledgeView {
     id: @id,
@@ -80,7 +78,7 @@ fn Stored.view(self) -> PledgeView {
     cents: @cents,
     condition: conditions.terms_of(@awaited.condition()),
     is_agreed: @is_agreed,
-    status: @status(),
+    status: @status,
     explanation: @explanation,
   }
 }
@@ -93,7 +91,7 @@ fn show_pledge(_: SignedIn<User>, edit tx: Tx, appeal: Int, id: Int) -> PledgeVi
   find(edit tx, appeal, id).view()
 }
 
-data Filter is http.Query { donor_id: Int? = none }
+data Filter is http.Query { donor_id: Int? = none, status: Status? = none }
 
 fn list_pledges(
   _: SignedIn<User>,
@@ -105,24 +103,43 @@ fn list_pledges(
   access.require_appeal(edit tx, appeal)
   var rows = stored(appeal)
   if filter.donor_id is some(donor_id) { rows = rows.where("donor_id = {donor_id}") }
+  if filter.status is some(status) { rows = rows.where("status = {status}") }
   page = tx.page<Stored>(rows, "id", paging.page())
   Page { items: page.items.map(pledge => pledge.view()), next: page.next }
 }
 
 data Due is Row {
   id: Int,
-  release: format.Flat<Release>,
+  pledge_id: Int,
+  donor_id: Int,
+  fund_id: Int,
+  cents: Int,
+  round: Int,
+  in_circle: Bool,
+  explanation: Text,
   cause: Cause,
   cause_id: Int?,
   due_at: Moment,
+  status: EntryStatus,
+  restored_at: Moment?,
 }
 
 Due is Json { writes_null = true }
 
-// In the order that they fell due.
-fn list_due(user: MaybeStaff<User>, edit tx: Tx, appeal: Int, paging: Paging) -> Page<Due> {
+data DueFilter is http.Query { status: EntryStatus? = none }
+
+// In the order that they first fell due.
+fn list_due(
+  user: MaybeStaff<User>,
+  edit tx: Tx,
+  appeal: Int,
+  filter: DueFilter,
+  paging: Paging,
+) -> Page<Due> {
   access.require_appeal(edit tx, appeal)
-  var page = tx.page<Due>(access.due(appeal), "id", paging.page())
+  var rows = access.due(appeal)
+  if filter.status is some(status) { rows = rows.where("status = {status}") }
+  var page = tx.page<Due>(rows, "id", paging.page())
   for edit due in page.items {
     if due.cause is :gift and not access.sees_gift_ids(user) { due.cause_id = none }
   }
@@ -196,8 +213,15 @@ fn check_room(edit tx: Tx, locked: Locked, donor_id: Int) {
 
 fn withdraw(donor: Pledger, edit tx: Tx, appeal: Int, id: Int) {
   locked = access.lock_appeal(edit tx, appeal)
-  require_waiting(find_own(edit tx, donor, locked, id))
-  tx.must_change("delete from {access.own_pledges(donor, locked)} where id = {id}")
+  pledge = find_own(edit tx, donor, locked, id)
+  require_not_due(pledge)
+  if pledge.status is :suspended {
+    tx.must_change(
+      "update {access.own_entries(donor, locked)} set status = 'withdrawn' where pledge_id = {id}"
+    )
+  } else {
+    tx.must_change("delete from {access.own_pledges(donor, locked)} where id = {id}")
+  }
 }
 
 // Agreeing to a pledge that's due changes nothing, so it's safe to send this again.
@@ -205,7 +229,7 @@ fn agree(donor: Pledger, edit tx: Tx, appeal: Int, id: Int) -> Changed {
   claim if succeeds { ledger.ends_settled(appeal, result.released) }
 
   locked = access.lock_appeal(edit tx, appeal)
-  if find_own(edit tx, donor, locked, id).status() is :waiting {
+  if find_own(edit tx, donor, locked, id).status is not :due {
     tx.must_change(
       "update {access.own_pledges(donor, locked)} set is_agreed = true where id = {id}"
     )
@@ -217,7 +241,7 @@ fn agree(donor: Pledger, edit tx: Tx, appeal: Int, id: Int) -> Changed {
 
 fn take_back_agreement(donor: Pledger, edit tx: Tx, appeal: Int, id: Int) {
   locked = access.lock_appeal(edit tx, appeal)
-  require_waiting(find_own(edit tx, donor, locked, id))
+  require_not_due(find_own(edit tx, donor, locked, id))
   tx.must_change("update {access.own_pledges(donor, locked)} set is_agreed = false where id = {id}")
 }
 
@@ -228,8 +252,8 @@ fn find_own(edit tx: Tx, donor: Pledger, locked: Locked, id: Int) -> Stored {
   pledge
 }
 
-fn require_waiting(pledge: Stored) {
-  if pledge.status() is :due {
+fn require_not_due(pledge: Stored) {
+  if pledge.status is :due {
     fail error.conflict("The pledge has fallen due.", code: "already_due")
   }
 }
