@@ -76,6 +76,8 @@ pub StaffWriter is verbs.Caller<User> {
   }
 }
 
+pub fn StaffWriter.id(self) -> Int { @staff.id.id }
+
 // Anyone with an account, who's changing their own pledges.
 pub check Pledger { pub id: Int }
 
@@ -180,9 +182,18 @@ pub fn funds_for_staff(_: StaffWriter, locked: Locked) -> sql.Writable<Funds, sq
 pub type Gifts {}
 Gifts is tables.Shared { name = "gift" }
 
-// Everyone's gifts, which may only be shown as totals.
-pub fn gifts_to_tally(appeal: Int) -> sql.Rows<Gifts> {
+pub Gifts is row_ids.Table {
+  Key = Int
+  fn column() -> row_ids.Column { Gifts.whole().ids_in("id") }
+}
+
+fn recorded_gifts(appeal: Int) -> sql.Rows<Gifts> {
   Gifts.rows().where("appeal_id = {appeal}").read_only()
+}
+
+// Everyone's gifts that stand, which may only be shown as totals.
+pub fn gifts_to_tally(appeal: Int) -> sql.Rows<Gifts> {
+  recorded_gifts(appeal).where("voided_at is null")
 }
 
 // Gifts are numbered in turn, so the gap between two ids counts the gifts that others have made.
@@ -197,6 +208,10 @@ pub data VisibleGift is Row {
   cents: Int,
   donor_id: Int?,
   recorded_at: Moment,
+  voided_at: Moment?,
+  reason: Text?,
+  voided_by: Int?,
+  replacement_id: Int?,
 }
 
 pub VisibleGift is Json {
@@ -204,18 +219,21 @@ pub VisibleGift is Json {
   skip place
 }
 
-// Staff see everyone's gifts, and a donor only their own.
+// Staff see everyone's gifts, and a donor only their own, without who voided one or why.
 pub fn visible_gifts(user: MaybeStaff<User>, appeal: Int) -> sql.Rows<VisibleGift> {
   if user.staff is not none {
     return """
-      select id as place, id, fund_id, cents, donor_id, recorded_at from {gifts_to_tally(appeal)}
+      select id as place, id, fund_id, cents, donor_id, recorded_at,
+        voided_at, reason, voided_by, replacement_id
+      from {recorded_gifts(appeal)}
       """
   }
 
   """
     select row_number() over (order by id) as place, null::bigint as id,
-      fund_id, cents, donor_id, recorded_at
-    from {gifts_to_tally(appeal)} where donor_id = {account_id(user.caller)}
+      fund_id, cents, donor_id, recorded_at, voided_at,
+      null::text as reason, null::bigint as voided_by, null::bigint as replacement_id
+    from {recorded_gifts(appeal)} where donor_id = {account_id(user.caller)}
     """
 }
 
@@ -256,7 +274,7 @@ pub fn due(appeal: Int) -> sql.Rows<DuePledges> {
 }
 
 // package.stet lets only ledger.stet call this.
-pub fn due_to_add(locked: Locked) -> sql.Writable<DuePledges, sql.Everyone> {
+pub fn due_to_write(locked: Locked) -> sql.Writable<DuePledges, sql.Everyone> {
   DuePledges.rows().restrict_to("appeal_id = {locked.appeal}")
 }
 

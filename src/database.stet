@@ -203,5 +203,46 @@ pub Migrations is db.Schema {
         """,
     ),
     db_rules.drop("due_pledge_stays_agreed"),
+    // An older build would count a void gift.
+    db.step(
+      "gift_can_be_void",
+      """
+        alter table gift
+          add column voided_at timestamptz,
+          add column reason text,
+          add column voided_by bigint references account,
+          add column replacement_id bigint references gift,
+          add constraint void_is_recorded check (
+            num_nonnulls(voided_at, reason, voided_by) in (0, 3)
+            and (replacement_id is null or voided_at is not null))
+        """,
+    ).block_rollback(),
+    db_rules.on_update(
+      "gift_is_only_voided_once",
+      "gift",
+      """
+        old.voided_at is null
+        and (new.id, new.appeal_id, new.fund_id, new.cents, new.donor_id, new.recorded_at)
+          is not distinct from
+          (old.id, old.appeal_id, old.fund_id, old.cents, old.donor_id, old.recorded_at)
+        """,
+    ),
+    db_rules.drop("gift_is_never_changed"),
+    // With these, tallying the gifts that stand still reads only an index.
+    db.step(
+      "index_standing_gift_by_fund",
+      """
+        create index concurrently if not exists standing_gift_by_fund on gift (appeal_id, fund_id)
+        include (cents) where voided_at is null
+        """,
+    ),
+    db.step(
+      "index_standing_gift_by_donor",
+      """
+        create index concurrently if not exists standing_gift_by_donor on gift (appeal_id, donor_id)
+        where voided_at is null
+        """,
+    ),
+    db.step("drop_gift_by_fund", "drop index concurrently if exists gift_by_fund"),
   ]
 }

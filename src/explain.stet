@@ -22,6 +22,10 @@ pub fn in_words(given: Grounds, names: Names) -> Text {
   }
 }
 
+// This names nobody and no amount, and stays true if the pledge is then withdrawn.
+pub const suspended: Str =
+  "This pledge was suspended because a gift was corrected, so nothing is owed on it."
+
 fn because(reason: Reason, names: Names) -> Text {
   match reason {
     :fund_has(fund, goal, cents) =>

@@ -1,4 +1,4 @@
-// An appeal's funds, and the ordinary gifts that staff record for them.
+// An appeal's funds, and the ordinary gifts that staff record for them, or void.
 import error
 import json { Json }
 import sql { Row }
@@ -7,7 +7,7 @@ import server/http { Created, MaybeStaff, SignedIn }
 import server/row
 import server/row_ids { Id }
 import server/verbs { Verbs }
-import ./access { Funds, StaffWriter, User, VisibleGift }
+import ./access { Funds, Gifts, Locked, StaffWriter, User, VisibleGift }
 import ./accounts
 import ./inputs { Name, Paging }
 import ./ledger { Release }
@@ -18,6 +18,7 @@ pub fn add_routes(edit router: http.Router<User>) {
   router.query("GET /appeals/:appeal/funds", list_funds)
   router.change("POST /appeals/:appeal/gifts", record_gift)
   router.query("GET /appeals/:appeal/gifts", list_gifts)
+  router.change("POST /appeals/:appeal/gifts/:id/void", void_gift)
 }
 
 data NewFund is Json { name: Name, target_cents: Cents }
@@ -61,7 +62,19 @@ pub fn require_fund(edit tx: Tx, appeal: Int, id: Int) -> Fund {
 }
 
 data NewGift is Json { fund_id: Int, cents: Cents, donor_id: Int? = none }
-data GiftView is Row { id: Int, fund_id: Int, cents: Int, donor_id: Int?, recorded_at: Moment }
+
+data GiftView is Row {
+  id: Id<Gifts>,
+  fund_id: Int,
+  cents: Int,
+  donor_id: Int?,
+  recorded_at: Moment,
+  voided_at: Moment?,
+  reason: Text?,
+  voided_by: Int?,
+  replacement_id: Int?,
+}
+
 GiftView is Json { writes_null = true }
 
 data Recorded is Json { gift: GiftView, released: List<Release> }
@@ -70,14 +83,61 @@ fn record_gift(staff: StaffWriter, edit tx: Tx, appeal: Int, new: NewGift) -> Cr
   claim if succeeds { ledger.ends_settled(appeal, result.value.released) }
 
   locked = access.lock_appeal(edit tx, appeal)
-  _ = require_fund(edit tx, appeal, new.fund_id)
+  gift = add_gift(edit tx, staff, locked, new)
+  Created(Recorded { gift, released: ledger.settle(edit tx, locked, :gift, gift.id.value) })
+}
+
+fn add_gift(edit tx: Tx, staff: StaffWriter, locked: Locked, new: NewGift) -> GiftView {
+  _ = require_fund(edit tx, locked.appeal, new.fund_id)
   if new.donor_id is some(id) { accounts.require_donor(edit tx, id) }
 
-  gift = row.required(tx.execute_one<GiftView>("""
+  row.required(tx.execute_one<GiftView>("""
     insert into {access.gifts_for_staff(staff, locked)} (appeal_id, fund_id, cents, donor_id)
-    values ({appeal}, {new.fund_id}, {new.cents}, {new.donor_id}) returning *
+    values ({locked.appeal}, {new.fund_id}, {new.cents}, {new.donor_id}) returning *
     """))
-  Created(Recorded { gift, released: ledger.settle(edit tx, locked, :gift, gift.id) })
+}
+
+type Reason = Text where 1 <= it.char_count() <= 200 and not it.is_blank()
+
+data Correction is Json { reason: Reason, replacement: NewGift? = none }
+
+data Voided {
+  gift: GiftView,
+  replacement: GiftView?,
+  suspended: List<Int>,
+  released: List<Release>,
+}
+
+Voided is Json { writes_null = true }
+
+fn void_gift(
+  staff: StaffWriter,
+  edit tx: Tx,
+  appeal: Int,
+  id: Int,
+  correction: Correction,
+) -> Voided {
+  claim if succeeds {
+    ledger.ends_resettled(appeal, result.suspended, result.released)
+  }
+
+  locked = access.lock_appeal(edit tx, appeal)
+  gifts = access.gifts_for_staff(staff, locked)
+  if error.found(tx.find<GiftView>(gifts, id)).voided_at is not none {
+    fail error.conflict("The gift is already void.", code: "already_void")
+  }
+
+  replacement = correction.replacement.map(new => add_gift(edit tx, staff, locked, new))
+  replacement_id = replacement?.id.value
+  gift = row.required(tx.execute_one<GiftView>("""
+    update {gifts} set voided_at = statement_timestamp(), reason = {correction.reason},
+      voided_by = {staff.id()}, replacement_id = {replacement_id}
+    where id = {id} returning *
+    """))
+
+  // Only a replacement can release anything.
+  changes = ledger.resettle(edit tx, locked, replacement_id else id)
+  Voided { gift, replacement, suspended: changes.suspended, released: changes.released }
 }
 
 fn list_gifts(

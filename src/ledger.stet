@@ -7,7 +7,8 @@ import ./access { Locked, Person, Pledges }
 import ./cascade { Round }
 import ./conditions { Columns }
 import ./explain { Names }
-import ./grounds
+import ./grounds { Grounds }
+import ./recount
 import ./rules { Appeal, Cents, Pledge }
 
 // ## Reading
@@ -135,7 +136,11 @@ pub fn releases_of(
   proved require cascade.is_cascade(appeal, due, rounds) and cascade.is_prompt(appeal, due, rounds)
   claim are_releases(result, appeal, rounds)
 
-  grounds.of_cascade(appeal, due, rounds).map(each => Release {
+  grounds.of_cascade(appeal, due, rounds).map(each => release_of(each, suspended, names))
+}
+
+fn release_of(each: Grounds, suspended: Set<Int>, names: Names) -> Release {
+  Release {
     pledge_id: Id<Pledges>(each.pledge.id),
     donor_id: each.pledge.donor,
     fund_id: each.pledge.fund,
@@ -144,13 +149,13 @@ pub fn releases_of(
     in_circle: each.in_circle,
     explanation: explain.in_words(each, names),
     restored: suspended.has(each.pledge.id),
-  })
+  }
 }
 
 data DueRow is Row { appeal_id: Int, cause: Cause, cause_id: Int, release: Release }
 
 // Makes due all that now unlocks, and returns it in order. Every write that could meet a condition
-// has to end with this.
+// has to end with this, apart from a void.
 pub fn settle(edit tx: Tx, locked: Locked, cause: Cause, cause_id: Int) -> List<Release> {
   // It follows the locked appeal, as that was loaded, and returns what falls due in it.
   claim before cascade.follow(appeal, due) {
@@ -184,7 +189,7 @@ pub fn settle(edit tx: Tx, locked: Locked, cause: Cause, cause_id: Int) -> List<
 // A pledge that's restored has an entry already.
 fn add_due(edit tx: Tx, locked: Locked, cause: Cause, cause_id: Int, releases: [Release]) {
   _ = tx.insert_all(
-    access.due_to_add(locked),
+    access.due_to_write(locked),
     releases.map(release => DueRow { appeal_id: locked.appeal, cause, cause_id, release }),
     on_conflict: """
       (pledge_id) do update set status = 'due', restored_at = statement_timestamp(),
@@ -200,5 +205,53 @@ pub spec fn ends_settled(appeal: Int, released: [Release]) -> Bool {
   (after settle returned _ { Db.write never called })
     and any settle(_, locked, _, _) returned fallen {
       fallen == released and access.lock_appeal(_, appeal) returned locked
+    }
+}
+
+// ## After a void
+
+pub data Resettled { suspended: List<Int>, released: List<Release> }
+
+// Makes due just what the gifts that stand would have, and suspends the rest. Whatever it releases
+// has the gift `cause_id` as its cause.
+pub fn resettle(edit tx: Tx, locked: Locked, cause_id: Int) -> Resettled {
+  Loaded { appeal, due, suspended } = load(edit tx, locked.appeal)
+  found = recount.of(appeal, due)
+  names = load_names(edit tx, locked.appeal)
+  released = found.released.map(each => release_of(each, suspended, names))
+
+  suspend(edit tx, locked, found.suspended)
+  reword(edit tx, locked, found.kept, names)
+  add_due(edit tx, locked, :gift, cause_id, released)
+  Resettled { suspended: found.suspended, released }
+}
+
+fn suspend(edit tx: Tx, locked: Locked, pledge_ids: [Int]) {
+  tx.execute("""
+    update {access.due_to_write(locked)}
+    set status = 'suspended', in_circle = false, explanation = {explain.suspended}
+    where pledge_id = any({pledge_ids})
+    """)
+}
+
+// This goes over all that stay due. Picking out those that rested on the void gift would show
+// other donors whose it was.
+fn reword(edit tx: Tx, locked: Locked, kept: [Grounds], names: Names) {
+  for each in kept {
+    tx.must_change("""
+      update {access.due_to_write(locked)}
+      set in_circle = {each.in_circle}, explanation = {explain.in_words(each, names)}
+      where pledge_id = {each.pledge.id}
+      """)
+  }
+}
+
+// What voiding a gift claims, in place of `ends_settled`.
+pub spec fn ends_resettled(appeal: Int, suspended: [Int], released: [Release]) -> Bool {
+  (after resettle returned _ { Db.write never called })
+    and any resettle(_, locked, _) returned changes {
+      changes.suspended == suspended
+        and changes.released == released
+        and access.lock_appeal(_, appeal) returned locked
     }
 }

@@ -21,8 +21,9 @@ import ./pledges
 claim before Db.write inside db.change { access.hold_token returned _ }
 
 // Only these write gifts, pledges or what's due. A handler that's added here has to claim
-// `ledger.ends_settled`, unless it only takes back a pledge that isn't due, or its agreement.
-claim never uses access.gifts_for_staff except [funds.record_gift]
+// `ledger.ends_settled` or `ledger.ends_resettled`, unless it only takes back a pledge that isn't
+// due, or its agreement.
+claim never uses access.gifts_for_staff except [funds.record_gift, funds.void_gift]
 
 claim never uses access.own_pledges except [
   pledges.enter_pledge,
@@ -31,15 +32,19 @@ claim never uses access.own_pledges except [
   pledges.take_back_agreement,
 ]
 
-claim never uses access.due_to_add except [ledger.settle]
+claim never uses access.due_to_write except [ledger.settle, ledger.resettle]
 claim never uses access.own_entries except [pledges.withdraw]
 
+// A void, and nothing else, can suspend a pledge.
+claim never uses ledger.resettle except [funds.void_gift]
+
 // Everyone's gifts are only read for their totals, and to list those that the caller may see.
-claim never uses access.gifts_to_tally except [ledger.load, funds.list_funds, access.visible_gifts]
+claim never uses access.gifts_to_tally except [ledger.load, funds.list_funds]
 
 // What's loaded says who has given, so a new caller of it has to keep that from other donors.
 claim never uses ledger.load except [
   ledger.settle,
+  ledger.resettle,
   outlook.list_circles,
   outlook.preview_gift,
   outlook.list_smallest_gifts,

@@ -39,6 +39,20 @@ pub fn give(appeal: Str, fund_id: Int, cents: Int, donor_id: Int? = none) -> Rep
   admin().post("{appeal}/gifts", gift_body(fund_id, cents, donor_id))
 }
 
+// `replacement` is a `gift_body`.
+pub fn void_body(replacement: Str = "null", reason: Str = "Mistyped") -> Text {
+  "\{\"reason\":{json.quote(reason)},\"replacement\":{replacement}}"
+}
+
+pub fn void(
+  appeal: Str,
+  gift_id: Int,
+  replacement: Str = "null",
+  reason: Str = "Mistyped",
+) -> Reply {
+  admin().post("{appeal}/gifts/{gift_id}/void", void_body(replacement, reason))
+}
+
 pub fn if_fund_reaches(fund_id: Int, cents: Int? = none) -> Text {
   amount = if cents is some(goal) { ",\"cents\":{goal}" } else { "" }
   "\{\"type\":\"fund_reaches\",\"fund_id\":{fund_id}{amount}}"
