@@ -9,7 +9,11 @@ import ./wording
 pub type Change = withdraw | agree | take_back
 
 // A new pledge's id is ignored.
-pub type Action = give(Gift) | enter(Pledge) | change(Change, caller: Int, id: Int)
+pub type Action =
+  | give(Gift)
+  | void(id: Int, replacement: Gift?)
+  | enter(Pledge)
+  | change(Change, caller: Int, id: Int)
 
 // `appeal` is a position in `Books.appeals`.
 pub data Write { appeal: Int, action: Action }
@@ -22,27 +26,46 @@ pub data Released is Json {
   round: Int,
   in_circle: Bool,
   explanation: Text,
+  restored: Bool = false,
 }
 
-pub data Outcome { status: Int, released: List<Released> = [] }
-pub data Due is Json { release: Flat<Released>, cause: Text, cause_id: Int }
+pub data Outcome { status: Int, released: List<Released> = [], suspended: List<Int> = [] }
+pub data Due is Json { release: Flat<Released>, cause: Text, cause_id: Int, status: Text }
+pub data Recorded { id: Int, gift: Gift, is_void: Bool = false, replacement_id: Int? = none }
 
-pub data Book { path: Text, funds: List<Int>, world: World, due: List<Due> = [] }
+// `world` has only the gifts that stand.
+pub data Book {
+  path: Text,
+  funds: List<Int>,
+  world: World,
+  due: List<Due> = [],
+  gifts: List<Recorded> = [],
+}
 
-pub fn Book.due_ids(self) -> List<Int> { @due.map(each => each.release.value.pledge_id) }
+fn Book.owed(self) -> List<Released> {
+  @due.filter(each => each.status == "due").map(each => copy each.release.value)
+}
+
+pub fn Book.due_ids(self) -> List<Int> { @owed().map(each => each.pledge_id) }
+
+pub fn Book.entry_of(self, id: Int) -> Int? {
+  @due.find_where(each => each.release.value.pledge_id == id)
+}
 
 pub fn Book.gift_cents(self, fund: Int) -> Int {
   @world.gifts.filter(gift => gift.fund == fund).sum(gift => Int(gift.cents))
 }
 
 pub fn Book.due_cents(self, fund: Int) -> Int {
-  @due.map(each => each.release.value).filter(each => each.fund_id == fund).sum(each => each.cents)
+  @owed().filter(each => each.fund_id == fund).sum(each => each.cents)
 }
 
 // What would fall due in `world`, beyond what has already.
-pub fn Book.releases(self, world: World) -> List<Released> {
+pub fn Book.releases(self, world: World) -> List<Released> { @releases_after(world, @due_ids()) }
+
+fn Book.releases_after(self, world: World, due: [Int]) -> List<Released> {
   var released = List<Released>()
-  waves = world.waves(@due_ids())
+  waves = world.waves(due)
   for index, wave in waves {
     for id in wave.ids {
       pledge = world.pledge(id)
@@ -53,7 +76,8 @@ pub fn Book.releases(self, world: World) -> List<Released> {
         cents: pledge.cents,
         round: index + 1,
         in_circle: wave.is_circle,
-        explanation: wording.explanation(world, @due_ids(), waves[..=index], pledge),
+        explanation: wording.explanation(world, due, waves[..=index], pledge),
+        restored: @entry_of(id) is not none,
       })
     }
   }
@@ -63,8 +87,45 @@ pub fn Book.releases(self, world: World) -> List<Released> {
 
 fn Book.settle(edit self, status: Int, cause: Str, cause_id: Int) -> Outcome {
   released = @releases(@world)
-  @due += released.map(each => Due { release: Flat(each), cause, cause_id })
+  for each in released { @list(each, cause, cause_id) }
   Outcome { status, released }
+}
+
+fn Book.list(edit self, released: Released, cause: Str, cause_id: Int) {
+  entry = Due { release: Flat(released), cause, cause_id, status: "due" }
+  if @entry_of(released.pledge_id) is some(at) { @due[at] = entry } else { @due.push(entry) }
+}
+
+fn Book.void(edit self, at: Int, replacement: Recorded?) -> Outcome {
+  @gifts[at].is_void = true
+  @gifts[at].replacement_id = replacement?.id
+  if replacement is some(new) { @gifts.push(new) }
+  @world.gifts = @gifts.filter(each => not each.is_void).map(each => each.gift)
+
+  (before, after) = (@due_ids(), @world.due())
+  suspended = before.filter(id => not after.has(id)).sorted()
+  for edit entry in @due {
+    if not suspended.has(entry.release.value.pledge_id) { continue }
+    entry.status = "suspended"
+    entry.release.value.in_circle = false
+    entry.release.value.explanation = wording.suspended
+  }
+
+  // Those that were due are explained by each other where they can be, and the rest follow.
+  owed = World { ..copy @world, pledges: @world.pledges.filter(pledge => before.has(pledge.id)) }
+  afresh = @releases_after(owed, []) + @releases_after(@world, owed.due())
+  for each in afresh.filter(each => before.has(each.pledge_id)) {
+    edit entry = @due[@entry_of(each.pledge_id) else panic("it was due")].release.value
+    entry.in_circle = each.in_circle
+    entry.explanation = each.explanation
+  }
+
+  released = afresh.filter(each => not before.has(each.pledge_id))
+  for each in released {
+    @list(each, "gift", replacement?.id else panic("less can't release more"))
+  }
+
+  Outcome { status: 200, released, suspended }
 }
 
 fn Book.change(edit self, change: Change, caller: Int, id: Int) -> Outcome {
@@ -75,7 +136,10 @@ fn Book.change(edit self, change: Change, caller: Int, id: Int) -> Outcome {
   }
 
   match change {
-    :withdraw => _ = @world.pledges.remove(at)
+    :withdraw => {
+      _ = @world.pledges.remove(at)
+      if @entry_of(id) is some(entry) { @due[entry].status = "withdrawn" }
+    }
     :take_back => @world.pledges[at].is_agreed = false
     :agree => {
       @world.pledges[at].is_agreed = true
@@ -94,7 +158,15 @@ pub fn Books.apply(edit self, write: Write) -> Outcome {
     :give(gift) => {
       @gift_count += 1
       book.world.gifts.push(gift)
+      book.gifts.push(Recorded { id: @gift_count, gift })
       book.settle(201, "gift", @gift_count)
+    }
+    :void(id, replacement) => {
+      at = book.gifts.find_where(each => each.id == id) else return Outcome { status: 404 }
+      if book.gifts[at].is_void { return Outcome { status: 409 } }
+      if replacement is not none { @gift_count += 1 }
+      new_id = @gift_count
+      book.void(at, replacement.map(gift => Recorded { id: new_id, gift }))
     }
     :enter(pledge) => {
       if pledge.condition is :trustees_give(count) and count > book.world.trustees.size {

@@ -1029,11 +1029,53 @@ test "long, busy stories agree with the model, through many kinds of release and
   ])
 }
 
+test "long stories with voids agree with the model, as pledges are suspended, restored and withdrawn" {
+  set_time_limit(5m)
+  var seen = Set<Text>()
+  for seed in 0..12 {
+    with_server(() => {
+      var story = Story()
+      for turn in busy_turns(seed, 40, has_voids: true) {
+        outcome = story.play(turn)
+        by = if turn.move is :void(_, _) and outcome.status == 200 {
+          "replacement"
+        } else {
+          "other write"
+        }
+
+        for each in outcome.released {
+          seen.add("{if each.restored { "restored" } else { "released" }} by {by}")
+        }
+
+        for due in story.books.appeals[0].due { seen.add(due.status) }
+      }
+    })
+  }
+
+  expect seen == Set.of<Text>([
+    "due",
+    "suspended",
+    "withdrawn",
+    "released by replacement",
+    "restored by replacement",
+    "released by other write",
+    "restored by other write",
+  ])
+}
+
 test "writes that arrive three at a time act as if they had taken turns" (seed: u16) {
   set_time_limit(5m)
   with_server(() => {
     var story = Story()
     for turns in busy_turns(seed, 24).chunks(3) { story.race(turns) }
+  })
+}
+
+test "voids that race other writes act as if they had taken turns" (seed: u16) {
+  set_time_limit(5m)
+  with_server(() => {
+    var story = Story()
+    for turns in busy_turns(seed, 30, has_voids: true).chunks(3) { story.race(turns) }
   })
 }
 

@@ -133,7 +133,9 @@ pub fn World.waves(self, due: [Int]) -> List<Wave> {
 
 // The smallest gift that makes more fall due. No goal is higher than the last one that's tried.
 pub fn World.smallest_gift(self, due: [Int], fund: Int, donor: Int?) -> Gift? {
-  for cents in 1..=largest_goal {
+  goals =
+    @pledges.map(pledge => if pledge.condition is :fund_reaches(_, goal) { Int(goal) } else { 1 })
+  for cents in 1..=max(largest_goal, goals.max() else 1) {
     gift = Gift { donor, fund, cents }
     if not @with_gift(gift).waves(due).is_empty() { return gift }
   }

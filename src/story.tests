@@ -1,5 +1,6 @@
 // Sends the same writes to the server and to the model in books.tests, and compares all that they
 // then show.
+import format { Flat }
 import json { Json }
 import random
 import tasks
@@ -8,8 +9,8 @@ import ./books { Action, Book, Books, Change, Due, Outcome, Released, Write }
 import ./model { SmallGift, SmallPledge, Who, World }
 import ./rules { Condition, Gift, Pledge }
 import ./scene {
-  Donor, add_appeal, add_donor, add_fund, admin, give, if_donor_gives, if_fund_reaches,
-  if_trustees_give, pages,
+  Donor, add_appeal, add_donor, add_fund, admin, gift_body, give, if_donor_gives, if_fund_reaches,
+  if_trustees_give, pages, void,
 }
 import ./wording
 
@@ -17,6 +18,7 @@ import ./wording
 
 // A change picks one of the appeal's waiting pledges, latest first, and is sent by that one's
 // donor. A stray change is anyone's, to any id, which may be due, withdrawn or another appeal's.
+// A void picks one of the appeal's gifts in the same way, and a stray void any id.
 pub type Pick = Int where 0 <= it <= 5
 pub type AnyId = Int where 1 <= it <= 12
 
@@ -25,23 +27,28 @@ pub type Move =
   | enter(SmallPledge)
   | change(Change, Pick)
   | stray(Change, Who, AnyId)
+  | void(Pick, replacement: SmallGift?)
+  | stray_void(AnyId)
 
 // `supposed` is the gift that's previewed afterward.
 pub data Turn { is_in_spring: Bool, move: Move, supposed: SmallGift }
 
 // Generated lists are short, and seldom agree to a whole circle, so this makes long, busy ones.
-pub fn busy_turns(seed: Int, count: Int) -> List<Turn> {
+pub fn busy_turns(seed: Int, count: Int, has_voids: Bool = false) -> List<Turn> {
   var rng = random.new(u64(seed))
   var turns = List<Turn>()
   while turns.size < count {
     change = Change.all[rng.below(3)]
     enter = Move.enter(model.crowded(rng.below(1_000_000))[0])
-    moves: List<Move> = match rng.below(12) {
-      0..=1 => [:give(small_gift(edit rng))]
+    moves: List<Move> = match rng.below(if has_voids { 19 } else { 12 }) {
+      0..=1 | 12..=13 => [:give(small_gift(edit rng))]
       2..=3 => [enter]
       4..=7 => [enter, :change(:agree, 0)]
       8..=9 => [:change(change, rng.below(6))]
       10 => [:change(:agree, rng.below(6))]
+      14 => [:void(rng.below(6), none), :change(change, rng.below(6))]
+      15..=17 => [:void(rng.below(6), small_gift(edit rng))]
+      18 => [:stray_void(1 + rng.below(6))]
       else => Change.all.map(each => Move.stray(each, rng.below(4), 1 + rng.below(6)))
     }
 
@@ -98,6 +105,7 @@ pub fn Story.write_for(self, turn: Turn) -> Write {
   appeal = Int(turn.is_in_spring)
   book = @books.appeals[appeal]
   waiting = book.world.pledges.filter(pledge => not book.due_ids().has(pledge.id))
+  standing = book.gifts.filter(each => not each.is_void)
   action: Action = match turn.move {
     :give(small) => :give(@gift(book, small))
     :enter(_) if waiting.size >= most_waiting => :give(@gift(book, turn.supposed))
@@ -121,6 +129,12 @@ pub fn Story.write_for(self, turn: Turn) -> Write {
       :change(change, pledge.donor, pledge.id)
     }
     :stray(change, who, id) => :change(change, @donors[who].id, id)
+    :void(_, _) if standing.is_empty() => :give(@gift(book, turn.supposed))
+    :void(pick, replacement) => :void(
+      standing.reversed()[pick % standing.size].id,
+      replacement.map(small => @gift(book, small)),
+    )
+    :stray_void(id) => :void(id, none)
   }
 
   Write { appeal, action }
@@ -142,6 +156,8 @@ pub fn Story.send(self, write: Write) -> Outcome {
   path = @books.appeals[write.appeal].path
   reply = match write.action {
     :give(gift) => give(path, gift.fund, gift.cents, gift.donor)
+    :void(id, none) => void(path, id)
+    :void(id, some(gift)) => void(path, id, gift_body(gift.fund, gift.cents, gift.donor))
     :enter(new) => @donor(new.donor).pledge(path, new.fund, new.cents, terms(new.condition))
     :change(:agree, caller, id) => @donor(caller).agree(path, id)
     :change(:withdraw, caller, id) => @donor(caller).client.delete("{path}/pledges/{id}")
@@ -149,7 +165,9 @@ pub fn Story.send(self, write: Write) -> Outcome {
   }
 
   status = reply.status()
-  Outcome { status, released: if status is 200 | 201 { released_in(reply) } else { [] } }
+  if status is not (200 | 201) { return Outcome { status } }
+  suspended = if write.action is :void(_, _) { reply.json_at("suspended") } else { "[]" }
+  Outcome { status, released: released_in(reply), suspended: json.decode<List<Int>>(suspended) }
 }
 
 pub fn Story.play(edit self, turn: Turn) -> Outcome {
@@ -191,7 +209,23 @@ data ShownPledge is Json {
 }
 
 data ShownFund is Json { id: Int, gift_cents: Int, due_cents: Int }
-data ShownGift is Json { donor_id: Int?, fund_id: Int, cents: Int }
+
+data ShownGift is Json {
+  id: Int,
+  donor_id: Int?,
+  fund_id: Int,
+  cents: Int,
+  reason: Text?,
+  replacement_id: Int?,
+}
+
+data ShownDue is Json { entry: Flat<Due>, restored_at: Moment? }
+
+fn ShownDue.due(self) -> Due {
+  var due = copy @entry.value
+  due.release.value.restored = @restored_at is not none
+  due
+}
 
 data Saved {
   due: List<Due>,
@@ -202,7 +236,7 @@ data Saved {
 
 fn saved_of(book: Book) -> Saved {
   Saved {
-    due: listed<Due>(book, "due"),
+    due: listed<ShownDue>(book, "due").map(shown => shown.due()),
     pledges: listed<ShownPledge>(book, "pledges"),
     gifts: listed<ShownGift>(book, "gifts"),
     funds: listed<ShownFund>(book, "funds"),
@@ -219,12 +253,15 @@ fn expected_of(book: Book) -> Saved {
       cents: pledge.cents,
       condition: json.decode<json.RawJson>(terms(pledge.condition)),
       is_agreed: pledge.is_agreed,
-      status: if book.due_ids().has(pledge.id) { "due" } else { "waiting" },
+      status: if book.entry_of(pledge.id) is some(at) { book.due[at].status } else { "waiting" },
     }),
-    gifts: book.world.gifts.map(gift => ShownGift {
-      donor_id: gift.donor,
-      fund_id: gift.fund,
-      cents: gift.cents,
+    gifts: book.gifts.map(each => ShownGift {
+      id: each.id,
+      donor_id: each.gift.donor,
+      fund_id: each.gift.fund,
+      cents: each.gift.cents,
+      reason: if each.is_void { "Mistyped" } else { none },
+      replacement_id: each.replacement_id,
     }),
     funds: book.funds.map(id => ShownFund {
       id,

@@ -49,6 +49,9 @@ pub fn explanation(world: World, due: [Int], waves: [Wave], pledge: Pledge) -> T
   }
 }
 
+pub const suspended: Str =
+  "This pledge was suspended because a gift was corrected, so nothing is owed on it."
+
 // A story's lists are too short to be cut.
 fn joined(names: [Text]) -> Text {
   if names.size == 1 { return names[0] }
