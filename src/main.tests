@@ -715,6 +715,70 @@ test "a void that's refused changes nothing, and one that's sent again is done o
   })
 }
 
+test "a gift that was recorded before there were voids can be voided" {
+  inserts: List<Sql> = [
+    "insert into appeal (name) values ('Year end')",
+    "insert into fund (appeal_id, name, target_cents) values (1, 'Library', 100)",
+    "insert into gift (appeal_id, fund_id, cents) values (1, 1, 500), (1, 1, 120)",
+    """
+      insert into pledge (appeal_id, donor_id, fund_id, cents, awaited_fund_id, awaited_cents)
+      values (1, 1, 1, 7, 1, 100), (1, 1, 1, 9, 1, 400)
+      """,
+    """
+      insert into due (pledge_id, appeal_id, donor_id, fund_id, cents, cause, cause_id, round, in_circle, explanation)
+      select id, 1, 1, 1, cents, 'gift', 1, 1, false, 'That fund has 5.00.' from pledge order by id
+      """,
+  ]
+
+  test_db.run(main, database.Migrations.steps[..23], inserts: inserts, () => {
+    expect paged_cents(admin(), "/appeals/1/due?status=due") == [7, 9]
+    expect void("/appeals/1", 1).json_at("suspended") == "[2]"
+    expect admin().get("/appeals/1/pledges/1").text_at("explanation").ends_with("has 1.20.")
+  })
+}
+
+test "the database refuses to undo or alter a void, or to record half of one" {
+  with_server(() => {
+    appeal = add_library_and_roof()
+    for _ in 0..2 { _ = give(appeal, library_id, 5) }
+    _ = void(appeal, 1)
+    with db.Pool = db.new_pool(), Db = test_db.of_scene() {
+      expect db.execute(
+        "update gift set voided_at = null, reason = null, voided_by = null where id = 1"
+      ) fails error.Error { .. }
+      expect db.execute("update gift set reason = 'Other' where id = 1") fails error.Error { .. }
+      expect db.execute("delete from gift where id = 1") fails error.Error { .. }
+      expect db.execute("update gift set voided_at = now() where id = 2") fails error.Error { .. }
+      expect db.execute("update gift set replacement_id = 1 where id = 2") fails error.Error { .. }
+    }
+  })
+}
+
+test "a suspended pledge counts toward its donor's limit until it's withdrawn" {
+  with_server(() => {
+    (appeal, ann) = (add_library_and_roof(), add_donor("Ann"))
+    condition = if_fund_reaches(library_id, 1)
+    for _ in 0..50 { _ = ann.pledge(appeal, roof_id, 1, condition) }
+    _ = give(appeal, library_id, 1)
+    expect void(appeal, 1).int_at("suspended.size") == 50
+    expect ann.pledge(appeal, roof_id, 1, condition).text_at("code") == "too_many_pledges"
+    _ = ann.client.delete("{appeal}/pledges/1")
+    expect ann.pledge(appeal, roof_id, 1, condition).status() == 201
+  })
+}
+
+test "staff who void one gift at the same time replace it once" {
+  with_server(() => {
+    (appeal, staff) = (add_library_and_roof(), [admin(), add_donor("Sam", "staff").client])
+    _ = give(appeal, library_id, 500)
+    statuses = simulate(only: [], () => tasks.map_index(2, i => {
+      staff[i].post("{appeal}/gifts/1/void", void_body(gift_body(library_id, 5))).status()
+    }))
+
+    expect statuses.sorted() == [200, 409] and paged_cents(admin(), "{appeal}/gifts") == [500, 5]
+  })
+}
+
 // ## One more gift
 
 test "a preview saves nothing, and shows just what the gift then releases" {
@@ -923,6 +987,44 @@ test "other donors can't tell how much of a total a donor gave, or how many gift
   )
 }
 
+test "other donors can't tell whose gift was voided or replaced, or why" {
+  set_time_limit(5m)
+  keep_from_others(
+    (appeal, ann) => {
+      _ = give(appeal, 1, 600, ann)
+      void(appeal, 1, gift_body(1, 500, ann), "Ann's was mistyped")
+    },
+    (appeal, _) => {
+      _ = give(appeal, 1, 600)
+      void(appeal, 1, gift_body(1, 500))
+    },
+    except: ["POST /appeals/:appeal/pledges"],
+  )
+}
+
+// Her pledge already meets Bo's condition, so recording her gift shows him nothing.
+test "which explanations a void rewords doesn't show whose gift it was" {
+  set_time_limit(5m)
+  two_worlds.run(with_server, worlds => {
+    (appeal, ann, bo) = (add_library_and_roof(), add_donor("Ann"), add_donor("Bo"))
+    _ = give(appeal, roof_id, 1)
+    _ = ann.pledge(appeal, roof_id, 5, if_fund_reaches(roof_id, 1))
+    for condition in [if_donor_gives(ann.id), if_fund_reaches(library_id)] {
+      _ = bo.pledge(appeal, roof_id, 5, condition)
+    }
+
+    _ = worlds.secretly_either(
+      owner: ann.client,
+      outsiders: [bo.client],
+      () => give(appeal, library_id, 500, ann.id),
+      () => give(appeal, library_id, 500),
+    )
+
+    expect void(appeal, 2).status() == 200
+    expect every_change(bo, appeal, 3) == [200, 204, 204]
+  })
+}
+
 // ## The whole server
 
 test "whatever fails, a gift that's sent again counts once, and its cascade isn't lost" {
@@ -936,6 +1038,26 @@ test "whatever fails, a gift that's sent again counts once, and its cascade isn'
     funds = admin().get("{appeal}/funds")
     expect funds.int_at("items.0.gift_cents") == 7 and funds.int_at("items.0.due_cents") == 123
   })
+}
+
+test "whatever fails, a void that's sent again replaces its gift once, and suspends all or nothing" {
+  set_time_limit(5m)
+  with_server(() => {
+    (appeal, _, bo, _) = add_circle()
+    _ = give(appeal, 1, 700, bo.id)
+    staff = admin().with_header("idempotency-key", "void 1")
+    (path, body) = ("{appeal}/gifts/1/void", void_body(gift_body(1, 7)))
+    _ = simulate(() => staff.post(path, body))
+    expect totals(appeal) is (700, 123) | (7, 0)
+    expect staff.post(path, body).json_at("suspended") == "[1,2,3]"
+    expect totals(appeal) == (7, 0)
+  })
+}
+
+// The first fund's gifts, and what's due to it.
+fn totals(appeal: Str) -> (Int, Int) {
+  funds = admin().get("{appeal}/funds")
+  (funds.int_at("items.0.gift_cents"), funds.int_at("items.0.due_cents"))
 }
 
 // The model's donors and funds are numbered from 0, and the server's from 2 and 1.
@@ -1093,6 +1215,11 @@ fn set_up_donor(name: Str) -> Customer {
     _ = each.agree(appeal, each.pledge(appeal, fund, 5, if_fund_reaches(fund)).int_at("pledge.id"))
   }
 
+  // This leaves the donor a void gift and a suspended pledge.
+  wrong = give(appeal, fund, 900, donor.id).int_at("gift.id")
+  suspended = donor.pledge(appeal, fund, 5, if_fund_reaches(fund, 900)).int_at("pledge.id")
+  _ = void(appeal, wrong, gift_body(fund, 9, donor.id), "{name}'s was mistyped")
+
   Customer {
     people: [donor.client, other.client],
     staff: [admin()],
@@ -1106,13 +1233,20 @@ fn set_up_donor(name: Str) -> Customer {
     never_changes: [
       ([other.client, admin()], "select * from pledge where donor_id = {donor.id}"),
       ([donor.client, other.client], "select * from gift"),
+      (
+        [other.client, admin()],
+        "select status = 'withdrawn' from due where pledge_id = {suspended}",
+      ),
+    ],
+    never_sees: [
+      ([donor.client, other.client], "select reason from gift where reason is not null"),
     ],
   }
 }
 
 // This finds each route by itself, including any that's added later. All donors share the appeals,
 // so what it tests is who may change what.
-test "no route lets anyone change another's pledge, or a donor record a gift" {
+test "no route lets anyone change another's pledge, or a donor record or void a gift" {
   set_time_limit(5m)
   access_test.run(with_server, set_up_donor, [:shared("/appeals/*")], read_rows: test_db.rows)
 }
