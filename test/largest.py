@@ -1,6 +1,7 @@
 #!/usr/bin/env python3
 """Sends the built server the fullest appeals that it allows, in the shapes that cost it most."""
 import json, os, random, shutil, subprocess, sys, time, urllib.error, urllib.request
+from concurrent.futures import ThreadPoolExecutor
 
 PLEDGES, FUNDS, TRUSTEES, GIFTS = 2000, 20, 200, 200_000
 TOKEN = "the-admins-token-for-scripts"
@@ -144,6 +145,61 @@ def check(shape):
     for name in ["funds", "gifts", "pledges", "due"]:
         timed("GET", f"{appeal}/{name}")
 
+    # These voids reword the whole cascade, then suspend it, and then restore it.
+    starter = {**gift, "donor_id": STARTER}
+    kept = void(appeal, recorded["gift"], starter)
+    assert kept["suspended"] == [] and kept["released"] == []
+    undone = void(appeal, kept["replacement"], gift)
+    assert undone["suspended"] == sorted(each["pledge_id"] for each in recorded["released"])
+    redone = void(appeal, undone["replacement"], starter)
+    assert redone["released"] == [{**each, "restored": True} for each in recorded["released"]]
+
+
+def void(appeal, gift, replacement=None):
+    body = {"reason": "Mistyped", "replacement": replacement}
+    return timed("POST", f"{appeal}/gifts/{gift['id']}/void", body)
+
+
+def listed(path):
+    page = call("GET", f"{path}?limit=100")
+    items = page["items"]
+    while page.get("next"):
+        page = call("GET", f"{path}?limit=100&after={page['next']}")
+        items += page["items"]
+    return items
+
+
+def check_suspending_everything():
+    """One gift releases every pledge of 40 donors, and is voided while other gifts arrive."""
+    print("suspending everything")
+    appeal_id = call("POST", "/appeals", {"name": "Year end"}, 201)["id"]
+    appeal = f"/appeals/{appeal_id}"
+    library, roof = (
+        call("POST", f"{appeal}/funds", {"name": name, "target_cents": 1}, 201)["id"]
+        for name in ["Library", "Roof"]
+    )
+    sql(f"""insert into pledge (appeal_id, donor_id, fund_id, cents, awaited_fund_id, awaited_cents)
+        select {appeal_id}, 3 + n % 40, {library}, 100, {library}, 100 * n
+        from generate_series(1, {PLEDGES}) n""")
+
+    def give(fund):
+        return call("POST", f"{appeal}/gifts", {"fund_id": fund, "cents": 100}, 201)
+
+    first = give(library)
+    ids = [each["pledge_id"] for each in first["released"]]
+    entries = [(each["id"], each["pledge_id"], each["due_at"]) for each in listed(f"{appeal}/due")]
+    assert len(ids) == len(entries) == PLEDGES
+    with ThreadPoolExecutor(4) as pool:
+        others = [pool.submit(give, roof) for _ in range(20)]
+        assert void(appeal, first["gift"])["suspended"] == ids
+    assert all(other.result()["released"] == [] for other in others)
+    assert call("GET", f"{appeal}/funds")["items"][0]["due_cents"] == 0
+
+    assert give(library)["released"] == [{**each, "restored": True} for each in first["released"]]
+    due = listed(f"{appeal}/due")
+    assert [(each["id"], each["pledge_id"], each["due_at"]) for each in due] == entries
+    assert call("GET", f"{appeal}/funds")["items"][0]["due_cents"] == 200_000
+
 
 def wait_for_server():
     for _ in range(300):
@@ -167,6 +223,7 @@ try:
     shapes = [long_chain, ladder, one_circle, pairs, trustee_ladder, trustee_circle]
     for shape in shapes + [circles_beside_a_dead_chain, circles_beside_a_dead_board]:
         check(shape)
+    check_suspending_everything()
 finally:
     server.terminate()
     server.wait()
