@@ -273,6 +273,10 @@ pub fn due(appeal: Int) -> sql.Rows<DuePledges> {
   DuePledges.rows().where("appeal_id = {appeal}").read_only()
 }
 
+// For joining to an appeal's pledges. Given the appeal too, Postgres may go through all of its
+// entries for each pledge, until it has statistics on that appeal.
+pub fn all_entries() -> sql.Rows<DuePledges> { DuePledges.rows().read_only() }
+
 // package.stet lets only ledger.stet call this.
 pub fn due_to_write(locked: Locked) -> sql.Writable<DuePledges, sql.Everyone> {
   DuePledges.rows().restrict_to("appeal_id = {locked.appeal}")

@@ -37,7 +37,7 @@ data FundTotal is Row { fund_id: Int, cents: Int }
 pub fn load(edit tx: Tx, appeal: Int) -> Loaded {
   rows = tx.all<PledgeRow>("""
     select pledge.*, due.status as entry
-    from {access.pledges(appeal)} left join {access.due(appeal)} on due.pledge_id = pledge.id
+    from {access.pledges(appeal)} left join {access.all_entries()} on due.pledge_id = pledge.id
     order by pledge.id
     """)
   trustees = tx.all<Int>("select donor_id from {access.trustees(appeal)} order by donor_id")

@@ -53,7 +53,7 @@ fn stored(appeal: Int) -> sql.Rows<Stored> {
     select pledge.*, person.name as donor_name, coalesce(due.status, 'waiting') as status,
       due.explanation
     from {access.pledges(appeal)} join {access.people()} person on person.id = pledge.donor_id
-      left join {access.due(appeal)} on due.pledge_id = pledge.id
+      left join {access.all_entries()} on due.pledge_id = pledge.id
     """
 }
 
