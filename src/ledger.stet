@@ -212,9 +212,36 @@ pub spec fn ends_settled(appeal: Int, released: [Release]) -> Bool {
 
 pub data Resettled { suspended: List<Int>, released: List<Release> }
 
+spec fn are_as_promised(releases: [Release], fallen: [Grounds]) -> Bool {
+  releases.size == fallen.size and every i, release in releases {
+    pledge = fallen[i].pledge
+    (release.pledge_id.value, release.donor_id, release.fund_id, release.cents)
+      == (pledge.id, pledge.donor, pledge.fund, Int(pledge.cents))
+  }
+}
+
 // Makes due just what the gifts that stand would have, and suspends the rest. Whatever it releases
 // has the gift `cause_id` as its cause.
 pub fn resettle(edit tx: Tx, locked: Locked, cause_id: Int) -> Resettled {
+  // It recounts the locked appeal, as that was loaded.
+  claim before recount.of(appeal, due) {
+    any load(_, id) returned loaded {
+      id == locked.appeal and identical(loaded.appeal, appeal) and loaded.due == due
+    }
+  }
+
+  // It saves and returns just what that finds.
+  claim suspend.calls.size <= 1 and reword.calls.size <= 1 and add_due.calls.size <= 1
+  claim if succeeds {
+    any recount.of(_, _) returned found {
+      result.suspended == found.suspended
+        and are_as_promised(result.released, found.released)
+        and suspend(pledge_ids: found.suspended) returned _
+        and reword(kept: found.kept) returned _
+        and add_due(releases: result.released) returned _
+    }
+  }
+
   Loaded { appeal, due, suspended } = load(edit tx, locked.appeal)
   found = recount.of(appeal, due)
   names = load_names(edit tx, locked.appeal)

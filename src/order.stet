@@ -37,7 +37,7 @@ pub spec fn keeps_gifts(earlier: Appeal, later: Appeal) -> Bool {
     }
 }
 
-// What a write may do. It can add gifts, and add, remove or change any pledges that are waiting.
+// What a write may do. It can add gifts, and add, remove or change any pledges that aren't due.
 pub spec fn may_follow(before: State, after: State) -> Bool {
   before.is_valid()
     and after.is_valid()
@@ -46,7 +46,8 @@ pub spec fn may_follow(before: State, after: State) -> Bool {
     and after.owes_no_more_than(before)
 }
 
-// Each of the service's writes is one of those, so the lemmas below don't leave any out.
+// Each of the service's writes is one of those, apart from a void. That leaves the appeal as a new
+// history would have (recount.of), so the lemmas below carry on from there.
 pub proof fn every_write_may_follow(before: State, after: State) {
   spec pledges = before.appeal.pledges
 

@@ -1,44 +1,135 @@
 // Works out afresh what's due once a gift has been voided. It starts from nothing, since pledges
 // that the gift released may now be all that meets each other's conditions.
-import ./cascade
+part proofs/recount
+
+import ./cascade { Round, due_after, is_cascade }
 import ./grounds { Grounds }
-import ./rules { Appeal }
+import ./order { State }
+import ./rules { Appeal, Pledge, has, is_settled }
 
 // `suspended` has ids, in the appeal's order. The pledges in `kept` were due and still are.
 pub data Recount { suspended: List<Int>, kept: List<Grounds>, released: List<Grounds> }
 
+spec fn none_due(appeal: Appeal) -> [Bool] { appeal.pledges.map(_ => false) }
+
+// Whether these rounds follow the appeal's gifts to the end, as if they had only now been recorded.
+// order.stet shows that recording them at any other times would have made the same pledges due.
+spec fn is_from_scratch(appeal: Appeal, rounds: [Round]) -> Bool {
+  is_cascade(appeal, none_due(appeal), rounds)
+    and is_settled(appeal, due_after(none_due(appeal), rounds))
+}
+
+spec fn explains(fallen: [Grounds], pledge: Pledge) -> Bool {
+  any each in fallen { each.pledge == pledge }
+}
+
+// Whether this says just how to get from one set of due pledges to the other.
+spec fn Recount.leads(self, appeal: Appeal, before: [Bool], after: [Bool]) -> Bool {
+  every at, pledge in appeal.pledges {
+    @suspended.has(pledge.id) == (has(before, at) and not has(after, at))
+      and explains(@kept, pledge) == (has(before, at) and has(after, at))
+      and explains(@released, pledge) == (not has(before, at) and has(after, at))
+  }
+}
+
 // `appeal` has the gifts that now stand, and `due` is what was due before.
 pub fn of(appeal: Appeal, due: [Bool]) -> Recount {
+  // What's due afterward is exactly what those gifts would have made due by themselves.
+  claim every rounds: List<Round> {
+    if (State { appeal, due }).is_valid() and is_from_scratch(appeal, rounds) {
+      result.leads(appeal, due, due_after(none_due(appeal), rounds))
+    }
+  }
+
+  // Nobody is asked for anything but what they promised.
+  claim every each in result.released { appeal.pledges.has(each.pledge) }
+
   // The pledges that were due go first. So what a replacement releases counts those that stand
   // without it, and has the rounds and the figures that any other gift would give it.
   owed = only(appeal, due)
-  first = follow_from(owed, [])
-  later = follow_from(appeal, ids_of(first))
+  nothing = owed.pledges.map(_ => false)
+  first_rounds = cascade.follow(owed, nothing)
+  first = grounds.of_cascade(owed, nothing, first_rounds)
+  standing = flags_of(appeal, first)
+  later_rounds = cascade.follow(appeal, standing)
+  later = grounds.of_cascade(appeal, standing, later_rounds)
 
-  was_due = Set.of(owed.pledges.map(pledge => pledge.id))
-  kept = first + later.filter(each => was_due.has(each.pledge.id))
-  stays_due = Set.of(ids_of(kept))
-  Recount {
-    suspended: owed.pledges.map(pledge => pledge.id).filter(id => not stays_due.has(id)),
-    kept,
-    released: later.filter(each => not was_due.has(each.pledge.id)),
+  proof if (State { appeal, due }).is_valid() {
+    explains_just(owed, nothing, first_rounds, first)
+    explains_just(appeal, standing, later_rounds, later)
+    prove every rounds: List<Round> {
+      if is_from_scratch(appeal, rounds) {
+        due_after(standing, later_rounds) == due_after(none_due(appeal), rounds)
+      }
+    } by {
+      two_cascades_are_one(
+        owed,
+        first_rounds,
+        State { appeal, due: standing },
+        later_rounds,
+        rounds,
+      )
+    }
   }
+
+  compare(appeal, due, first + later)
 }
 
 fn only(appeal: Appeal, chosen: [Bool]) -> Appeal {
-  var some_of = Appeal { ..copy appeal, pledges: [] }
-  for at, pledge in appeal.pledges {
-    if chosen[at] { some_of.pledges.push(pledge) }
+  claim identical(result, Appeal { ..appeal, pledges: result.pledges })
+  claim every pledge in result.pledges {
+    any at in 0..appeal.pledges.size { has(chosen, at) and appeal.pledges[at] == pledge }
   }
 
-  some_of
+  claim every at, pledge in appeal.pledges {
+    if has(chosen, at) { result.pledges.has(pledge) }
+  }
+
+  claim if has_distinct_ids(appeal.pledges) { has_distinct_ids(result.pledges) }
+
+  var pledges = List<Pledge>()
+  for at, pledge in appeal.pledges {
+    invariant every each in pledges {
+      any i in 0..at { has(chosen, i) and appeal.pledges[i] == each }
+    }
+
+    invariant every i in 0..at {
+      if has(chosen, i) { pledges.has(appeal.pledges[i]) }
+    }
+
+    invariant if has_distinct_ids(appeal.pledges) { has_distinct_ids(pledges) }
+
+    if chosen[at] { pledges.push(pledge) }
+  }
+
+  Appeal { ..copy appeal, pledges }
 }
 
-// What falls due beyond the pledges with these ids.
-fn follow_from(appeal: Appeal, due_ids: [Int]) -> List<Grounds> {
-  ids = Set.of(due_ids)
-  due = appeal.pledges.map(pledge => ids.has(pledge.id))
-  grounds.of_cascade(appeal, due, cascade.follow(appeal, due))
+// The set of the pledges that these explain.
+fn flags_of(appeal: Appeal, fallen: [Grounds]) -> List<Bool> {
+  claim result.size == appeal.pledges.size
+  claim every at, pledge in appeal.pledges { result[at] == explains(fallen, pledge) }
+
+  pledges = Set.of(fallen.map(each => each.pledge))
+  appeal.pledges.map(pledge => pledges.has(pledge))
 }
 
-fn ids_of(fallen: [Grounds]) -> List<Int> { fallen.map(each => each.pledge.id) }
+// `fallen` explains all that's now due.
+fn compare(appeal: Appeal, due: [Bool], fallen: [Grounds]) -> Recount {
+  claim every after: List<Bool> {
+    if (State { appeal, due }).is_valid()
+        and (every at, pledge in appeal.pledges { has(after, at) == explains(fallen, pledge) }) {
+      result.leads(appeal, due, after)
+    }
+  }
+
+  claim every each in result.released { fallen.has(each) }
+
+  owed = only(appeal, due).pledges
+  (before, after) = (Set.of(owed), Set.of(fallen.map(each => each.pledge)))
+  Recount {
+    suspended: owed.filter(pledge => not after.has(pledge)).map(pledge => pledge.id),
+    kept: fallen.filter(each => before.has(each.pledge)),
+    released: fallen.filter(each => not before.has(each.pledge)),
+  }
+}

@@ -9,6 +9,8 @@ fn pledge(donor: Int, fund: Int, condition: Condition, is_agreed: Bool = false) 
   Pledge { id: donor, donor, fund, cents: 100, condition, is_agreed }
 }
 
+fn ids_of(fallen: [Grounds]) -> List<Int> { fallen.map(each => each.pledge.id) }
+
 test "pledges that only meet each other's conditions stay due only if both have agreed" {
   is_agreed = each(false, true)
   pledges = [
@@ -44,12 +46,12 @@ test "a pledge that stays due through a new release doesn't count toward that" {
 
   appeal.record(Gift { fund: roof, cents: 150 })
   recount = of(appeal, [true, false])
-  expect recount.suspended.is_empty() and ids_of(recount.kept[..]) == [1]
+  expect recount.suspended.is_empty() and ids_of(recount.kept) == [1]
   expect recount.kept[0].helpers.first == [appeal.pledges[1]]
   expect recount.released[0].reason == :fund_has(roof, 150, 150)
 }
 
-fn compare(
+fn check_recount(
   pledges: SmallPledges,
   others: [SmallGift],
   wrong: SmallGift,
@@ -88,7 +90,7 @@ test "a recount agrees with the model" (
   wrong: SmallGift,
   replacement: SmallGift?,
 ) {
-  _ = compare(pledges, others, wrong, replacement)
+  _ = check_recount(pledges, others, wrong, replacement)
 }
 
 test "recounts of crowded appeals agree with the model, and some suspend, keep and release at once" {
@@ -101,7 +103,7 @@ test "recounts of crowded appeals agree with the model, and some suspend, keep a
       cents: 1 + rng.below(4),
     })
 
-    recount = compare(model.crowded(seed), gifts[2..], gifts[0], gifts[1])
+    recount = check_recount(model.crowded(seed), gifts[2..], gifts[0], gifts[1])
     if recount.suspended.size * recount.kept.size * recount.released.size > 0 { mixed += 1 }
   }
 

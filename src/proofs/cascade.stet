@@ -40,7 +40,7 @@ pub proof fn holds_at(appeal: Appeal, due: [Bool], rounds: [Round], index: Int) 
   if index < rounds.size - 1 { holds_at(appeal, due, rounds[..rounds.size - 1], index) }
 }
 
-proof fn each_is_listed_once(appeal: Appeal, due: [Bool], rounds: [Round]) {
+pub proof fn each_is_listed_once(appeal: Appeal, due: [Bool], rounds: [Round]) {
   require is_cascade(appeal, due, rounds)
   claim every at: Int {
     positions(rounds).count_of(at)

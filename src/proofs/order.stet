@@ -2,7 +2,7 @@ part of order
 
 // ## Carrying a condition from one appeal to another
 
-proof fn is_placed(state: State, at: Int) {
+pub proof fn is_placed(state: State, at: Int) {
   require state.is_valid(), 0 <= at < state.due.size
   claim state.place(state.appeal.pledges[at]) == at
 }
