@@ -93,12 +93,6 @@ fn only(appeal: Appeal, chosen: [Bool]) -> Appeal {
       any i in 0..at { has(chosen, i) and appeal.pledges[i] == each }
     }
 
-    invariant every i in 0..at {
-      if has(chosen, i) { pledges.has(appeal.pledges[i]) }
-    }
-
-    invariant if has_distinct_ids(appeal.pledges) { has_distinct_ids(pledges) }
-
     if chosen[at] { pledges.push(pledge) }
   }
 

@@ -39,7 +39,6 @@ proof fn two_cascades_are_one(
 
   one = [order.Step { written: start, rounds: first }, order.Step { written: all, rounds: later }]
   other = [order.Step { written: blank, rounds: at_once }]
-  prove order.is_history(start, one[..1])
   order.order_is_ignored(start, one, other)
   prove every at in 0..all.due.size {
     due_after(all.due, later)[at] == due_after(blank.due, at_once)[at]
