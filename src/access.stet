@@ -187,7 +187,8 @@ pub Gifts is row_ids.Table {
   fn column() -> row_ids.Column { Gifts.whole().ids_in("id") }
 }
 
-fn recorded_gifts(appeal: Int) -> sql.Rows<Gifts> {
+// src/main.stet says what may call this.
+pub fn recorded_gifts(appeal: Int) -> sql.Rows<Gifts> {
   Gifts.rows().where("appeal_id = {appeal}").read_only()
 }
 

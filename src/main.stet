@@ -39,6 +39,7 @@ claim never uses access.own_entries except [pledges.withdraw]
 claim never uses ledger.resettle except [funds.void_gift]
 
 // Everyone's gifts are only read for their totals, and to list those that the caller may see.
+claim never uses access.recorded_gifts except [access.gifts_to_tally, access.visible_gifts]
 claim never uses access.gifts_to_tally except [ledger.load, funds.list_funds]
 
 // What's loaded says who has given, so a new caller of it has to keep that from other donors.
