@@ -1,16 +1,20 @@
 # Notes
 
 ## Open questions about the spec
-- **Should a void leave alone the explanations that never rested on it?** Today it explains every
-  pledge that stays due afresh, so an unrelated one may move on to today's figures. Picking out just
-  those that rested on the gift would show other donors whose it was. The fresh words can show that
-  a donor whom a condition names has made a gift as well as a pledge, though not how much.
+- **What should become of a paid pledge when a void undoes its condition?** Today it's suspended like
+  any due one (rule 12), and keeps its mark, so that it's restored as `paid` and isn't billed again
+  (rule 3). Meanwhile its money is in none of a fund's totals, and refunds aren't tracked. Staff find
+  such pledges by their `paid_at` in `/due?status=suspended`.
+- **May its donor withdraw it while it's suspended?** Today they can't, or take back its agreement,
+  until staff take the mark off, as they might after a refund. A withdrawal can't be undone, and would
+  leave money that was paid for no pledge.
 
 ## What must always hold
 1. My pledge falls due only when my condition is met, and it never counts toward that itself.
 2. My pledge is released with a circle only if I, and every other donor in it, have agreed.
 3. However often my pledge is suspended and restored, it has one entry in what's due, and I never owe
-   more than I promised, once. A due pledge stays due unless a void suspends it.
+   more than I promised, once. A due pledge stays due unless a void suspends it. In these rules, one
+   that's `paid` is still due.
 4. No pledge is left waiting or suspended once its condition is met, or its whole circle has agreed.
 5. The same gifts unlock the same pledges, in whatever order they arrive.
 6. The smallest gift that's shown for a fund does start a cascade, and one cent less doesn't.
@@ -25,6 +29,9 @@
 11. Once my token has been replaced, nothing more is saved with it, even by a request that had begun.
 12. After any void, the pledges that are due are exactly those that would be due had only the gifts
     that stand been recorded, given today's pledges and agreements.
+13. Only staff can mark a pledge as paid, or take the mark off.
+14. Marking a pledge, or taking the mark off, never changes what a fund has raised, and releases
+    nothing.
 
 ## Other rules
 - Appeals are separate. A gift or a pledge in one counts for nothing in another.
@@ -35,10 +42,14 @@
 - A condition names a donor, and not a pledge. Any standing gift or due pledge of theirs in the appeal
   meets it, whatever its fund and size.
 - A donor's other gifts and pledges do count toward their condition. Only the pledge itself doesn't.
-- Paying a due pledge isn't tracked. It has already been counted, so don't record it as a gift too.
+- A pledge is paid in full or not at all. It has already been counted, so mark it, and don't record
+  its payment as a gift too.
+- Taking the mark off a suspended pledge leaves it suspended. Marking one gets 409 `not_due`, unless
+  it has the mark already, when it gets its entry as that is.
+- Marking a withdrawn pledge, or taking its mark off, gets 404, even if it has an entry in `/due`.
 - An agreement is given for a pledge, and not for one list of names. It says "release this together
   with other agreed pledges, if they meet its condition". A donor can agree before any circle exists,
-  and the agreement lasts until it's taken back. Agreeing to a due pledge saves nothing.
+  and the agreement lasts until it's taken back. Agreeing to a due or paid pledge saves nothing.
 - If part of a circle can stand by itself, it's released once all of its own donors agree. The rest
   then fall due if their conditions are met, even if their donors never agreed.
 - `/circles` leaves out a pledge that only follows a circle. But if its donor has agreed, it's
@@ -49,11 +60,15 @@
 - Voiding and replacing are one step, so a pledge that's due before and after isn't suspended or
   restored. Its entry keeps its cause and round, even if that cause is the void gift. Only its
   explanation and `in_circle` change.
+- A void explains every pledge that stays due or paid afresh, so an unrelated one may move on to
+  today's figures. Picking out just those that rested on the gift would show other donors whose it
+  was. The fresh words can show that a donor whom a condition names has made a gift as well as a
+  pledge, though not how much.
 - What a replacement releases is numbered from round 1, as for any gift. If a pledge stays due only
   through those, it takes its turn among them, so `released` can skip a round.
 - A suspended pledge is like a waiting one, and keeps any agreement. Its explanation names nobody and
   no amount. Its entry has `in_circle` false, and keeps those words if the pledge is withdrawn.
-- Everyone who's signed in sees every pledge and its donor's name.
+- Everyone who's signed in sees every pledge, its donor's name, and when it was marked as paid.
 - Anyone can learn whether a donor has given, by pledging on that condition. And anyone who watches a
   fund's total can see it move with each gift and void. So two pledges of one cent can show when a
   donor first gave, and how much.
@@ -63,11 +78,12 @@
   them, and to add more staff.
 - No account can be closed. To shut someone out, replace their token and those that they've issued.
 - An amount is 1 to 100,000,000,000 cents, in one currency. A name has up to 100 characters.
-- An appeal has up to 200 trustees and 2,000 pledges, of which one donor may have 50. Due and
+- An appeal has up to 200 trustees and 2,000 pledges, of which one donor may have 50. Due, paid and
   suspended pledges count, so 40 donors can fill an appeal for good. Withdrawn ones don't. There's no
   limit on gifts or funds.
 - An account can make 500 writes to its pledges at once, and then 500 an hour, on each copy of the
-  server. More get 429. Recording and voiding gifts have no such limit.
+  server. More get 429. Recording and voiding gifts have no such limit, and nor does marking a pledge
+  or taking the mark off.
 - A repeated write whose reply was over 1 MiB gets 409 `already_done`, and isn't done again.
 - `/healthz` says that the server is up, even while the database is down.
 - A page has up to 100 items, or 20 funds' smallest gifts.
