@@ -269,7 +269,13 @@ pub fn own_pledges(donor: Pledger, locked: Locked) -> sql.Writable<Pledges, sql.
 pub type DuePledges {}
 DuePledges is tables.Shared { name = "due" }
 
-// An entry for each pledge that has ever fallen due. Its `status` says whether it still is.
+pub DuePledges is row_ids.Table {
+  Key = Int
+  fn column() -> row_ids.Column { DuePledges.whole().ids_in("id") }
+}
+
+// An entry for each pledge that has ever fallen due. Its `status` says whether it still is, paid or
+// not, and its `paid_at` whether staff have marked it as paid.
 pub fn due(appeal: Int) -> sql.Rows<DuePledges> {
   DuePledges.rows().where("appeal_id = {appeal}").read_only()
 }
@@ -280,6 +286,10 @@ pub fn all_entries() -> sql.Rows<DuePledges> { DuePledges.rows().read_only() }
 
 // package.stet lets only ledger.stet call this.
 pub fn due_to_write(locked: Locked) -> sql.Writable<DuePledges, sql.Everyone> {
+  DuePledges.rows().restrict_to("appeal_id = {locked.appeal}")
+}
+
+pub fn entries_to_mark(_: StaffWriter, locked: Locked) -> sql.Writable<DuePledges, sql.Everyone> {
   DuePledges.rows().restrict_to("appeal_id = {locked.appeal}")
 }
 

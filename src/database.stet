@@ -244,5 +244,15 @@ pub Migrations is db.Schema {
         """,
     ),
     db.step("drop_gift_by_fund", "drop index concurrently if exists gift_by_fund"),
+    // The mark is kept apart from the status, so that a paid pledge counts as any due one does. An
+    // older build would bill for it again.
+    db.step(
+      "due_can_be_paid",
+      """
+        alter table due
+          add column paid_at timestamptz,
+          add constraint paid_is_not_withdrawn check (paid_at is null or status <> 'withdrawn')
+        """,
+    ).block_rollback(),
   ]
 }

@@ -16,10 +16,9 @@ import ./rules { Appeal, Cents, Pledge }
 // To the calculation, a suspended pledge is just one that isn't due. `suspended` has their ids.
 pub data Loaded { appeal: Appeal, due: List<Bool>, suspended: Set<Int> }
 
-// The status of a pledge's entry in what's due.
-pub type EntryStatus = due | suspended | withdrawn
-pub EntryStatus is Json
-pub EntryStatus is Row
+// The stored status of a pledge's entry in what's due. One that has been paid is still `due` here.
+type EntryStatus = due | suspended | withdrawn
+EntryStatus is Row
 
 data PledgeRow is Row {
   id: Int,

@@ -22,7 +22,7 @@ claim before Db.write inside db.change { access.hold_token returned _ }
 
 // Only these write gifts, pledges or what's due. A handler that's added here has to claim
 // `ledger.ends_settled` or `ledger.ends_resettled`, unless it only takes back a pledge that isn't
-// due, or its agreement.
+// due, or its agreement, or only changes whether one is marked as paid.
 claim never uses access.gifts_for_staff except [funds.record_gift, funds.void_gift]
 
 claim never uses access.own_pledges except [
@@ -34,6 +34,7 @@ claim never uses access.own_pledges except [
 
 claim never uses access.due_to_write except [ledger.settle, ledger.resettle]
 claim never uses access.own_entries except [pledges.withdraw]
+claim never uses access.entries_to_mark except [pledges.mark_paid]
 
 // A void, and nothing else, can suspend a pledge.
 claim never uses ledger.resettle except [funds.void_gift]

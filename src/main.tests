@@ -14,7 +14,7 @@ import server/two_worlds
 import ./model { SmallGifts, SmallPledges }
 import ./scene {
   Donor, add_appeal, add_donor, add_fund, admin, admin_token, gift_body, give, if_donor_gives,
-  if_fund_reaches, if_trustees_give, pages, void, void_body, with_token,
+  if_fund_reaches, if_trustees_give, mark_paid, pages, void, void_body, with_token,
 }
 import ./story { Story, Turn, busy_turns, compare_saved }
 
@@ -779,6 +779,105 @@ test "staff who void one gift at the same time replace it once" {
   })
 }
 
+// ## Payments
+
+// Gift 1 has released Ann's pledge 1, which set off Cy's pledge 2.
+fn add_two_due() -> (Text, Donor, Donor) {
+  (appeal, ann, cy) = (add_library_and_roof(), add_donor("Ann"), add_donor("Cy"))
+  _ = ann.pledge(appeal, roof_id, 1_000_000, if_fund_reaches(library_id, 5_000_000))
+  _ = cy.pledge(appeal, roof_id, 25_000, if_donor_gives(ann.id))
+  expect released_ids(give(appeal, library_id, 5_000_000)) == [1, 2]
+  (appeal, ann, cy)
+}
+
+test "a pledge that's marked as paid leaves what's owed, and still counts as a due one does" {
+  with_server(() => {
+    (appeal, ann, cy) = add_two_due()
+    before = admin().get("{appeal}/due")
+    for at in 0..2 { expect before.json_at("items.{at}.paid_at") == "null" }
+
+    scenarios.wait(1m)
+    paid = mark_paid(appeal, 1)
+    expect paid.status() == 200 and paid.text_at("paid_at") > paid.text_at("due_at")
+    expect paid.body
+      == before.json_at("items.0")
+        .replace(`"status":"due"`, `"status":"paid"`)
+        .replace(`"paid_at":null`, `"paid_at":` + paid.json_at("paid_at"))
+    expect admin().get("{appeal}/due").json_at("items.0") == paid.body
+    for client in [admin(), cy.client] {
+      expect paged_ids(client, "{appeal}/due?status=due") == [[2]]
+      expect paged_ids(client, "{appeal}/due?status=paid") == [[1]]
+      expect client.get("{appeal}/due").text_at("items.0.paid_at") == paid.text_at("paid_at")
+    }
+
+    expect paged_cents(admin(), "{appeal}/gifts") == [5_000_000]
+
+    // Marking it again changes nothing, and nor can its donor.
+    scenarios.wait(1m)
+    expect mark_paid(appeal, 1).body == paid.body
+    expect paged_ids(cy.client, "{appeal}/pledges?status=paid") == [[1]]
+    expect paged_ids(cy.client, "{appeal}/pledges?status=due&donor_id={ann.id}") == [[]]
+    for path in ["pledges/1", "pledges/1/agreement"] {
+      refused = ann.client.delete("{appeal}/{path}")
+      expect refused.status() == 409 and refused.text_at("code") == "already_due"
+    }
+
+    agreed = ann.agree(appeal, 1)
+    expect agreed.text_at("pledge.status") == "paid"
+      and agreed.json_at("pledge.is_agreed") == "false"
+
+    // It meets later conditions, once, and isn't released again.
+    (bo, di) = (add_donor("Bo"), add_donor("Di"))
+    expect released_ids(bo.pledge(appeal, library_id, 3000, if_donor_gives(ann.id))) == [3]
+    expect released_ids(di.pledge(appeal, library_id, 4000, if_fund_reaches(roof_id, 1_025_001)))
+      .is_empty()
+    smallest = di.client.get("{appeal}/smallest-gifts")
+    expect smallest.int_at("items.1.cents") == 1
+      and smallest.int_at("items.1.released_cents") == 4000
+    expect released_ids(give(appeal, roof_id, 1)) == [4]
+    due = admin().get("{appeal}/due")
+    expect due.json_at("items.0") == paid.body and due.int_at("items.size") == 4
+  })
+}
+
+test "only staff mark a pledge, once it's due, and through its own appeal" {
+  with_server(() => {
+    (appeal, other, ann) = (add_library_and_roof(), add_appeal(), add_donor("Ann"))
+    _ = ann.pledge(appeal, roof_id, 5000, if_fund_reaches(library_id, 10_000))
+    early = mark_paid(appeal, 1)
+    expect early.status() == 409 and early.text_at("code") == "not_due"
+
+    expect released_ids(give(appeal, library_id, 10_000)) == [1]
+    expect ann.client.put("{appeal}/pledges/1/payment", "").status() == 403
+    expect mark_paid(other, 1).status() == 404 and mark_paid(appeal, 2).status() == 404
+    expect ann.client.get("{appeal}/pledges/1").text_at("status") == "due"
+
+    expect mark_paid(appeal, 1).status() == 200
+    expect ann.client.get("{appeal}/pledges/1").text_at("status") == "paid"
+  })
+}
+
+test "a pledge that fell due before there were payments has no mark, and can be given one" {
+  inserts: List<Sql> = [
+    "insert into appeal (name) values ('Year end')",
+    "insert into fund (appeal_id, name, target_cents) values (1, 'Library', 100)",
+    "insert into gift (appeal_id, fund_id, cents) values (1, 1, 500)",
+    """
+      insert into pledge (appeal_id, donor_id, fund_id, cents, awaited_fund_id, awaited_cents)
+      values (1, 1, 1, 7, 1, 100)
+      """,
+    """
+      insert into due (pledge_id, appeal_id, donor_id, fund_id, cents, cause, cause_id, round, in_circle, explanation)
+      values (1, 1, 1, 1, 7, 'gift', 1, 1, false, 'That fund has 5.00.')
+      """,
+  ]
+
+  test_db.run(main, database.Migrations.steps[..36], inserts: inserts, () => {
+    expect admin().get("/appeals/1/due?status=due").json_at("items.0.paid_at") == "null"
+    expect mark_paid("/appeals/1", 1).text_at("status") == "paid"
+  })
+}
+
 // ## One more gift
 
 test "a preview saves nothing, and shows just what the gift then releases" {
@@ -1229,6 +1328,7 @@ fn set_up_donor(name: Str) -> Customer {
       "POST /appeals/:appeal/funds",
       "POST /appeals/:appeal/gifts",
       "POST /appeals/:appeal/gifts/:id/void",
+      "PUT /appeals/:appeal/pledges/:id/payment",
     ],
     never_changes: [
       ([other.client, admin()], "select * from pledge where donor_id = {donor.id}"),

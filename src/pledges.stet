@@ -1,5 +1,5 @@
 // Donors enter their pledges. While one waits or is suspended, its donor may withdraw it, or agree
-// to its release with a circle.
+// to its release with a circle. Once it's due, staff can mark it as paid.
 import error
 import json { Json }
 import sql { Row }
@@ -8,12 +8,12 @@ import server/http { Created, MaybeStaff, SignedIn }
 import server/row
 import server/row_ids { Id }
 import server/verbs { Verbs }
-import ./access { Locked, Pledger, Pledges, User }
+import ./access { DuePledges, Locked, Pledger, Pledges, StaffWriter, User }
 import ./accounts
 import ./conditions { Columns, Terms }
 import ./funds
 import ./inputs { Paging }
-import ./ledger { Cause, EntryStatus, Release }
+import ./ledger { Cause, Release }
 import ./rules { Cents }
 
 pub fn add_routes(edit router: http.Router<User>) {
@@ -23,6 +23,7 @@ pub fn add_routes(edit router: http.Router<User>) {
   router.change("DELETE /appeals/:appeal/pledges/:id", withdraw)
   router.change("PUT /appeals/:appeal/pledges/:id/agreement", agree)
   router.change("DELETE /appeals/:appeal/pledges/:id/agreement", take_back_agreement)
+  router.change("PUT /appeals/:appeal/pledges/:id/payment", mark_paid)
   router.query("GET /appeals/:appeal/due", list_due)
 }
 
@@ -32,7 +33,11 @@ const max_pledges_per_donor = 50
 
 // ## Showing pledges
 
-type Status = waiting | due | suspended
+// An entry's status as it's shown.
+const shown_status: Sql =
+  "case when due.status = 'due' and due.paid_at is not null then 'paid' else due.status end"
+
+type Status = waiting | due | paid | suspended
 Status is Json
 Status is Row
 
@@ -46,12 +51,13 @@ data Stored is Row {
   is_agreed: Bool,
   status: Status,
   explanation: Text?,  // It has one unless it's waiting.
+  paid_at: Moment?,
 }
 
 fn stored(appeal: Int) -> sql.Rows<Stored> {
   """
-    select pledge.*, person.name as donor_name, coalesce(due.status, 'waiting') as status,
-      due.explanation
+    select pledge.*, person.name as donor_name, coalesce({shown_status}, 'waiting') as status,
+      due.explanation, due.paid_at
     from {access.pledges(appeal)} join {access.people()} person on person.id = pledge.donor_id
       left join {access.all_entries()} on due.pledge_id = pledge.id
     """
@@ -108,8 +114,12 @@ fn list_pledges(
   Page { items: page.items.map(pledge => pledge.view()), next: page.next }
 }
 
+type DueStatus = due | paid | suspended | withdrawn
+DueStatus is Json
+DueStatus is Row
+
 data Due is Row {
-  id: Int,
+  id: Id<DuePledges>,
   pledge_id: Int,
   donor_id: Int,
   fund_id: Int,
@@ -120,13 +130,22 @@ data Due is Row {
   cause: Cause,
   cause_id: Int?,
   due_at: Moment,
-  status: EntryStatus,
+  status: DueStatus,
   restored_at: Moment?,
+  paid_at: Moment?,
 }
 
 Due is Json { writes_null = true }
 
-data DueFilter is http.Query { status: EntryStatus? = none }
+fn entries(appeal: Int) -> sql.Rows<Due> {
+  """
+    select id, pledge_id, donor_id, fund_id, cents, round, in_circle, explanation, cause, cause_id,
+      due_at, {shown_status} as status, restored_at, paid_at
+    from {access.due(appeal)}
+    """
+}
+
+data DueFilter is http.Query { status: DueStatus? = none }
 
 // In the order that they first fell due.
 fn list_due(
@@ -137,7 +156,7 @@ fn list_due(
   paging: Paging,
 ) -> Page<Due> {
   access.require_appeal(edit tx, appeal)
-  var rows = access.due(appeal)
+  var rows = entries(appeal)
   if filter.status is some(status) { rows = rows.where("status = {status}") }
   var page = tx.page<Due>(rows, "id", paging.page())
   for edit due in page.items {
@@ -224,12 +243,12 @@ fn withdraw(donor: Pledger, edit tx: Tx, appeal: Int, id: Int) {
   }
 }
 
-// Agreeing to a pledge that's due changes nothing, so it's safe to send this again.
+// Agreeing to a pledge that's due or paid changes nothing, so it's safe to send this again.
 fn agree(donor: Pledger, edit tx: Tx, appeal: Int, id: Int) -> Changed {
   claim if succeeds { ledger.ends_settled(appeal, result.released) }
 
   locked = access.lock_appeal(edit tx, appeal)
-  if find_own(edit tx, donor, locked, id).status is not :due {
+  if find_own(edit tx, donor, locked, id).status is not (:due | :paid) {
     tx.must_change(
       "update {access.own_pledges(donor, locked)} set is_agreed = true where id = {id}"
     )
@@ -256,4 +275,29 @@ fn require_not_due(pledge: Stored) {
   if pledge.status is :due {
     fail error.conflict("The pledge has fallen due.", code: "already_due")
   }
+
+  // This holds even while it's suspended.
+  if pledge.paid_at is not none {
+    fail error.conflict("The pledge has been paid.", code: "already_due")
+  }
+}
+
+// ## Payments
+
+// A paid pledge counts just as it did before, so there's no cascade to follow.
+fn mark_paid(staff: StaffWriter, edit tx: Tx, appeal: Int, id: Int) -> Due {
+  locked = access.lock_appeal(edit tx, appeal)
+  pledge = find(edit tx, appeal, id)
+  if pledge.paid_at is none {
+    if pledge.status is not :due {
+      fail error.conflict("The pledge isn't due.", code: "not_due")
+    }
+
+    tx.must_change("""
+      update {access.entries_to_mark(staff, locked)} set paid_at = statement_timestamp()
+      where pledge_id = {id}
+      """)
+  }
+
+  row.required(tx.one<Due>("select * from {entries(appeal)} entry where pledge_id = {id}"))
 }

@@ -75,6 +75,10 @@ pub fn Donor.agree(self, appeal: Str, pledge_id: Int) -> Reply {
   @client.put("{appeal}/pledges/{pledge_id}/agreement", "")
 }
 
+pub fn mark_paid(appeal: Str, pledge_id: Int) -> Reply {
+  admin().put("{appeal}/pledges/{pledge_id}/payment", "")
+}
+
 data Listed<T> { items: List<T>, next: Text? = none }
 Listed<T: Json> is Json
 
