@@ -40,17 +40,19 @@ data Progress is Json, Row {
   target_cents: Int,
   gift_cents: Int,
   due_cents: Int,
+  paid_cents: Int,  // This is part of `due_cents`.
 }
 
 fn list_funds(_: SignedIn<User>, edit tx: Tx, appeal: Int, paging: Paging) -> Page<Progress> {
   access.require_appeal(edit tx, appeal)
   rows: sql.Rows<Progress> = """
-    select id, name, target_cents,
+    select id, name, target_cents, due_cents, paid_cents,
       (select coalesce(sum(cents), 0)::bigint from {access.gifts_to_tally(appeal)}
-        where gift.fund_id = fund.id) as gift_cents,
-      (select coalesce(sum(cents), 0)::bigint from {access.due(appeal)}
-        where due.fund_id = fund.id and due.status = 'due') as due_cents
-    from {access.funds(appeal)}
+        where gift.fund_id = fund.id) as gift_cents
+    from {access.funds(appeal)} cross join lateral (
+      select coalesce(sum(cents), 0)::bigint as due_cents,
+        coalesce(sum(cents) filter (where paid_at is not null), 0)::bigint as paid_cents
+      from {access.due(appeal)} where due.fund_id = fund.id and due.status = 'due') pledged
     """
   tx.page<Progress>(rows, "id", paging.page())
 }

@@ -790,6 +790,19 @@ fn add_two_due() -> (Text, Donor, Donor) {
   (appeal, ann, cy)
 }
 
+// Each fund's `gift_cents`, `due_cents` and `paid_cents`.
+fn fund_cents(appeal: Str) -> List<(Int, Int, Int)> {
+  funds = admin().get("{appeal}/funds")
+  List.filled_by(
+    funds.int_at("items.size"),
+    at => (
+      funds.int_at("items.{at}.gift_cents"),
+      funds.int_at("items.{at}.due_cents"),
+      funds.int_at("items.{at}.paid_cents"),
+    ),
+  )
+}
+
 test "a pledge that's marked as paid leaves what's owed, and still counts as a due one does" {
   with_server(() => {
     (appeal, ann, cy) = add_two_due()
@@ -810,6 +823,7 @@ test "a pledge that's marked as paid leaves what's owed, and still counts as a d
       expect client.get("{appeal}/due").text_at("items.0.paid_at") == paid.text_at("paid_at")
     }
 
+    expect fund_cents(appeal) == [(5_000_000, 0, 0), (0, 1_025_000, 1_000_000)]
     expect paged_cents(admin(), "{appeal}/gifts") == [5_000_000]
 
     // Marking it again changes nothing, and nor can its donor.
@@ -874,7 +888,9 @@ test "a pledge that fell due before there were payments has no mark, and can be 
 
   test_db.run(main, database.Migrations.steps[..36], inserts: inserts, () => {
     expect admin().get("/appeals/1/due?status=due").json_at("items.0.paid_at") == "null"
+    expect fund_cents("/appeals/1") == [(500, 7, 0)]
     expect mark_paid("/appeals/1", 1).text_at("status") == "paid"
+    expect fund_cents("/appeals/1") == [(500, 7, 7)]
   })
 }
 
