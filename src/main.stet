@@ -34,7 +34,7 @@ claim never uses access.own_pledges except [
 
 claim never uses access.due_to_write except [ledger.settle, ledger.resettle]
 claim never uses access.own_entries except [pledges.withdraw]
-claim never uses access.entries_to_mark except [pledges.mark_paid]
+claim never uses access.entries_to_mark except [pledges.mark_paid, pledges.take_mark_off]
 
 // A void, and nothing else, can suspend a pledge.
 claim never uses ledger.resettle except [funds.void_gift]

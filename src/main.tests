@@ -14,7 +14,7 @@ import server/two_worlds
 import ./model { SmallGifts, SmallPledges }
 import ./scene {
   Donor, add_appeal, add_donor, add_fund, admin, admin_token, gift_body, give, if_donor_gives,
-  if_fund_reaches, if_trustees_give, mark_paid, pages, void, void_body, with_token,
+  if_fund_reaches, if_trustees_give, mark_paid, pages, take_mark_off, void, void_body, with_token,
 }
 import ./story { Story, Turn, busy_turns, compare_saved }
 
@@ -851,15 +851,25 @@ test "a pledge that's marked as paid leaves what's owed, and still counts as a d
     expect released_ids(give(appeal, roof_id, 1)) == [4]
     due = admin().get("{appeal}/due")
     expect due.json_at("items.0") == paid.body and due.int_at("items.size") == 4
+
+    // Taking the mark off leaves the entry as it first was.
+    for _ in 0..2 {
+      expect take_mark_off(appeal, 1).status() == 204
+      expect admin().get("{appeal}/due").json_at("items.0") == before.json_at("items.0")
+      expect fund_cents(appeal) == [(5_000_000, 7000, 0), (1, 1_025_000, 0)]
+    }
+
+    expect mark_paid(appeal, 1).text_at("paid_at") > paid.text_at("paid_at")
   })
 }
 
-test "only staff mark a pledge, once it's due, and through its own appeal" {
+test "only staff mark a due pledge or take the mark off, and only through its own appeal" {
   with_server(() => {
     (appeal, other, ann) = (add_library_and_roof(), add_appeal(), add_donor("Ann"))
     _ = ann.pledge(appeal, roof_id, 5000, if_fund_reaches(library_id, 10_000))
     early = mark_paid(appeal, 1)
     expect early.status() == 409 and early.text_at("code") == "not_due"
+    expect take_mark_off(appeal, 1).status() == 204
 
     expect released_ids(give(appeal, library_id, 10_000)) == [1]
     expect ann.client.put("{appeal}/pledges/1/payment", "").status() == 403
@@ -867,7 +877,22 @@ test "only staff mark a pledge, once it's due, and through its own appeal" {
     expect ann.client.get("{appeal}/pledges/1").text_at("status") == "due"
 
     expect mark_paid(appeal, 1).status() == 200
+    expect ann.client.delete("{appeal}/pledges/1/payment").status() == 403
+    expect take_mark_off(other, 1).status() == 404 and take_mark_off(appeal, 2).status() == 404
     expect ann.client.get("{appeal}/pledges/1").text_at("status") == "paid"
+  })
+}
+
+test "staff who have used up their own pledge writes can still mark a pledge, and take that off" {
+  set_time_limit(5m)
+  with_server(() => {
+    (appeal, _, _) = add_two_due()
+    sam = add_donor("Sam", "staff")
+    expect List.filled_by(520, _ => sam.agree(appeal, 1).status()).has(429)
+    for _ in 0..3 {
+      expect sam.client.put("{appeal}/pledges/1/payment", "").status() == 200
+      expect sam.client.delete("{appeal}/pledges/1/payment").status() == 204
+    }
   })
 }
 
@@ -1330,6 +1355,10 @@ fn set_up_donor(name: Str) -> Customer {
     _ = each.agree(appeal, each.pledge(appeal, fund, 5, if_fund_reaches(fund)).int_at("pledge.id"))
   }
 
+  // With the first, the donor has one pledge that's due and one that's paid.
+  paid = donor.pledge(appeal, fund, 5, if_fund_reaches(fund, 1)).int_at("pledge.id")
+  _ = mark_paid(appeal, paid)
+
   // This leaves the donor a void gift and a suspended pledge.
   wrong = give(appeal, fund, 900, donor.id).int_at("gift.id")
   suspended = donor.pledge(appeal, fund, 5, if_fund_reaches(fund, 900)).int_at("pledge.id")
@@ -1345,10 +1374,12 @@ fn set_up_donor(name: Str) -> Customer {
       "POST /appeals/:appeal/gifts",
       "POST /appeals/:appeal/gifts/:id/void",
       "PUT /appeals/:appeal/pledges/:id/payment",
+      "DELETE /appeals/:appeal/pledges/:id/payment",
     ],
     never_changes: [
       ([other.client, admin()], "select * from pledge where donor_id = {donor.id}"),
       ([donor.client, other.client], "select * from gift"),
+      ([donor.client, other.client], "select id, paid_at from due where paid_at is not null"),
       (
         [other.client, admin()],
         "select status = 'withdrawn' from due where pledge_id = {suspended}",
@@ -1362,7 +1393,7 @@ fn set_up_donor(name: Str) -> Customer {
 
 // This finds each route by itself, including any that's added later. All donors share the appeals,
 // so what it tests is who may change what.
-test "no route lets anyone change another's pledge, or a donor record or void a gift" {
+test "no route lets anyone change another's pledge, or a donor record a gift, a void or a payment" {
   set_time_limit(5m)
   access_test.run(with_server, set_up_donor, [:shared("/appeals/*")], read_rows: test_db.rows)
 }

@@ -24,6 +24,7 @@ pub fn add_routes(edit router: http.Router<User>) {
   router.change("PUT /appeals/:appeal/pledges/:id/agreement", agree)
   router.change("DELETE /appeals/:appeal/pledges/:id/agreement", take_back_agreement)
   router.change("PUT /appeals/:appeal/pledges/:id/payment", mark_paid)
+  router.change("DELETE /appeals/:appeal/pledges/:id/payment", take_mark_off)
   router.query("GET /appeals/:appeal/due", list_due)
 }
 
@@ -300,4 +301,13 @@ fn mark_paid(staff: StaffWriter, edit tx: Tx, appeal: Int, id: Int) -> Due {
   }
 
   row.required(tx.one<Due>("select * from {entries(appeal)} entry where pledge_id = {id}"))
+}
+
+fn take_mark_off(staff: StaffWriter, edit tx: Tx, appeal: Int, id: Int) {
+  locked = access.lock_appeal(edit tx, appeal)
+  if find(edit tx, appeal, id).paid_at is none { return }
+
+  tx.must_change(
+    "update {access.entries_to_mark(staff, locked)} set paid_at = null where pledge_id = {id}"
+  )
 }

@@ -79,6 +79,10 @@ pub fn mark_paid(appeal: Str, pledge_id: Int) -> Reply {
   admin().put("{appeal}/pledges/{pledge_id}/payment", "")
 }
 
+pub fn take_mark_off(appeal: Str, pledge_id: Int) -> Reply {
+  admin().delete("{appeal}/pledges/{pledge_id}/payment")
+}
+
 data Listed<T> { items: List<T>, next: Text? = none }
 Listed<T: Json> is Json
 
