@@ -254,5 +254,15 @@ pub Migrations is db.Schema {
           add constraint paid_is_not_withdrawn check (paid_at is null or status <> 'withdrawn')
         """,
     ).block_rollback(),
+    // So marking can't change what's due, and suspending or restoring can't lose a mark.
+    db_rules.on_update(
+      "mark_changes_by_itself",
+      "due",
+      """
+        new.paid_at is not distinct from old.paid_at
+        or (new.status = old.status
+          and (new.paid_at is null or (old.paid_at is null and old.status = 'due')))
+        """,
+    ),
   ]
 }

@@ -883,6 +883,78 @@ test "only staff mark a due pledge or take the mark off, and only through its ow
   })
 }
 
+test "a void suspends a paid pledge too, and it isn't billed again when it's restored" {
+  with_server(() => {
+    (appeal, ann, _) = add_two_due()
+    paid_at = mark_paid(appeal, 1).text_at("paid_at")
+    scenarios.wait(1m)
+    expect void(appeal, 1).json_at("suspended") == "[1,2]"
+    expect fund_cents(appeal) == [(0, 0, 0), (0, 0, 0)]
+    for list in ["pledges", "due"] {
+      expect paged_ids(ann.client, "{appeal}/{list}?status=suspended") == [[1, 2]]
+      expect paged_ids(ann.client, "{appeal}/{list}?status=paid") == [[]]
+    }
+
+    again = mark_paid(appeal, 1)
+    expect again.text_at("status") == "suspended" and again.text_at("paid_at") == paid_at
+    expect mark_paid(appeal, 2).text_at("code") == "not_due"
+    expect every_change(ann, appeal, 1) == [200, 409, 409]
+
+    expect released_ids(give(appeal, library_id, 5_000_000)) == [1, 2]
+    expect paged_ids(admin(), "{appeal}/due?status=due") == [[2]]
+    expect admin().get("{appeal}/due?status=paid").text_at("items.0.paid_at") == paid_at
+    expect fund_cents(appeal) == [(5_000_000, 0, 0), (0, 1_025_000, 1_000_000)]
+  })
+}
+
+test "taking the mark off a suspended pledge doesn't make it due, and lets its donor withdraw it" {
+  with_server(() => {
+    (appeal, ann, _) = add_two_due()
+    _ = mark_paid(appeal, 1)
+    _ = void(appeal, 1)
+    expect take_mark_off(appeal, 1).status() == 204
+    due = admin().get("{appeal}/due")
+    expect due.text_at("items.0.status") == "suspended" and due.json_at("items.0.paid_at") == "null"
+    expect fund_cents(appeal) == [(0, 0, 0), (0, 0, 0)]
+
+    expect every_change(ann, appeal, 1) == [200, 204, 204]
+    expect mark_paid(appeal, 1).status() == 404 and take_mark_off(appeal, 1).status() == 404
+  })
+}
+
+test "a paid pledge that outlasts a void stays paid, and its explanation stops counting the gift" {
+  with_server(() => {
+    (appeal, _, _) = add_two_due()
+    paid = mark_paid(appeal, 1).body
+    voided = void(appeal, 1, gift_body(library_id, 6_000_000))
+    expect voided.json_at("suspended") == "[]" and released_ids(voided).is_empty()
+    expect paid.contains("has 50,000.00")
+    expect admin().get("{appeal}/due").json_at("items.0")
+      == paid.replace("has 50,000.00", "has 60,000.00")
+  })
+}
+
+test "the database only marks an entry that's due, and never changes its mark and status together" {
+  with_server(() => {
+    (appeal, _, _) = add_two_due()
+    _ = mark_paid(appeal, 1)
+    with db.Pool = db.new_pool(), Db = test_db.of_scene() {
+      expect db.execute("update due set paid_at = paid_at + {1s}") fails error.Error { .. }
+      expect db.execute("update due set status = 'suspended', paid_at = null") fails error.Error {
+        ..,
+      }
+
+      expect db.execute("update due set status = 'suspended'") == 2
+      expect db.execute("update due set paid_at = now() where id = 2") fails error.Error { .. }
+      expect db.execute("update due set status = 'withdrawn' where id = 1") fails error.Error { .. }
+      expect db.execute(
+        "update due set status = 'due', restored_at = now(), paid_at = null"
+      ) fails error.Error { .. }
+      expect db.execute("update due set paid_at = null") == 2
+    }
+  })
+}
+
 test "staff who have used up their own pledge writes can still mark a pledge, and take that off" {
   set_time_limit(5m)
   with_server(() => {
