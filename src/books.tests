@@ -14,6 +14,8 @@ pub type Action =
   | void(id: Int, replacement: Gift?)
   | enter(Pledge)
   | change(Change, caller: Int, id: Int)
+  | mark(id: Int)
+  | unmark(id: Int)
 
 // `appeal` is a position in `Books.appeals`.
 pub data Write { appeal: Int, action: Action }
@@ -30,7 +32,15 @@ pub data Released is Json {
 }
 
 pub data Outcome { status: Int, released: List<Released> = [], suspended: List<Int> = [] }
-pub data Due is Json { release: Flat<Released>, cause: Text, cause_id: Int, status: Text }
+
+pub data Due is Json {
+  release: Flat<Released>,
+  cause: Text,
+  cause_id: Int,
+  status: Text,
+  is_marked: Bool = false,
+}
+
 pub data Recorded { id: Int, gift: Gift, is_void: Bool = false, replacement_id: Int? = none }
 
 // `world` has only the gifts that stand.
@@ -42,11 +52,12 @@ pub data Book {
   gifts: List<Recorded> = [],
 }
 
-fn Book.owed(self) -> List<Released> {
-  @due.filter(each => each.status == "due").map(each => copy each.release.value)
+// A paid pledge counts as a due one does.
+fn Book.counted(self) -> List<Released> {
+  @due.filter(each => each.status is "due" | "paid").map(each => copy each.release.value)
 }
 
-pub fn Book.due_ids(self) -> List<Int> { @owed().map(each => each.pledge_id) }
+pub fn Book.due_ids(self) -> List<Int> { @counted().map(each => each.pledge_id) }
 
 pub fn Book.entry_of(self, id: Int) -> Int? {
   @due.find_where(each => each.release.value.pledge_id == id)
@@ -57,8 +68,16 @@ pub fn Book.gift_cents(self, fund: Int) -> Int {
 }
 
 pub fn Book.due_cents(self, fund: Int) -> Int {
-  @owed().filter(each => each.fund_id == fund).sum(each => each.cents)
+  @counted().filter(each => each.fund_id == fund).sum(each => each.cents)
 }
+
+pub fn Book.paid_cents(self, fund: Int) -> Int {
+  @due
+    .filter(each => each.status == "paid" and each.release.value.fund_id == fund)
+    .sum(each => each.release.value.cents)
+}
+
+pub fn Book.is_marked(self, id: Int) -> Bool { @entry_of(id) is some(at) and @due[at].is_marked }
 
 // What would fall due in `world`, beyond what has already.
 pub fn Book.releases(self, world: World) -> List<Released> { @releases_after(world, @due_ids()) }
@@ -92,7 +111,9 @@ fn Book.settle(edit self, status: Int, cause: Str, cause_id: Int) -> Outcome {
 }
 
 fn Book.list(edit self, released: Released, cause: Str, cause_id: Int) {
-  entry = Due { release: Flat(released), cause, cause_id, status: "due" }
+  is_marked = @is_marked(released.pledge_id)
+  status = if is_marked { "paid" } else { "due" }
+  entry = Due { release: Flat(released), cause, cause_id, status, is_marked }
   if @entry_of(released.pledge_id) is some(at) { @due[at] = entry } else { @due.push(entry) }
 }
 
@@ -135,6 +156,8 @@ fn Book.change(edit self, change: Change, caller: Int, id: Int) -> Outcome {
     return Outcome { status: if change is :agree { 200 } else { 409 } }
   }
 
+  if @is_marked(id) and change is not :agree { return Outcome { status: 409 } }
+
   match change {
     :withdraw => {
       _ = @world.pledges.remove(at)
@@ -145,6 +168,27 @@ fn Book.change(edit self, change: Change, caller: Int, id: Int) -> Outcome {
       @world.pledges[at].is_agreed = true
       return @settle(200, "agreement", id)
     }
+  }
+
+  Outcome { status: 204 }
+}
+
+fn Book.mark(edit self, id: Int) -> Outcome {
+  if not @world.pledges.any(pledge => pledge.id == id) { return Outcome { status: 404 } }
+  edit entry = @due[@entry_of(id) else return Outcome { status: 409 }]
+  if entry.status == "due" {
+    entry.status = "paid"
+    entry.is_marked = true
+  }
+
+  Outcome { status: if entry.is_marked { 200 } else { 409 } }
+}
+
+fn Book.unmark(edit self, id: Int) -> Outcome {
+  if not @world.pledges.any(pledge => pledge.id == id) { return Outcome { status: 404 } }
+  if @entry_of(id) is some(at) {
+    @due[at].is_marked = false
+    if @due[at].status == "paid" { @due[at].status = "due" }
   }
 
   Outcome { status: 204 }
@@ -178,6 +222,8 @@ pub fn Books.apply(edit self, write: Write) -> Outcome {
       book.settle(201, "pledge", @pledge_count)
     }
     :change(change, caller, id) => book.change(change, caller, id)
+    :mark(id) => book.mark(id)
+    :unmark(id) => book.unmark(id)
   }
 }
 

@@ -16,7 +16,7 @@ import ./scene {
   Donor, add_appeal, add_donor, add_fund, admin, admin_token, gift_body, give, if_donor_gives,
   if_fund_reaches, if_trustees_give, mark_paid, pages, take_mark_off, void, void_body, with_token,
 }
-import ./story { Story, Turn, busy_turns, compare_saved }
+import ./story { Story, Turn, busy_turns, compare_saved, paying_turns }
 
 with scenarios
 
@@ -1397,6 +1397,36 @@ test "long stories with voids agree with the model, as pledges are suspended, re
   ])
 }
 
+test "long stories with payments agree with the model, as paid pledges are suspended and restored" {
+  set_time_limit(5m)
+  var seen = Set<Text>()
+  for seed in 0..10 {
+    with_server(() => {
+      var story = Story()
+      for turn in paying_turns(seed, 40) {
+        before = copy story.books.appeals[0].due
+        _ = story.play(turn)
+        for at, was in before {
+          now = story.books.appeals[0].due[at]
+          if (was.is_marked or now.is_marked) and was.status != now.status {
+            seen.add("{was.status} to {now.status}")
+          } else if was.is_marked and not now.is_marked {
+            seen.add("unmarked while {now.status}")
+          }
+        }
+      }
+    })
+  }
+
+  expect seen == Set.of<Text>([
+    "due to paid",
+    "paid to due",
+    "paid to suspended",
+    "suspended to paid",
+    "unmarked while suspended",
+  ])
+}
+
 test "writes that arrive three at a time act as if they had taken turns" (seed: u16) {
   set_time_limit(5m)
   with_server(() => {
@@ -1410,6 +1440,14 @@ test "voids that race other writes act as if they had taken turns" (seed: u16) {
   with_server(() => {
     var story = Story()
     for turns in busy_turns(seed, 30, has_voids: true).chunks(3) { story.race(turns) }
+  })
+}
+
+test "payments that race other writes act as if they had taken turns" (seed: u16) {
+  set_time_limit(5m)
+  with_server(() => {
+    var story = Story()
+    for turns in paying_turns(seed, 24).chunks(3) { story.race(turns) }
   })
 }
 

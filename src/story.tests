@@ -10,7 +10,7 @@ import ./model { SmallGift, SmallPledge, Who, World }
 import ./rules { Condition, Gift, Pledge }
 import ./scene {
   Donor, add_appeal, add_donor, add_fund, admin, gift_body, give, if_donor_gives, if_fund_reaches,
-  if_trustees_give, pages, void,
+  if_trustees_give, mark_paid, pages, take_mark_off, void,
 }
 import ./wording
 
@@ -18,7 +18,8 @@ import ./wording
 
 // A change picks one of the appeal's waiting pledges, latest first, and is sent by that one's
 // donor. A stray change is anyone's, to any id, which may be due, withdrawn or another appeal's.
-// A void picks one of the appeal's gifts in the same way, and a stray void any id.
+// A void picks one of the appeal's gifts in the same way, and a stray void any id. A payment
+// picks one of its entries in what's due, whatever its status, to mark or to take the mark off.
 pub type Pick = Int where 0 <= it <= 5
 pub type AnyId = Int where 1 <= it <= 12
 
@@ -29,6 +30,8 @@ pub type Move =
   | stray(Change, Who, AnyId)
   | void(Pick, replacement: SmallGift?)
   | stray_void(AnyId)
+  | payment(Pick, is_paid: Bool)
+  | stray_payment(AnyId, is_paid: Bool)
 
 // `supposed` is the gift that's previewed afterward.
 pub data Turn { is_in_spring: Bool, move: Move, supposed: SmallGift }
@@ -59,6 +62,28 @@ pub fn busy_turns(seed: Int, count: Int, has_voids: Bool = false) -> List<Turn> 
   }
 
   turns
+}
+
+// A busy story with voids and payments. Chance seldom suspends a paid pledge, so a gift is often
+// followed by marking the latest entry and voiding that gift.
+pub fn paying_turns(seed: Int, count: Int) -> List<Turn> {
+  var rng = random.new(u64(seed))
+  busy_turns(seed, count, has_voids: true).flat_map(turn => {
+    is_paid = rng.below(3) > 0
+    moves: List<Move> = match rng.below(10) {
+      0..=5 if turn.move is :give(_) => [
+        :payment(0, true),
+        :void(0, none),
+        :change(Change.all[rng.below(3)], rng.below(6)),
+        :payment(0, is_paid),
+      ]
+      0..=2 => [:payment(rng.below(6), is_paid)]
+      6 => [:stray_payment(1 + rng.below(12), is_paid)]
+      else => []
+    }
+
+    [turn] + moves.map(move => Turn { ..turn, move })
+  })
 }
 
 fn small_gift(edit rng: random.Rng) -> SmallGift {
@@ -135,9 +160,17 @@ pub fn Story.write_for(self, turn: Turn) -> Write {
       replacement.map(small => @gift(book, small)),
     )
     :stray_void(id) => :void(id, none)
+    :payment(_, is_paid) if book.due.is_empty() => payment(1, is_paid)
+    :payment(pick, is_paid) =>
+      payment(book.due.reversed()[pick % book.due.size].release.value.pledge_id, is_paid)
+    :stray_payment(id, is_paid) => payment(id, is_paid)
   }
 
   Write { appeal, action }
+}
+
+fn payment(id: Int, is_paid: Bool) -> Action {
+  if is_paid { :mark(id) } else { :unmark(id) }
 }
 
 fn terms(condition: Condition) -> Text {
@@ -162,10 +195,12 @@ pub fn Story.send(self, write: Write) -> Outcome {
     :change(:agree, caller, id) => @donor(caller).agree(path, id)
     :change(:withdraw, caller, id) => @donor(caller).client.delete("{path}/pledges/{id}")
     :change(:take_back, caller, id) => @donor(caller).client.delete("{path}/pledges/{id}/agreement")
+    :mark(id) => mark_paid(path, id)
+    :unmark(id) => take_mark_off(path, id)
   }
 
   status = reply.status()
-  if status is not (200 | 201) { return Outcome { status } }
+  if status is not (200 | 201) or write.action is :mark(_) { return Outcome { status } }
   suspended = if write.action is :void(_, _) { reply.json_at("suspended") } else { "[]" }
   Outcome { status, released: released_in(reply), suspended: json.decode<List<Int>>(suspended) }
 }
@@ -208,7 +243,7 @@ data ShownPledge is Json {
   status: Text,
 }
 
-data ShownFund is Json { id: Int, gift_cents: Int, due_cents: Int }
+data ShownFund is Json { id: Int, gift_cents: Int, due_cents: Int, paid_cents: Int }
 
 data ShownGift is Json {
   id: Int,
@@ -219,11 +254,12 @@ data ShownGift is Json {
   replacement_id: Int?,
 }
 
-data ShownDue is Json { entry: Flat<Due>, restored_at: Moment? }
+data ShownDue is Json { entry: Flat<Due>, restored_at: Moment?, paid_at: Moment? }
 
 fn ShownDue.due(self) -> Due {
   var due = copy @entry.value
   due.release.value.restored = @restored_at is not none
+  due.is_marked = @paid_at is not none
   due
 }
 
@@ -267,6 +303,7 @@ fn expected_of(book: Book) -> Saved {
       id,
       gift_cents: book.gift_cents(id),
       due_cents: book.due_cents(id),
+      paid_cents: book.paid_cents(id),
     }),
   }
 }
