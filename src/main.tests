@@ -934,6 +934,27 @@ test "a paid pledge that outlasts a void stays paid, and its explanation stops c
   })
 }
 
+test "staff who mark one pledge as its gift is voided get one mark between them, or none" {
+  with_server(() => {
+    (appeal, _, _) = add_two_due()
+    staff = ["Sam", "Tess"].map(name => add_donor(name, "staff").client)
+    replies = simulate(only: [], () => tasks.map_index(3, i => {
+      if i == 2 { void(appeal, 1) } else { staff[i].put("{appeal}/pledges/1/payment", "") }
+    }))
+
+    due = admin().get("{appeal}/due")
+    expect due.text_at("items.0.status") == "suspended"
+    paid_at = due.json_at("items.0.paid_at")
+    for reply in replies[..2] {
+      if paid_at == "null" {
+        expect reply.text_at("code") == "not_due"
+      } else {
+        expect reply.json_at("paid_at") == paid_at
+      }
+    }
+  })
+}
+
 test "the database only marks an entry that's due, and never changes its mark and status together" {
   with_server(() => {
     (appeal, _, _) = add_two_due()
@@ -1263,6 +1284,19 @@ test "whatever fails, a void that's sent again replaces its gift once, and suspe
     expect totals(appeal) is (700, 123) | (7, 0)
     expect staff.post(path, body).json_at("suspended") == "[1,2,3]"
     expect totals(appeal) == (7, 0)
+  })
+}
+
+test "whatever fails, a payment that's sent again is marked once, and raises nothing" {
+  set_time_limit(5m)
+  with_server(() => {
+    (appeal, _, _) = add_two_due()
+    staff = admin().with_header("idempotency-key", "cheque 1")
+    _ = simulate(() => staff.put("{appeal}/pledges/1/payment", ""))
+    expect fund_cents(appeal)[1] is (0, 1_025_000, 0) | (0, 1_025_000, 1_000_000)
+    paid = staff.put("{appeal}/pledges/1/payment", "")
+    expect admin().get("{appeal}/due").json_at("items.0") == paid.body
+    expect fund_cents(appeal)[1] == (0, 1_025_000, 1_000_000)
   })
 }
 

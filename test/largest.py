@@ -21,7 +21,7 @@ def call(method, path, body=None, status=200):
         response = refusal
     text = response.read()
     assert response.status == status, (method, path, response.status, text)
-    return json.loads(text)
+    return None if status == 204 else json.loads(text)
 
 
 def timed(method, path, body=None, status=200):
@@ -142,7 +142,11 @@ def check(shape):
     assert len(preview["released"]) == released, len(preview["released"])
     recorded = timed("POST", f"{appeal}/gifts", {**gift, "donor_id": STARTER}, 201)
     assert recorded["released"] == preview["released"]
-    for name in ["funds", "gifts", "pledges", "due"]:
+    if released:
+        payment = f"{appeal}/pledges/{recorded['released'][-1]['pledge_id']}/payment"
+        assert timed("PUT", payment)["status"] == "paid"
+        timed("DELETE", payment, status=204)
+    for name in ["funds", "gifts", "pledges", "due", "pledges?status=paid", "due?status=paid"]:
         timed("GET", f"{appeal}/{name}")
 
     # These voids reword the whole cascade, then suspend it, and then restore it.
@@ -161,17 +165,17 @@ def void(appeal, gift, replacement=None):
 
 
 def listed(path):
-    page = call("GET", f"{path}?limit=100")
+    first = f"{path}{'&' if '?' in path else '?'}limit=100"
+    page = call("GET", first)
     items = page["items"]
     while page.get("next"):
-        page = call("GET", f"{path}?limit=100&after={page['next']}")
+        page = call("GET", f"{first}&after={page['next']}")
         items += page["items"]
     return items
 
 
-def check_suspending_everything():
-    """One gift releases every pledge of 40 donors, and is voided while other gifts arrive."""
-    print("suspending everything")
+def add_full_appeal():
+    """A gift of 100 to Library releases every pledge of 40 donors."""
     appeal_id = call("POST", "/appeals", {"name": "Year end"}, 201)["id"]
     appeal = f"/appeals/{appeal_id}"
     library, roof = (
@@ -181,24 +185,55 @@ def check_suspending_everything():
     sql(f"""insert into pledge (appeal_id, donor_id, fund_id, cents, awaited_fund_id, awaited_cents)
         select {appeal_id}, 3 + n % 40, {library}, 100, {library}, 100 * n
         from generate_series(1, {PLEDGES}) n""")
+    return appeal, library, roof
 
-    def give(fund):
-        return call("POST", f"{appeal}/gifts", {"fund_id": fund, "cents": 100}, 201)
 
-    first = give(library)
+def give(appeal, fund):
+    return call("POST", f"{appeal}/gifts", {"fund_id": fund, "cents": 100}, 201)
+
+
+def check_suspending_everything():
+    """The gift that released everything is voided while other gifts arrive."""
+    print("suspending everything")
+    appeal, library, roof = add_full_appeal()
+    first = give(appeal, library)
     ids = [each["pledge_id"] for each in first["released"]]
     entries = [(each["id"], each["pledge_id"], each["due_at"]) for each in listed(f"{appeal}/due")]
     assert len(ids) == len(entries) == PLEDGES
     with ThreadPoolExecutor(4) as pool:
-        others = [pool.submit(give, roof) for _ in range(20)]
+        others = [pool.submit(give, appeal, roof) for _ in range(20)]
         assert void(appeal, first["gift"])["suspended"] == ids
     assert all(other.result()["released"] == [] for other in others)
     assert call("GET", f"{appeal}/funds")["items"][0]["due_cents"] == 0
 
-    assert give(library)["released"] == [{**each, "restored": True} for each in first["released"]]
+    restored = give(appeal, library)["released"]
+    assert restored == [{**each, "restored": True} for each in first["released"]]
     due = listed(f"{appeal}/due")
     assert [(each["id"], each["pledge_id"], each["due_at"]) for each in due] == entries
     assert call("GET", f"{appeal}/funds")["items"][0]["due_cents"] == 200_000
+
+
+def check_paying_many():
+    """One account marks more pledges than it could write of its own, and they outlast a void."""
+    print("paying many")
+    appeal, library, _ = add_full_appeal()
+    first = give(appeal, library)
+    ids = [each["pledge_id"] for each in first["released"]]
+    began = time.monotonic()
+    marks = [call("PUT", f"{appeal}/pledges/{each}/payment")["paid_at"] for each in ids[:600]]
+    print(f"  {time.monotonic() - began:6.3f} s  600 marks", flush=True)
+
+    def check_lists():
+        assert [each["pledge_id"] for each in listed(f"{appeal}/due?status=due")] == ids[600:]
+        assert [each["paid_at"] for each in listed(f"{appeal}/due?status=paid")] == marks
+        fund = timed("GET", f"{appeal}/funds")["items"][0]
+        assert (fund["due_cents"], fund["paid_cents"]) == (200_000, 60_000)
+
+    assert len(ids) == PLEDGES
+    check_lists()
+    assert void(appeal, first["gift"])["suspended"] == ids
+    assert len(give(appeal, library)["released"]) == PLEDGES
+    check_lists()
 
 
 def wait_for_server():
@@ -224,6 +259,7 @@ try:
     for shape in shapes + [circles_beside_a_dead_chain, circles_beside_a_dead_board]:
         check(shape)
     check_suspending_everything()
+    check_paying_many()
 finally:
     server.terminate()
     server.wait()
