@@ -285,8 +285,10 @@ fn require_not_due(pledge: Stored) {
 
 // ## Payments
 
-// A paid pledge counts just as it did before, so there's no cascade to follow.
+// A pledge counts the same with its mark as without, so neither of these has a cascade to follow.
 fn mark_paid(staff: StaffWriter, edit tx: Tx, appeal: Int, id: Int) -> Due {
+  claim never uses ledger.settle
+
   locked = access.lock_appeal(edit tx, appeal)
   pledge = find(edit tx, appeal, id)
   if pledge.paid_at is none {
@@ -304,6 +306,8 @@ fn mark_paid(staff: StaffWriter, edit tx: Tx, appeal: Int, id: Int) -> Due {
 }
 
 fn take_mark_off(staff: StaffWriter, edit tx: Tx, appeal: Int, id: Int) {
+  claim never uses ledger.settle
+
   locked = access.lock_appeal(edit tx, appeal)
   if find(edit tx, appeal, id).paid_at is none { return }
 
