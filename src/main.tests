@@ -1157,6 +1157,39 @@ test "a page has up to 100 items, or 20 smallest gifts, and an altered cursor is
   })
 }
 
+// ## Input that a route doesn't take
+
+test "saying no doesn't agree, part of a payment doesn't mark it, and a misspelt filter lists nothing" {
+  with_server(() => {
+    (appeal, ann, bo) = (add_library_and_roof(), add_donor("Ann"), add_donor("Bo"))
+    _ = ann.pledge(appeal, roof_id, 5000, if_donor_gives(bo.id))
+    _ = bo.pledge(appeal, roof_id, 3000, if_donor_gives(ann.id))
+    _ = bo.agree(appeal, 2)
+
+    pledge = "{appeal}/pledges/1"
+    expect ann.client.put("{pledge}/agreement", `{"is_agreed": false}`).status() == 400
+    expect ann.client.put("{pledge}/agreement?is_agreed=false", "").status() == 400
+    waiting = ann.client.get(pledge)
+    expect waiting.text_at("status") == "waiting" and waiting.json_at("is_agreed") == "false"
+    expect released_ids(ann.client.put("{pledge}/agreement", "\{}")) == [1, 2]
+
+    expect admin().put("{pledge}/payment", `{"cents": 500}`).status() == 400
+    expect admin().get(pledge).text_at("status") == "due"
+    expect mark_paid(appeal, 1).status() == 200
+    expect admin().call("DELETE", "{pledge}/payment", `{"cents": 500}`).status() == 400
+    expect admin().get(pledge).text_at("status") == "paid"
+
+    for list in ["due?staus=due", "due?donor_id={ann.id}", "circles?limit=1"] {
+      expect admin().get("{appeal}/{list}").status() == 400
+    }
+
+    expect admin().post("{appeal}/gifts?donor_id={ann.id}", gift_body(roof_id, 5)).status() == 400
+    expect admin().get("{appeal}/gifts").int_at("items.size") == 0
+    expect admin().get("{appeal}/pledges?status=paid&donor_id={ann.id}&limit=1").json_at("items")
+      == "[{admin().get(pledge).body}]"
+  })
+}
+
 // ## Others' gifts
 
 // Bo and Cy have pledges of each kind, and wait on Di and on Ed, who's a trustee. Nothing names
