@@ -32,6 +32,7 @@
 13. Only staff can mark a pledge as paid, or take the mark off.
 14. Marking a pledge, or taking the mark off, never changes what a fund has raised, and releases
     nothing.
+15. A request with a body or a query parameter that its route doesn't take changes nothing.
 
 ## Other rules
 - Appeals are separate. A gift or a pledge in one counts for nothing in another.
@@ -84,6 +85,8 @@
 - An account can make 500 writes to its pledges at once, and then 500 an hour, on each copy of the
   server. More get 429. Recording and voiding gifts have no such limit, and nor does marking a pledge
   or taking the mark off.
+- Input that a route doesn't take is refused after a 401, or a 403 for the caller's role, and before
+  anything is looked up. So it gets 400 even if the appeal doesn't exist or the pledge is another's.
 - A repeated write whose reply was over 1 MiB gets 409 `already_done`, and isn't done again.
 - `/healthz` says that the server is up, even while the database is down.
 - A page has up to 100 items, or 20 funds' smallest gifts.

@@ -16,6 +16,7 @@ import ./funds
 import ./ledger
 import ./outlook
 import ./pledges
+import ./strict
 
 // Nobody saves anything once their token has been ended.
 claim before Db.write inside db.change { access.hold_token returned _ }
@@ -96,6 +97,7 @@ fn main() {
         request => access.sign_in(request, admin_token),
         http.json_errors,
         add_routes,
+        order: strict.Inputs { max_body: http_config.max_body },
       )
     }
   })

@@ -326,7 +326,8 @@ data ShownSmallest is Json {
 
 fn compare_outlook(book: Book, supposed: Gift) {
   world = book.world
-  expect listed<ShownCircle>(book, "circles") == world.circles().map(ids => {
+  circles = admin().get("{book.path}/circles").json_at("items")
+  expect json.decode<List<ShownCircle>>(circles) == world.circles().map(ids => {
     pledges = ids.map(id => world.pledge(id))
     var undecided =
       pledges.filter(pledge => not pledge.is_agreed).map(pledge => pledge.donor).sorted()
