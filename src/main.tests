@@ -779,6 +779,174 @@ test "staff who void one gift at the same time replace it once" {
   })
 }
 
+// ## Explanations after a void
+
+// Each entry's, in the order that they first fell due.
+fn explanations(appeal: Str) -> List<Text> {
+  due = admin().get("{appeal}/due")
+  List.filled_by(due.int_at("items.size"), at => due.text_at("items.{at}.explanation"))
+}
+
+fn give_and_void_a_cent(appeal: Str, fund_id: Int) {
+  expect void(appeal, give(appeal, fund_id, 1).int_at("gift.id")).status() == 200
+}
+
+// Ann already counts as having given, by her pledge. `record` records the 777,700 as gift 2.
+fn void_beside_a_due_pledge(waits_for_trustee: Bool, record: fn(Str, [Donor]) -> Reply) {
+  donors = ["Ann", "Bo", "Cy"].map(name => add_donor(name))
+  (ann, bo) = (donors[0], donors[1])
+  appeal = add_library_and_roof(if waits_for_trustee { [ann.id] } else { [] })
+  (condition, reason) = if waits_for_trustee {
+    (if_trustees_give(1), "it waited for 1 trustee to give, and Ann has")
+  } else {
+    (if_donor_gives(ann.id), "Ann has given")
+  }
+
+  _ = give(appeal, library_id, 10_000)
+  _ = ann.pledge(appeal, library_id, 5000, if_fund_reaches(library_id, 10_000))
+  _ = bo.pledge(appeal, roof_id, 100, condition)
+  for step in 0..5 {
+    match step {
+      1 => expect record(appeal, donors).status() == 201
+      2 => expect give(appeal, roof_id, 123_400).status() == 201
+      3 => give_and_void_a_cent(appeal, library_id)
+      4 => expect void(appeal, 2).status() == 200
+      else => {}
+    }
+
+    expect bo.client.get("{appeal}/pledges/2").text_at("explanation")
+      == "Bo's pledge of 1.00 to Roof falls due because {reason}."
+  }
+}
+
+test "a pledge that waits on a donor keeps its words, whether the void gift was theirs or not" {
+  (waits_for_trustee, giver) = (each(false, true), each(0, 2))
+  with_server(() => void_beside_a_due_pledge(waits_for_trustee, (appeal, donors) => {
+    give(appeal, roof_id, 777_700, donors[giver].id)
+  }))
+}
+
+test "all that a donor sees is the same whoever's gift was voided, even after an earlier void" {
+  set_time_limit(5m)
+  two_worlds.run(
+    with_server,
+    worlds => void_beside_a_due_pledge(false, (appeal, donors) => {
+      worlds.secretly_either(
+        owner: donors[0].client,
+        outsiders: [donors[1].client],
+        () => give(appeal, roof_id, 777_700, donors[0].id),
+        () => give(appeal, roof_id, 777_700, donors[2].id),
+      )
+    }),
+    except: ["POST /appeals/:appeal/pledges"],
+  )
+}
+
+test "a circle's entries don't change when a gift from one of its donors is voided" {
+  with_server(() => {
+    (appeal, ann, bo) = (add_library_and_roof(), add_donor("Ann"), add_donor("Bo"))
+    _ = ann.pledge(appeal, roof_id, 5000, if_donor_gives(bo.id))
+    _ = bo.pledge(appeal, roof_id, 3000, if_donor_gives(ann.id))
+    _ = ann.agree(appeal, 1)
+    _ = bo.agree(appeal, 2)
+    due = bo.client.get("{appeal}/due")
+    for at in 0..2 { expect due.json_at("items.{at}.in_circle") == "true" }
+
+    _ = give(appeal, library_id, 777_700, ann.id)
+    expect bo.client.get("{appeal}/due").body == due.body
+    give_and_void_a_cent(appeal, library_id)
+    expect bo.client.get("{appeal}/due").body == due.body
+    expect void(appeal, 1).status() == 200
+    expect bo.client.get("{appeal}/due").body == due.body
+  })
+}
+
+test "a void leaves other funds' figures alone, and gives all that its own fund has raised" {
+  with_server(() => {
+    (appeal, ann, bo, cy) =
+      (add_library_and_roof(), add_donor("Ann"), add_donor("Bo"), add_donor("Cy"))
+    _ = give(appeal, library_id, 10_000)
+    _ = ann.pledge(appeal, library_id, 5000, if_fund_reaches(library_id, 10_000))
+    _ = bo.pledge(appeal, roof_id, 100, if_fund_reaches(library_id, 15_000))
+    _ = cy.pledge(appeal, library_id, 700, if_fund_reaches(library_id, 10_000))
+    expect endings(appeal, "that fund has ") == ["100.00.", "150.00.", "150.00."]
+
+    before = admin().get("{appeal}/due").body
+    give_and_void_a_cent(appeal, roof_id)
+    expect admin().get("{appeal}/due").body == before
+    give_and_void_a_cent(appeal, library_id)
+    expect endings(appeal, "that fund has ") == ["107.00.", "157.00.", "150.00."]
+  })
+}
+
+// What follows these words in each explanation.
+fn endings(appeal: Str, after: Str) -> List<Text> {
+  explanations(appeal).map(words => copy (words.cut_text(after).1 else panic("{words}")))
+}
+
+test "an explanation names the pledge that set it off until that one is suspended" {
+  with_server(() => {
+    (appeal, ann, bo, cy) =
+      (add_library_and_roof(), add_donor("Ann"), add_donor("Bo"), add_donor("Cy"))
+    _ = ann.pledge(appeal, roof_id, 5000, if_fund_reaches(library_id, 10_000))
+    _ = cy.pledge(appeal, library_id, 700, if_donor_gives(ann.id))
+    _ = bo.pledge(appeal, library_id, 100, if_fund_reaches(roof_id, 5000))
+    expect released_ids(give(appeal, library_id, 10_000)) == [1, 2, 3]
+    _ = give(appeal, roof_id, 6000, ann.id)
+
+    give_and_void_a_cent(appeal, library_id)
+    expect explanations(appeal)[0].ends_with("that fund has 108.00.")
+    expect explanations(appeal)[1..].all(words => words.ends_with("set off by Ann's pledge 1."))
+
+    expect void(appeal, 1).json_at("suspended") == "[1]"
+    expect explanations(appeal)[1..] == [
+      "Cy's pledge of 7.00 to Library falls due because Ann has given.",
+      "Bo's pledge of 1.00 to Library falls due because it waited for Roof to reach 50.00, and without it that fund has 60.00.",
+    ]
+
+    for at in 1..3 {
+      expect admin().get("{appeal}/due").int_at("items.{at}.round") == 2
+    }
+  })
+}
+
+test "new words still say that a circle released a pledge, and drop a trustee with their last gift" {
+  with_server(() => {
+    [ann, bo, cy, di, ed] =
+      ["Ann", "Bo", "Cy", "Di", "Ed"].map(name => add_donor(name)) else panic("five")
+    appeal = add_library_and_roof([di.id, ed.id])
+    for at, donor in [ann, bo] {
+      _ = donor.pledge(appeal, library_id, 10_000, if_fund_reaches(library_id, 10_000))
+      _ = donor.agree(appeal, at + 1)
+    }
+
+    _ = give(appeal, library_id, 500)
+    _ = void(appeal, 1, gift_body(library_id, 300))
+    expect admin().get("{appeal}/due").json_at("items.0.in_circle") == "true"
+    expect explanations(appeal)[0]
+      == "Ann's pledge of 100.00 to Library falls due because it waited for Library to reach 100.00, and without it that fund has 103.00. It was released once a circle's donors had all agreed."
+
+    _ = cy.pledge(appeal, roof_id, 2000, if_trustees_give(1))
+    gifts = [di, di, ed].map(donor => give(appeal, roof_id, 100, donor.id).int_at("gift.id"))
+    _ = void(appeal, gifts[0])
+    expect explanations(appeal)[2].ends_with("1 trustee to give, and Di has.")
+    _ = void(appeal, gifts[1])
+    expect explanations(appeal)[2].ends_with("1 trustee to give, and Ed has.")
+  })
+}
+
+test "a trustee's own pledge stops naming them once their gift is void" {
+  with_server(() => {
+    (di, ed) = (add_donor("Di"), add_donor("Ed"))
+    appeal = add_library_and_roof([di.id, ed.id])
+    _ = di.pledge(appeal, roof_id, 2000, if_trustees_give(1))
+    for donor in [di, ed] { _ = give(appeal, library_id, 100, donor.id) }
+    expect endings(appeal, "to give, and ") == ["Di has."]
+    _ = void(appeal, 1)
+    expect endings(appeal, "to give, and ") == ["Ed has."]
+  })
+}
+
 // ## Payments
 
 // Gift 1 has released Ann's pledge 1, which set off Cy's pledge 2.
