@@ -118,6 +118,7 @@ fn Book.list(edit self, released: Released, cause: Str, cause_id: Int) {
 }
 
 fn Book.void(edit self, at: Int, replacement: Recorded?) -> Outcome {
+  earlier = copy @world
   @gifts[at].is_void = true
   @gifts[at].replacement_id = replacement?.id
   if replacement is some(new) { @gifts.push(new) }
@@ -132,16 +133,16 @@ fn Book.void(edit self, at: Int, replacement: Recorded?) -> Outcome {
     entry.release.value.explanation = wording.suspended
   }
 
-  // Those that were due are explained by each other where they can be, and the rest follow.
-  owed = World { ..copy @world, pledges: @world.pledges.filter(pledge => before.has(pledge.id)) }
-  afresh = @releases_after(owed, []) + @releases_after(@world, owed.due())
-  for each in afresh.filter(each => before.has(each.pledge_id)) {
-    edit entry = @due[@entry_of(each.pledge_id) else panic("it was due")].release.value
-    entry.in_circle = each.in_circle
-    entry.explanation = each.explanation
+  for id in before.filter(id => after.has(id)) {
+    pledge = @world.pledge(id)
+    if not earlier.has_lost(pledge, @gifts[at].gift, @world) { continue }
+    edit entry = @due[@entry_of(id) else panic("it was due")].release.value
+    entry.explanation = wording.restated(@world, after, pledge, entry.in_circle)
   }
 
-  released = afresh.filter(each => not before.has(each.pledge_id))
+  // Those that were due and still stand by themselves come before all that's released.
+  owed = World { ..copy @world, pledges: @world.pledges.filter(pledge => before.has(pledge.id)) }
+  released = @releases_after(@world, owed.due()).filter(each => not before.has(each.pledge_id))
   for each in released {
     @list(each, "gift", replacement?.id else panic("less can't release more"))
   }

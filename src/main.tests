@@ -11,12 +11,15 @@ import server/request_search
 import server/scenarios { Reply, TestClient, anonymous, as_user }
 import server/test_db
 import server/two_worlds
+import ./books { Book, Write }
 import ./model { SmallGifts, SmallPledges }
+import ./rules { Gift }
 import ./scene {
   Donor, add_appeal, add_donor, add_fund, admin, admin_token, gift_body, give, if_donor_gives,
   if_fund_reaches, if_trustees_give, mark_paid, pages, take_mark_off, void, void_body, with_token,
 }
-import ./story { Story, Turn, busy_turns, compare_saved, paying_turns }
+import ./story { Story, Turn, busy_turns, compare_saved, explanations_of, paying_turns }
+import ./wording
 
 with scenarios
 
@@ -817,6 +820,10 @@ fn void_beside_a_due_pledge(waits_for_trustee: Bool, record: fn(Str, [Donor]) ->
     expect bo.client.get("{appeal}/pledges/2").text_at("explanation")
       == "Bo's pledge of 1.00 to Roof falls due because {reason}."
   }
+
+  // This shows two_worlds how he can use those routes.
+  _ = bo.pledge(appeal, roof_id, 5, if_fund_reaches(library_id))
+  expect every_change(bo, appeal, 3) == [200, 204, 204]
 }
 
 test "a pledge that waits on a donor keeps its words, whether the void gift was theirs or not" {
@@ -1792,6 +1799,123 @@ test "long stories with payments agree with the model, as paid pledges are suspe
     "suspended to paid",
     "unmarked while suspended",
   ])
+}
+
+// No explanation counts more than now stands, and one that `is_fresh` counts all of it.
+fn check_words(book: Book, id: Int, words: Str, is_fresh: Bool) {
+  pledge = book.world.pledge(id)
+  given = book.world.given_by_others(book.due_ids(), pledge)
+  for part in words.split_text("'s pledge ").list()[1..] {
+    other = part.split_in(ascii_set(" ,.")).first()?.to_int() else continue
+    expect book.due_ids().has(other) and not is_fresh
+  }
+
+  match pledge.condition {
+    :fund_reaches(fund, _) => {
+      figure = (words.cut_text("that fund has ").1 else panic("{words}")).cut(' ').0
+      cents = figure.replace(".", "").to_int() else panic("{words}")
+      total = given.filter(gift => gift.fund == fund).sum(gift => Int(gift.cents))
+      expect if is_fresh { cents == total } else { cents <= total }
+    }
+    :trustees_give(_) => {
+      names = (words.cut_text("to give, and ").1 else panic("{words}")).cut('.').0
+      for who in book.world.trustees {
+        (is_named, has_given) =
+          (names.contains(wording.donor_name(who)), given.any(gift => gift.donor == who))
+        expect if is_fresh { is_named == has_given } else { has_given or not is_named }
+      }
+    }
+    :donor_gives(who) => expect given.any(gift => gift.donor == who)
+  }
+}
+
+test "whatever a void writes of a pledge that stays due is true, and what it leaves counts nothing lost" {
+  set_time_limit(5m)
+  var rewritten = 0
+  for seed in 0..16 {
+    with_server(() => {
+      var story = Story()
+      for turn in busy_turns(seed, 50, has_voids: true) {
+        write = story.write_for(turn)
+        :void(gift_id, _) = write.action else {
+          story.carry_out(write)
+          continue
+        }
+
+        before = explanations_of(story.books.appeals[write.appeal])
+        standing = story.books.appeals[write.appeal].gifts.filter(each => not each.is_void)
+        story.carry_out(write)
+        voided = standing.first_where(each => each.id == gift_id) else continue
+        book = story.books.appeals[write.appeal]
+        for id, words in explanations_of(book) {
+          is_fresh = before.get(id) is some(was)
+            and (was != words or book.world.pledge(id).condition.gauge() == :fund(voided.gift.fund))
+          check_words(book, id, words, is_fresh)
+          if is_fresh { rewritten += 1 }
+        }
+      }
+    })
+  }
+
+  expect rewritten > 50
+}
+
+// All that a donor is shown of an appeal, apart from times.
+fn seen_by(client: TestClient, appeal: Str) -> List<Text> {
+  ["funds", "gifts", "pledges", "due", "circles", "smallest-gifts"].map(list => {
+    client.get("{appeal}/{list}").body
+      .split(',')
+      .filter(part => not part.contains("_at\":"))
+      .join(",")
+  })
+}
+
+// After a busy story, a gift is recorded and voided, beside an anonymous one. It's from the donor
+// at `who`, or else anonymous. Returns what an outsider saw at each step, and who has given, as
+// they'd count toward each pledge.
+fn seen_around_void(seed: Int, who: Int?) -> (List<List<Text>>, List<List<Int>>) {
+  var seen = List<List<Text>>(), counted = List<List<Int>>()
+  with_server(() => {
+    var story = Story()
+    outsider = add_donor("Ed").client
+    for turn in busy_turns(seed, 30, has_voids: true) { story.carry_out(story.write_for(turn)) }
+
+    (funds, secret_id) = (copy story.books.appeals[0].funds, story.books.gift_count + 1)
+    secret = Gift { donor: who.map(at => story.donors[at].id), fund: funds[seed % 2], cents: 2 }
+    moved = Gift { ..secret, fund: funds[1 - seed % 2] }
+    actions: List<books.Action> = [
+      :give(secret),
+      :give(Gift { fund: funds[0], cents: 1 }),
+      :void(secret_id + 1, none),
+      :void(secret_id, moved),
+      :void(secret_id + 2, none),
+    ]
+
+    for action in actions {
+      story.carry_out(Write { appeal: 0, action })
+      book = story.books.appeals[0]
+      seen.push(seen_by(outsider, book.path))
+      counted += book.world.pledges.map(pledge => book.world.givers_for(book.due_ids(), pledge))
+    }
+  })
+
+  (seen, counted)
+}
+
+test "if a gift makes nobody count as having given, voiding it doesn't show whose it was" {
+  set_time_limit(5m)
+  var compared = 0
+  for seed in 0..8 {
+    (anonymous_seen, anonymous_counted) = seen_around_void(seed, none)
+    for who in 0..4 {
+      (seen, counted) = seen_around_void(seed, who)
+      if counted != anonymous_counted { continue }
+      expect seen == anonymous_seen
+      compared += 1
+    }
+  }
+
+  expect compared > 10
 }
 
 test "writes that arrive three at a time act as if they had taken turns" (seed: u16) {

@@ -79,6 +79,17 @@ pub fn World.given_by_others(self, ids: [Int], pledge: Pledge) -> List<Gift> {
     .map(other => Gift { donor: other.donor, fund: other.fund, cents: other.cents })
 }
 
+// The trustees, or the donor, that this pledge waits for and that have given.
+pub fn World.givers_for(self, ids: [Int], pledge: Pledge) -> List<Int> {
+  awaited: List<Int> = match pledge.condition {
+    :fund_reaches(_, _) => []
+    :trustees_give(_) => copy @trustees
+    :donor_gives(who) => [who]
+  }
+
+  awaited.filter(who => @given_by_others(ids, pledge).any(gift => gift.donor == who))
+}
+
 fn World.others_meet(self, ids: [Int], pledge: Pledge) -> Bool {
   given = @given_by_others(ids, pledge)
   match pledge.condition {
@@ -115,6 +126,18 @@ pub fn World.due(self) -> List<Int> {
     sets = @waiting_sets(due)
     at = sets.find_where(ids => @may_release(due, ids)) else return due.sorted()
     due += sets[at]
+  }
+}
+
+// Whether a pledge's condition lost anything when voiding this gift led from here to `later`.
+pub fn World.has_lost(self, pledge: Pledge, voided: Gift, later: World) -> Bool {
+  (before, after) = (@due(), later.due())
+  suspended = before.filter(id => not after.has(id)).map(id => @pledge(id))
+  match pledge.condition {
+    :fund_reaches(fund, _) => voided.fund == fund or suspended.any(other => other.fund == fund)
+    :donor_gives(who) => suspended.any(other => other.donor == who)
+    :trustees_give(_) => suspended.any(other => @trustees.has(other.donor))
+      or @givers_for(before, pledge).any(who => not later.givers_for(after, pledge).has(who))
   }
 }
 

@@ -216,6 +216,11 @@ pub fn Story.play(edit self, turn: Turn) -> Outcome {
   outcome
 }
 
+// Like `play`, for a test that asks less of the model. It compares nothing but the status.
+pub fn Story.carry_out(edit self, write: Write) {
+  expect @send(write).status == @books.apply(write).status
+}
+
 // Sends the writes all at once. Their replies, and what's left saved, have to be those of some
 // order.
 pub fn Story.race(edit self, turns: [Turn]) {
@@ -313,6 +318,12 @@ pub fn compare_saved(book: Book) {
 
   // However it came about, what's due is what the gifts and pledges that now stand would unlock.
   expect book.due_ids().sorted() == book.world.due()
+}
+
+// The server's explanation of each pledge that's due or paid, by the pledge's id.
+pub fn explanations_of(book: Book) -> Map<Int, Text> {
+  owed = saved_of(book).due.filter(each => each.status is "due" | "paid")
+  Map.of(owed, each => (each.release.value.pledge_id, copy each.release.value.explanation))
 }
 
 data ShownCircle is Json { pledge_ids: List<Int>, cents: Int, donor_ids_yet_to_agree: List<Int> }

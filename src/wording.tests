@@ -6,7 +6,7 @@ import ./rules { Pledge }
 pub const donor_names: List<Text> = ["Ann", "Bo", "Cy", "Di"]
 pub const fund_names: List<Text> = ["Library", "Roof"]
 
-fn donor_name(id: Int) -> Text { donor_names[id - 2] }
+pub fn donor_name(id: Int) -> Text { donor_names[id - 2] }
 fn fund_name(id: Int) -> Text { fund_names[(id - 1) % 2] }
 fn money(cents: Int) -> Text { (F64(cents) / 100.0).to_fixed(2) }
 
@@ -16,7 +16,29 @@ fn ids_in(waves: [Wave]) -> List<Int> { waves.flat_map(wave => copy wave.ids) }
 pub fn explanation(world: World, due: [Int], waves: [Wave], pledge: Pledge) -> Text {
   is_circle = waves[waves.size - 1].is_circle
   counted = if is_circle { waves } else { waves[..waves.size - 1] }
-  given = world.given_by_others(due + ids_in(counted), pledge)
+  opening = facts(world, due + ids_in(counted), pledge)
+  latest = counted.last() else return opening
+  before = due + ids_in(counted[..counted.size - 1])
+  helpers = latest.ids
+    .filter(id => id != pledge.id and world.waits_on(before, pledge, world.pledge(id)))
+    .map(id => "{donor_name(world.pledge(id).donor)}'s pledge {id}")
+
+  // Such a wave has a circle in it, but this pledge or its helpers may only follow that.
+  if is_circle {
+    "{opening} That counts {joined(helpers)}, released with it once a circle's donors had all agreed."
+  } else {
+    "{opening} It was set off by {joined(helpers)}."
+  }
+}
+
+// What a void says of a pledge that stays due, once its condition has lost something.
+pub fn restated(world: World, due: [Int], pledge: Pledge, in_circle: Bool) -> Text {
+  facts(world, due, pledge)
+    + if in_circle { " It was released once a circle's donors had all agreed." } else { "" }
+}
+
+fn facts(world: World, counted: [Int], pledge: Pledge) -> Text {
+  given = world.given_by_others(counted, pledge)
   reason = match pledge.condition {
     :fund_reaches(fund, goal) => {
       total = given.filter(gift => gift.fund == fund).sum(gift => Int(gift.cents))
@@ -32,21 +54,8 @@ pub fn explanation(world: World, due: [Int], waves: [Wave], pledge: Pledge) -> T
     :donor_gives(who) => "{donor_name(who)} has given"
   }
 
-  opening =
-    "{donor_name(pledge.donor)}'s pledge of {money(pledge.cents)} to {fund_name(pledge.fund)} "
-      + "falls due because {reason}."
-  latest = counted.last() else return opening
-  before = due + ids_in(counted[..counted.size - 1])
-  helpers = latest.ids
-    .filter(id => id != pledge.id and world.waits_on(before, pledge, world.pledge(id)))
-    .map(id => "{donor_name(world.pledge(id).donor)}'s pledge {id}")
-
-  // Such a wave has a circle in it, but this pledge or its helpers may only follow that.
-  if is_circle {
-    "{opening} That counts {joined(helpers)}, released with it once a circle's donors had all agreed."
-  } else {
-    "{opening} It was set off by {joined(helpers)}."
-  }
+  "{donor_name(pledge.donor)}'s pledge of {money(pledge.cents)} to {fund_name(pledge.fund)} "
+    + "falls due because {reason}."
 }
 
 pub const suspended: Str =
