@@ -8,6 +8,10 @@
 - **May its donor withdraw it while it's suspended?** Today they can't, or take back its agreement,
   until staff take the mark off, as they might after a refund. A withdrawal can't be undone, and would
   leave money that was paid for no pledge.
+- **Does a trustee count as having given, toward their own pledge on trustees, through that pledge?**
+  Today they don't, as in rule 1. So voiding their last gift rewords that pledge, or it could go on
+  naming them for a void gift (rule 9). That can show whose gift it was, though the pledge still makes
+  them count toward everyone else's conditions. Rule 8 takes this as their ceasing to count.
 
 ## What must always hold
 1. My pledge falls due only when my condition is met, and it never counts toward that itself.
@@ -21,10 +25,10 @@
 7. Nobody can make, withdraw or agree to my pledge without my token. Only staff record or void gifts,
    and no gift is erased.
 8. Other donors see my gifts only in a fund's total, except that a condition or an explanation can
-   show that a named donor or a trustee has given. A void shows them no more of my gift than
-   recording it could.
-9. Each pledge that's due is explained, and the figures and names in that are true. None counts a
-   void gift or a suspended pledge.
+   show that a named donor or a trustee has given. If a void changes no pledge's status, and nobody
+   starts or stops counting as having given, they see the same whoever's gift it was.
+9. Each pledge that's due is explained. The figures and names in that are true when it's written, by
+   a void too, and none goes on counting a void gift or a suspended pledge.
 10. Every circle is listed, by itself or within a larger one, and no pledge is listed in two.
 11. Once my token has been replaced, nothing more is saved with it, even by a request that had begun.
 12. After any void, the pledges that are due are exactly those that would be due had only the gifts
@@ -59,12 +63,9 @@
   pledge is due. The same goes for taking back an agreement.
 - A void gift counts for nothing, and can't be unvoided. Its replacement is an ordinary gift.
 - Voiding and replacing are one step, so a pledge that's due before and after isn't suspended or
-  restored. Its entry keeps its cause and round, even if that cause is the void gift. Only its
-  explanation and `in_circle` change.
-- A void explains every pledge that stays due or paid afresh, so an unrelated one may move on to
-  today's figures. Picking out just those that rested on the gift would show other donors whose it
-  was. The fresh words can show that a donor whom a condition names has made a gift as well as a
-  pledge, though not how much.
+  restored. Its entry keeps its cause and round, even if that cause is the void gift. It keeps
+  `in_circle` too, even if the pledge now stands only with a circle, or no longer needs one.
+- An explanation that an older build's void wrote stays until its condition loses something.
 - What a replacement releases is numbered from round 1, as for any gift. If a pledge stays due only
   through those, it takes its turn among them, so `released` can skip a round.
 - A suspended pledge is like a waiting one, and keeps any agreement. Its explanation names nobody and

@@ -1,5 +1,6 @@
 // Puts the grounds on which a pledge falls due into words.
 import ./grounds { Few, Grounds, Reason }
+import ./rules { Pledge }
 
 // By id. These cover every fund and donor that the appeal's pledges or trustees name.
 pub data Names { donors: Map<Int, Text>, funds: Map<Int, Text> }
@@ -8,9 +9,7 @@ fn Names.donor(self, id: Int) -> Str { @donors.get(id) else panic("each donor's 
 fn Names.fund(self, id: Int) -> Str { @funds.get(id) else panic("each fund's name is loaded") }
 
 pub fn in_words(given: Grounds, names: Names) -> Text {
-  pledge = given.pledge
-  opening = "{names.donor(pledge.donor)}'s pledge of {money(pledge.cents)} to "
-    + "{names.fund(pledge.fund)} falls due because {because(given.reason, names)}."
+  opening = facts(given.pledge, given.reason, names)
   if given.helpers.count == 0 { return opening }
 
   helpers = listed(given.helpers, other => "{names.donor(other.donor)}'s pledge {other.id}")
@@ -21,6 +20,15 @@ pub fn in_words(given: Grounds, names: Names) -> Text {
     "{opening} It was set off by {helpers}."
   }
 }
+
+// This names no other pledge.
+pub fn facts(pledge: Pledge, reason: Reason, names: Names) -> Text {
+  "{names.donor(pledge.donor)}'s pledge of {money(pledge.cents)} to "
+    + "{names.fund(pledge.fund)} falls due because {because(reason, names)}."
+}
+
+// This follows the facts that a void gives, if a circle had released the pledge.
+pub const after_circle: Str = " It was released once a circle's donors had all agreed."
 
 // This names nobody and no amount, and stays true if the pledge is then withdrawn.
 pub const suspended: Str =

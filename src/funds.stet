@@ -11,7 +11,7 @@ import ./access { Funds, Gifts, Locked, StaffWriter, User, VisibleGift }
 import ./accounts
 import ./inputs { Name, Paging }
 import ./ledger { Release }
-import ./rules { Cents }
+import ./rules { Cents, Gift }
 
 pub fn add_routes(edit router: http.Router<User>) {
   router.change("POST /appeals/:appeal/funds", add_fund)
@@ -138,7 +138,8 @@ fn void_gift(
     """))
 
   // Only a replacement can release anything.
-  changes = ledger.resettle(edit tx, locked, replacement_id else id)
+  voided = Gift { donor: gift.donor_id, fund: gift.fund_id, cents: gift.cents }
+  changes = ledger.resettle(edit tx, locked, voided, replacement_id else id)
   Voided { gift, replacement, suspended: changes.suspended, released: changes.released }
 }
 

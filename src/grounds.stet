@@ -24,7 +24,7 @@ pub type Reason =
   | donor_gave(donor: Int)
 
 // Whether this restates the condition, and truly shows that gifts and `others` meet it.
-spec fn Reason.is_true(self, appeal: Appeal, others: [Bool], condition: Condition) -> Bool {
+pub spec fn Reason.is_true(self, appeal: Appeal, others: [Bool], condition: Condition) -> Bool {
   match self {
     :fund_has(fund, goal, cents) => condition is :fund_reaches(awaited, least)
       and (fund, goal) == (awaited, Int(least))
@@ -142,7 +142,7 @@ pub fn of_cascade(appeal: Appeal, due: [Bool], rounds: [Round]) -> List<Grounds>
   found
 }
 
-fn reason_for(appeal: Appeal, others: Tally, condition: Condition) -> Reason {
+pub fn reason_for(appeal: Appeal, others: Tally, condition: Condition) -> Reason {
   claim if others.is_of(appeal) and is_met(appeal, others.counted, condition) {
     result.is_true(appeal, others.counted, condition)
   }

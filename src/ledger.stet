@@ -9,7 +9,8 @@ import ./conditions { Columns }
 import ./explain { Names }
 import ./grounds { Grounds }
 import ./recount
-import ./rules { Appeal, Cents, Pledge }
+import ./restate { Restated }
+import ./rules { Appeal, Cents, Gift, Pledge }
 
 // ## Reading
 
@@ -221,7 +222,7 @@ spec fn are_as_promised(releases: [Release], fallen: [Grounds]) -> Bool {
 
 // Makes due just what the gifts that stand would have, and suspends the rest. Whatever it releases
 // has the gift `cause_id` as its cause.
-pub fn resettle(edit tx: Tx, locked: Locked, cause_id: Int) -> Resettled {
+pub fn resettle(edit tx: Tx, locked: Locked, voided: Gift, cause_id: Int) -> Resettled {
   // It recounts the locked appeal, as that was loaded.
   claim before recount.of(appeal, due) {
     any load(_, id) returned loaded {
@@ -236,9 +237,19 @@ pub fn resettle(edit tx: Tx, locked: Locked, cause_id: Int) -> Resettled {
       result.suspended == found.suspended
         and are_as_promised(result.released, found.released)
         and suspend(pledge_ids: found.suspended) returned _
-        and reword(kept: found.kept) returned _
         and add_due(releases: result.released) returned _
     }
+  }
+
+  // It rewords just the pledges that are found for that recount, and for this gift.
+  claim before restate.of(appeal, before, after, gift) {
+    gift == voided and any recount.of(recounted, due) returned found {
+      identical(recounted, appeal) and due == before and found.due == after
+    }
+  }
+
+  claim if succeeds {
+    any restate.of(_, _, _, _) returned found { reword(restated: found) returned _ }
   }
 
   Loaded { appeal, due, suspended } = load(edit tx, locked.appeal)
@@ -247,7 +258,7 @@ pub fn resettle(edit tx: Tx, locked: Locked, cause_id: Int) -> Resettled {
   released = found.released.map(each => release_of(each, suspended, names))
 
   suspend(edit tx, locked, found.suspended)
-  reword(edit tx, locked, found.kept, names)
+  reword(edit tx, locked, restate.of(appeal, due, found.due, voided), names)
   add_due(edit tx, locked, :gift, cause_id, released)
   Resettled { suspended: found.suspended, released }
 }
@@ -260,13 +271,12 @@ fn suspend(edit tx: Tx, locked: Locked, pledge_ids: [Int]) {
     """)
 }
 
-// This goes over all that stay due. Picking out those that rested on the void gift would show
-// other donors whose it was.
-fn reword(edit tx: Tx, locked: Locked, kept: [Grounds], names: Names) {
-  for each in kept {
+fn reword(edit tx: Tx, locked: Locked, restated: [Restated], names: Names) {
+  for each in restated {
     tx.must_change("""
       update {access.due_to_write(locked)}
-      set in_circle = {each.in_circle}, explanation = {explain.in_words(each, names)}
+      set explanation = {explain.facts(each.pledge, each.reason, names)}
+        || case when in_circle then {explain.after_circle} else '' end
       where pledge_id = {each.pledge.id}
       """)
   }
@@ -275,7 +285,7 @@ fn reword(edit tx: Tx, locked: Locked, kept: [Grounds], names: Names) {
 // What voiding a gift claims, in place of `ends_settled`.
 pub spec fn ends_resettled(appeal: Int, suspended: [Int], released: [Release]) -> Bool {
   (after resettle returned _ { Db.write never called })
-    and any resettle(_, locked, _) returned changes {
+    and any resettle(_, locked, _, _) returned changes {
       changes.suspended == suspended
         and changes.released == released
         and access.lock_appeal(_, appeal) returned locked

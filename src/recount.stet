@@ -7,8 +7,8 @@ import ./grounds { Grounds }
 import ./order { State }
 import ./rules { Appeal, Pledge, has, is_settled }
 
-// `suspended` has ids, in the appeal's order. The pledges in `kept` were due and still are.
-pub data Recount { suspended: List<Int>, kept: List<Grounds>, released: List<Grounds> }
+// `due` is all that's now due. `suspended` has ids, in the appeal's order.
+pub data Recount { due: List<Bool>, suspended: List<Int>, released: List<Grounds> }
 
 spec fn none_due(appeal: Appeal) -> [Bool] { appeal.pledges.map(_ => false) }
 
@@ -25,9 +25,8 @@ spec fn explains(fallen: [Grounds], pledge: Pledge) -> Bool {
 
 // Whether this says just how to get from one set of due pledges to the other.
 spec fn Recount.leads(self, appeal: Appeal, before: [Bool], after: [Bool]) -> Bool {
-  every at, pledge in appeal.pledges {
+  @due == after and every at, pledge in appeal.pledges {
     @suspended.has(pledge.id) == (has(before, at) and not has(after, at))
-      and explains(@kept, pledge) == (has(before, at) and has(after, at))
       and explains(@released, pledge) == (not has(before, at) and has(after, at))
   }
 }
@@ -49,13 +48,11 @@ pub fn of(appeal: Appeal, due: [Bool]) -> Recount {
   owed = only(appeal, due)
   nothing = owed.pledges.map(_ => false)
   first_rounds = cascade.follow(owed, nothing)
-  first = grounds.of_cascade(owed, nothing, first_rounds)
-  standing = flags_of(appeal, first)
+  standing = flags_of(appeal, only(owed, with_rounds(nothing, first_rounds)).pledges)
   later_rounds = cascade.follow(appeal, standing)
   later = grounds.of_cascade(appeal, standing, later_rounds)
 
   proof if (State { appeal, due }).is_valid() {
-    explains_just(owed, nothing, first_rounds, first)
     explains_just(appeal, standing, later_rounds, later)
     prove every rounds: List<Round> {
       if is_from_scratch(appeal, rounds) {
@@ -72,7 +69,7 @@ pub fn of(appeal: Appeal, due: [Bool]) -> Recount {
     }
   }
 
-  compare(appeal, due, first + later)
+  compare(appeal, due, with_rounds(standing, later_rounds), later)
 }
 
 fn only(appeal: Appeal, chosen: [Bool]) -> Appeal {
@@ -99,31 +96,47 @@ fn only(appeal: Appeal, chosen: [Bool]) -> Appeal {
   Appeal { ..copy appeal, pledges }
 }
 
-// The set of the pledges that these explain.
-fn flags_of(appeal: Appeal, fallen: [Grounds]) -> List<Bool> {
+fn flags_of(appeal: Appeal, pledges: [Pledge]) -> List<Bool> {
   claim result.size == appeal.pledges.size
-  claim every at, pledge in appeal.pledges { result[at] == explains(fallen, pledge) }
+  claim every at, pledge in appeal.pledges { result[at] == pledges.has(pledge) }
 
-  pledges = Set.of(fallen.map(each => each.pledge))
-  appeal.pledges.map(pledge => pledges.has(pledge))
+  chosen = Set.of(pledges)
+  appeal.pledges.map(pledge => chosen.has(pledge))
 }
 
-// `fallen` explains all that's now due.
-fn compare(appeal: Appeal, due: [Bool], fallen: [Grounds]) -> Recount {
-  claim every after: List<Bool> {
-    if (State { appeal, due }).is_valid()
-        and (every at, pledge in appeal.pledges { has(after, at) == explains(fallen, pledge) }) {
-      result.leads(appeal, due, after)
+fn with_rounds(due: [Bool], rounds: [Round]) -> List<Bool> {
+  claim result == due_after(due, rounds)
+
+  var after = copy due
+  for index, round in rounds {
+    invariant after == due_after(due, rounds[..index])
+
+    for done, at in round.pledges {
+      invariant after == rules.with_all(due_after(due, rounds[..index]), round.pledges[..done])
+
+      after[at] = true
     }
+  }
+
+  after
+}
+
+// `fallen` explains all that has become due, and may explain some that stay due.
+fn compare(appeal: Appeal, before: [Bool], after: [Bool], fallen: [Grounds]) -> Recount {
+  claim if (State { appeal, due: before }).is_valid()
+      and (every at, pledge in appeal.pledges {
+        if not has(before, at) { has(after, at) == explains(fallen, pledge) }
+      }) {
+    result.leads(appeal, before, after)
   }
 
   claim every each in result.released { fallen.has(each) }
 
-  owed = only(appeal, due).pledges
-  (before, after) = (Set.of(owed), Set.of(fallen.map(each => each.pledge)))
+  owed = only(appeal, before).pledges
+  (were_due, are_due) = (Set.of(owed), Set.of(only(appeal, after).pledges))
   Recount {
-    suspended: owed.filter(pledge => not after.has(pledge)).map(pledge => pledge.id),
-    kept: fallen.filter(each => before.has(each.pledge)),
-    released: fallen.filter(each => not before.has(each.pledge)),
+    due: copy after,
+    suspended: owed.filter(pledge => not are_due.has(pledge)).map(pledge => pledge.id),
+    released: fallen.filter(each => not were_due.has(each.pledge)),
   }
 }

@@ -1,5 +1,6 @@
 import random
 import ./model { SmallGift, SmallGifts, SmallPledges }
+import ./restate
 import ./rules { Condition, Gift, Pledge }
 
 const library = 1
@@ -20,7 +21,7 @@ test "pledges that only meet each other's conditions stay due only if both have 
 
   recount = of(Appeal { pledges: copy pledges }, [true, true])
   expect recount.suspended == if is_agreed { [] } else { [1, 2] }
-  expect recount.kept.all(each => each.in_circle) and recount.released.is_empty()
+  expect recount.due == [is_agreed, is_agreed] and recount.released.is_empty()
 }
 
 test "what a replacement releases starts at round 1, and counts the pledges that stay due" {
@@ -46,8 +47,7 @@ test "a pledge that stays due through a new release doesn't count toward that" {
 
   appeal.record(Gift { fund: roof, cents: 150 })
   recount = of(appeal, [true, false])
-  expect recount.suspended.is_empty() and ids_of(recount.kept) == [1]
-  expect recount.kept[0].helpers.first == [appeal.pledges[1]]
+  expect recount.suspended.is_empty() and recount.due == [true, true]
   expect recount.released[0].reason == :fund_has(roof, 150, 150)
 }
 
@@ -58,19 +58,19 @@ fn check_recount(
   replacement: SmallGift?,
 ) -> Recount {
   standing = if replacement is some(gift) { others + [gift] } else { copy others }
-  (before, world) =
-    (model.world_of(pledges, others + [wrong]).due(), model.world_of(pledges, standing))
-  after = world.due()
+  (earlier, world) = (model.world_of(pledges, others + [wrong]), model.world_of(pledges, standing))
+  (before, after) = (earlier.due(), world.due())
 
   appeal = model.appeal_of(pledges, standing)
-  recount = of(appeal, appeal.pledges.map(each => before.has(each.id)))
+  due = appeal.pledges.map(each => before.has(each.id))
+  recount = of(appeal, due)
   expect recount.suspended == before.filter(id => not after.has(id))
-  expect ids_of(recount.kept).sorted() == before.filter(id => after.has(id))
+  expect recount.due == appeal.pledges.map(each => after.has(each.id))
   expect ids_of(recount.released).sorted() == after.filter(id => not before.has(id))
   if replacement is none { expect recount.released.is_empty() }
 
   // No explanation counts anything but the gifts that stand and other pledges that are due.
-  for each in recount.kept + recount.released {
+  for each in recount.released {
     given = world.given_by_others(after, each.pledge)
     expect each.helpers.first.all(helper => after.has(helper.id))
     expect match each.reason {
@@ -78,6 +78,21 @@ fn check_recount(
         goal <= cents <= given.filter(gift => gift.fund == fund).sum(gift => Int(gift.cents))
       :trustees_gave(_, givers) => givers.first.all(who => given.any(gift => gift.donor == who))
       :donor_gave(who) => given.any(gift => gift.donor == who)
+    }
+  }
+
+  // Just those whose conditions lost something are restated, with all that now counts for them.
+  restated = restate.of(appeal, due, recount.due, wrong.gift())
+  expect restated.map(each => each.pledge.id) == before.filter(
+    id => after.has(id) and earlier.has_lost(world.pledge(id), wrong.gift(), world)
+  )
+  for each in restated {
+    given = world.given_by_others(after, each.pledge)
+    expect match each.reason {
+      :fund_has(fund, _, cents) =>
+        cents == given.filter(gift => gift.fund == fund).sum(gift => Int(gift.cents))
+      :trustees_gave(_, givers) => givers.first == world.givers_for(after, each.pledge)
+      :donor_gave(who) => [who] == world.givers_for(after, each.pledge)
     }
   }
 
@@ -104,7 +119,8 @@ test "recounts of crowded appeals agree with the model, and some suspend, keep a
     })
 
     recount = check_recount(model.crowded(seed), gifts[2..], gifts[0], gifts[1])
-    if recount.suspended.size * recount.kept.size * recount.released.size > 0 { mixed += 1 }
+    kept = recount.due.count(is_due => is_due) - recount.released.size
+    if recount.suspended.size * kept * recount.released.size > 0 { mixed += 1 }
   }
 
   expect mixed > 0
