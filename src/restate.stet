@@ -1,26 +1,98 @@
 // Finds the pledges that stay due through a void but need a new explanation, and the facts for it.
 // The others keep their words, since changing those could show other donors whose gift it was.
 import ./grounds { Reason }
-import ./rules { Appeal, Gauge, Gift, Pledge, has, has_given }
+import ./rules { Appeal, Condition, Gauge, Gift, Pledge, has, has_given, others_meet }
 import ./tally { Tally }
 
 // `at` is the pledge's position.
 pub data Restated { at: Int, pledge: Pledge, reason: Reason }
 
+// Whether this is of a pledge that stays due, and has the facts as they now are, without it.
+spec fn Restated.is_true(self, appeal: Appeal, before: [Bool], after: [Bool]) -> Bool {
+  appeal.pledges.get(@at) == some(@pledge)
+    and has(before, @at)
+    and has(after, @at)
+    and if others_meet(appeal, after, @at) {
+      @reason.is_true(appeal, after.with_item_at(@at, false), @pledge.condition)
+    }
+}
+
+spec fn lists(restated: [Restated], at: Int) -> Bool {
+  any each in restated { each.at == at }
+}
+
+spec fn counts_toward(appeal: Appeal, pledge: Pledge, condition: Condition) -> Bool {
+  match condition {
+    :fund_reaches(fund, _) => pledge.fund == fund
+    :trustees_give(_) => appeal.trustees.has(pledge.donor)
+    :donor_gives(donor) => pledge.donor == donor
+  }
+}
+
+// Whether all that an explanation of this pledge could have counted before the void still counts.
+spec fn keeps_all(appeal: Appeal, before: [Bool], after: [Bool], voided: Gift, at: Int) -> Bool {
+  pledge = appeal.pledges.get(at) else return false
+  (every other, helper in appeal.pledges {
+    if has(before, other) and counts_toward(appeal, helper, pledge.condition) { has(after, other) }
+  })
+    and match pledge.condition {
+      :fund_reaches(fund, _) => voided.fund != fund
+      :trustees_give(_) => if voided.donor is some(giver) and appeal.trustees.has(giver) {
+        has(after, at) and has_given(appeal, after.with_item_at(at, false), giver)
+      }
+      // Its words name no gift, and the donor has given for as long as it's due.
+      :donor_gives(_) => true
+    }
+}
+
+// Whether the giver counts as having given toward each due pledge that waits for trustees.
+spec fn still_counts(appeal: Appeal, due: [Bool], gift: Gift) -> Bool {
+  giver = gift.donor else return true
+  every at, pledge in appeal.pledges {
+    if has(due, at) and pledge.condition is :trustees_give(_) and appeal.trustees.has(giver) {
+      has_given(appeal, due.with_item_at(at, false), giver)
+    }
+  }
+}
+
 // `appeal` has the gifts that now stand. `before` and `after` are what was due, and what now is.
 pub fn of(appeal: Appeal, before: [Bool], after: [Bool], voided: Gift) -> List<Restated> {
   require before.size == appeal.pledges.size and after.size == appeal.pledges.size
 
-  var lost = Set.of<Gauge>([:fund(voided.fund)])
-  for at, pledge in appeal.pledges {
-    if after[at] or not before[at] { continue }
-    lost.add(:fund(pledge.fund))
-    lost.add(:donor(pledge.donor))
-    if appeal.trustees.has(pledge.donor) { lost.add(:trustees) }
+  claim every each in result { each.is_true(appeal, before, after) }
+
+  // Words that are left alone don't go on counting what's gone.
+  claim every at in 0..appeal.pledges.size {
+    if before[at] and after[at] and not lists(result, at) {
+      keeps_all(appeal, before, after, voided, at)
+    }
   }
 
+  // If nothing is suspended and the giver still counts, the gift's fund alone decides which change.
+  claim if rules.is_subset(before, after) and still_counts(appeal, after, voided) {
+    every at, pledge in appeal.pledges {
+      lists(result, at) == (before[at] and pledge.condition.gauge() == :fund(voided.fund))
+    }
+  }
+
+  lost = lost_gauges(appeal, before, after, voided)
   var others = Tally(appeal, after), found = List<Restated>()
   for at, pledge in appeal.pledges {
+    invariant others.is_of(appeal) and others.counted == after
+    invariant every each in found { each.at < at and each.is_true(appeal, before, after) }
+    invariant every done in 0..at {
+      if before[done] and after[done] and not lists(found, done) {
+        keeps_all(appeal, before, after, voided, done)
+      }
+    }
+
+    invariant if rules.is_subset(before, after) and still_counts(appeal, after, voided) {
+      every done in 0..at {
+        lists(found, done)
+          == (before[done] and appeal.pledges[done].condition.gauge() == :fund(voided.fund))
+      }
+    }
+
     if not (before[at] and after[at]) { continue }
 
     // A trustee's pledge doesn't make them count toward its own condition.
@@ -41,4 +113,30 @@ pub fn of(appeal: Appeal, before: [Bool], after: [Bool], voided: Gift) -> List<R
   }
 
   found
+}
+
+// What the void gift, or a pledge that's now suspended, had added to.
+fn lost_gauges(appeal: Appeal, before: [Bool], after: [Bool], voided: Gift) -> Set<Gauge> {
+  claim result.has(:fund(voided.fund))
+  claim every at, pledge in appeal.pledges {
+    if has(before, at) and not has(after, at) {
+      result.has(:fund(pledge.fund))
+        and result.has(:donor(pledge.donor))
+        and if appeal.trustees.has(pledge.donor) { result.has(:trustees) }
+    }
+  }
+
+  claim if rules.is_subset(before, after) {
+    every gauge in result { gauge == :fund(voided.fund) }
+  }
+
+  var lost = Set.of<Gauge>([:fund(voided.fund)])
+  for at, pledge in appeal.pledges {
+    if after[at] or not before[at] { continue }
+    lost.add(:fund(pledge.fund))
+    lost.add(:donor(pledge.donor))
+    if appeal.trustees.has(pledge.donor) { lost.add(:trustees) }
+  }
+
+  lost
 }
