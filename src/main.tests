@@ -1082,6 +1082,45 @@ test "a void suspends a paid pledge too, and it isn't billed again when it's res
   })
 }
 
+test "a cheque that arrives while its pledge is suspended is marked, shown, and not billed again" {
+  with_server(() => {
+    (appeal, ann, bo) = (add_library_and_roof(), add_donor("Ann"), add_donor("Bo"))
+    _ = ann.pledge(appeal, roof_id, 5000, if_fund_reaches(library_id, 10_000))
+    _ = bo.pledge(appeal, roof_id, 100, if_donor_gives(ann.id))
+    early = mark_paid(appeal, 1)
+    expect early.status() == 409 and early.text_at("code") == "not_due"
+    first = give(appeal, library_id, 10_000)
+    expect void(appeal, 1).json_at("suspended") == "[1,2]"
+
+    marked = mark_paid(appeal, 1)
+    expect marked.status() == 200 and marked.text_at("status") == "suspended"
+    expect marked.json_at("paid_at") != "null"
+    expect take_mark_off(appeal, 1).status() == 204
+    paid_at = mark_paid(appeal, 1).text_at("paid_at")
+    expect bo.client.get("{appeal}/due").text_at("items.0.paid_at") == paid_at
+    pledges = bo.client.get("{appeal}/pledges")
+    expect pledges.text_at("items.0.paid_at") == paid_at
+    expect not pledges.json_at("items.1").contains("paid_at")
+    expect bo.client.get("{appeal}/pledges/1").text_at("paid_at") == paid_at
+    expect ann.agree(appeal, 1).text_at("pledge.paid_at") == paid_at
+    expect paged_ids(bo.client, "{appeal}/pledges?status=suspended") == [[1, 2]]
+    expect fund_cents(appeal)[1] == (0, 0, 0)
+    refused = ann.client.delete("{appeal}/pledges/1")
+    expect refused.status() == 409 and refused.text_at("code") == "already_due"
+
+    preview = bo.client.get("{appeal}/preview?fund_id={library_id}&cents=10000")
+    restored = give(appeal, library_id, 10_000)
+    for (reply, was_paid) in [(first, false), (preview, true), (restored, true)] {
+      expect released_ids(reply) == [1, 2]
+      expect reply.json_at("released.0.already_paid") == "{was_paid}"
+      expect reply.json_at("released.1.already_paid") == "false"
+    }
+
+    expect paged_ids(admin(), "{appeal}/due?status=due") == [[2]]
+    expect fund_cents(appeal)[1] == (0, 5100, 5000)
+  })
+}
+
 test "taking the mark off a suspended pledge doesn't make it due, and lets its donor withdraw it" {
   with_server(() => {
     (appeal, ann, _) = add_two_due()
