@@ -29,10 +29,12 @@ pub data Released is Json {
   in_circle: Bool,
   explanation: Text,
   restored: Bool = false,
+  already_paid: Bool = false,
 }
 
 pub data Outcome { status: Int, released: List<Released> = [], suspended: List<Int> = [] }
 
+// An entry doesn't show `already_paid`.
 pub data Due is Json {
   release: Flat<Released>,
   cause: Text,
@@ -97,6 +99,7 @@ fn Book.releases_after(self, world: World, due: [Int]) -> List<Released> {
         in_circle: wave.is_circle,
         explanation: wording.explanation(world, due, waves[..=index], pledge),
         restored: @entry_of(id) is not none,
+        already_paid: @is_marked(id),
       })
     }
   }
@@ -113,7 +116,14 @@ fn Book.settle(edit self, status: Int, cause: Str, cause_id: Int) -> Outcome {
 fn Book.list(edit self, released: Released, cause: Str, cause_id: Int) {
   is_marked = @is_marked(released.pledge_id)
   status = if is_marked { "paid" } else { "due" }
-  entry = Due { release: Flat(released), cause, cause_id, status, is_marked }
+  entry = Due {
+    release: Flat(Released { ..released, already_paid: false }),
+    cause,
+    cause_id,
+    status,
+    is_marked,
+  }
+
   if @entry_of(released.pledge_id) is some(at) { @due[at] = entry } else { @due.push(entry) }
 }
 
@@ -177,12 +187,9 @@ fn Book.change(edit self, change: Change, caller: Int, id: Int) -> Outcome {
 fn Book.mark(edit self, id: Int) -> Outcome {
   if not @world.pledges.any(pledge => pledge.id == id) { return Outcome { status: 404 } }
   edit entry = @due[@entry_of(id) else return Outcome { status: 409 }]
-  if entry.status == "due" {
-    entry.status = "paid"
-    entry.is_marked = true
-  }
-
-  Outcome { status: if entry.is_marked { 200 } else { 409 } }
+  entry.is_marked = true
+  if entry.status == "due" { entry.status = "paid" }
+  Outcome { status: 200 }
 }
 
 fn Book.unmark(edit self, id: Int) -> Outcome {

@@ -1825,6 +1825,8 @@ test "long stories with payments agree with the model, as paid pledges are suspe
             seen.add("{was.status} to {now.status}")
           } else if was.is_marked and not now.is_marked {
             seen.add("unmarked while {now.status}")
+          } else if now.is_marked and not was.is_marked {
+            seen.add("marked while {now.status}")
           }
         }
       }
@@ -1836,8 +1838,42 @@ test "long stories with payments agree with the model, as paid pledges are suspe
     "paid to due",
     "paid to suspended",
     "suspended to paid",
+    "marked while suspended",
     "unmarked while suspended",
   ])
+}
+
+data Billed is Json { pledge_id: Int }
+
+test "a cheque can be marked once its pledge has fallen due, and that pledge is never billed again" {
+  set_time_limit(5m)
+  var restored = 0
+  for seed in 0..8 {
+    with_server(() => {
+      var story = Story(), paid = Set<Int>()
+      for turn in paying_turns(seed, 40) {
+        write = story.write_for(turn)
+        path = copy story.books.appeals[write.appeal].path
+        outcome = story.send(write)
+        _ = story.books.apply(write)
+        match write.action {
+          :mark(id) => {
+            pledge = admin().get("{path}/pledges/{id}")
+            if pledge.status() == 200 and pledge.text_at("status") != "waiting" { paid.add(id) }
+          }
+          :unmark(id) => if outcome.status == 204 { _ = paid.swap_remove(id) }
+          else => {}
+        }
+
+        bills = json.decode<List<Billed>>(admin().get("{path}/due?status=due").json_at("items"))
+        expect not bills.any(bill => paid.has(bill.pledge_id))
+        for each in outcome.released { expect each.already_paid == paid.has(each.pledge_id) }
+        restored += outcome.released.count(each => each.already_paid)
+      }
+    })
+  }
+
+  expect restored > 5
 }
 
 // No explanation counts more than now stands, and one that `is_fresh` counts all of it.

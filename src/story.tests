@@ -65,7 +65,7 @@ pub fn busy_turns(seed: Int, count: Int, has_voids: Bool = false) -> List<Turn> 
 }
 
 // A busy story with voids and payments. Chance seldom suspends a paid pledge, so a gift is often
-// followed by marking the latest entry and voiding that gift.
+// followed by voiding that gift, and marking the latest entry before or after that.
 pub fn paying_turns(seed: Int, count: Int) -> List<Turn> {
   var rng = random.new(u64(seed))
   busy_turns(seed, count, has_voids: true).flat_map(turn => {
@@ -77,6 +77,7 @@ pub fn paying_turns(seed: Int, count: Int) -> List<Turn> {
         :change(Change.all[rng.below(3)], rng.below(6)),
         :payment(0, is_paid),
       ]
+      6..=8 if turn.move is :give(_) => [:void(0, none), :payment(0, true), turn.move]
       0..=2 => [:payment(rng.below(6), is_paid)]
       6 => [:stray_payment(1 + rng.below(12), is_paid)]
       else => []
@@ -246,6 +247,7 @@ data ShownPledge is Json {
   condition: json.RawJson,
   is_agreed: Bool,
   status: Text,
+  paid_at: Moment? = none,
 }
 
 data ShownFund is Json { id: Int, gift_cents: Int, due_cents: Int, paid_cents: Int }
@@ -276,9 +278,18 @@ data Saved {
 }
 
 fn saved_of(book: Book) -> Saved {
+  due = listed<ShownDue>(book, "due")
+  var pledges = listed<ShownPledge>(book, "pledges")
+
+  // The model has no times, so a pledge's is compared with its entry's.
+  for edit pledge in pledges {
+    entry = due.first_where(shown => shown.entry.value.release.value.pledge_id == pledge.id)
+    expect pledge.paid_at.take() == entry?.paid_at
+  }
+
   Saved {
-    due: listed<ShownDue>(book, "due").map(shown => shown.due()),
-    pledges: listed<ShownPledge>(book, "pledges"),
+    due: due.map(shown => shown.due()),
+    pledges,
     gifts: listed<ShownGift>(book, "gifts"),
     funds: listed<ShownFund>(book, "funds"),
   }
