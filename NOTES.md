@@ -1,13 +1,6 @@
 # Notes
 
 ## Open questions about the spec
-- **What should become of a paid pledge when a void undoes its condition?** Today it's suspended like
-  any due one (rule 12), and keeps its mark, so that it's restored as `paid` and isn't billed again
-  (rule 3). Meanwhile its money is in none of a fund's totals, and refunds aren't tracked. Staff find
-  such pledges by their `paid_at` in `/due?status=suspended`.
-- **May its donor withdraw it while it's suspended?** Today they can't, or take back its agreement,
-  until staff take the mark off, as they might after a refund. A withdrawal can't be undone, and would
-  leave money that was paid for no pledge.
 - **Does a trustee count as having given, toward their own pledge on trustees, through that pledge?**
   Today they don't, as in rule 1. So voiding their last gift rewords that pledge, or it could go on
   naming them for a void gift (rule 9). That can show whose gift it was, though the pledge still makes
@@ -49,8 +42,14 @@
 - A donor's other gifts and pledges do count toward their condition. Only the pledge itself doesn't.
 - A pledge is paid in full or not at all. It has already been counted, so mark it, and don't record
   its payment as a gift too.
-- Taking the mark off a suspended pledge leaves it suspended. Marking one gets 409 `not_due`, unless
-  it has the mark already, when it gets its entry as that is.
+- A void that undoes a paid pledge's condition suspends it like any due one. It keeps its mark, so
+  that it's restored as `paid` and isn't billed again. Meanwhile its money is in none of a fund's
+  totals, and refunds aren't tracked.
+- While a suspended pledge has a mark, its donor can't withdraw it or take back its agreement. Staff
+  have to take the mark off first, as they might after a refund.
+- Marking a suspended pledge, or taking its mark off, leaves it suspended. Marking a waiting one gets
+  409 `not_due`.
+- `released_cents`, in a preview or a smallest gift, includes pledges that have already been paid.
 - Marking a withdrawn pledge, or taking its mark off, gets 404, even if it has an entry in `/due`.
 - An agreement is given for a pledge, and not for one list of names. It says "release this together
   with other agreed pledges, if they meet its condition". A donor can agree before any circle exists,

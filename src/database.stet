@@ -264,5 +264,15 @@ pub Migrations is db.Schema {
           and (new.paid_at is null or (old.paid_at is null and old.status = 'due')))
         """,
     ),
+    // This replaces that rule, since a cheque can arrive while its pledge is suspended.
+    db_rules.on_update(
+      "mark_goes_on_or_off_by_itself",
+      "due",
+      """
+        new.paid_at is not distinct from old.paid_at
+        or (new.status = old.status and (new.paid_at is null or old.paid_at is null))
+        """,
+    ),
+    db_rules.drop("mark_changes_by_itself"),
   ]
 }

@@ -15,7 +15,9 @@ import ./rules { Appeal, Cents, Gift, Pledge }
 // ## Reading
 
 // To the calculation, a suspended pledge is just one that isn't due. `suspended` has their ids.
-pub data Loaded { appeal: Appeal, due: List<Bool>, suspended: Set<Int> }
+pub data Loaded { appeal: Appeal, due: List<Bool>, suspended: Map<Int, Suspended> }
+
+pub data Suspended { is_marked: Bool }
 
 // The stored status of a pledge's entry in what's due. One that has been paid is still `due` here.
 type EntryStatus = due | suspended | withdrawn
@@ -29,6 +31,7 @@ data PledgeRow is Row {
   awaited: Columns,
   is_agreed: Bool,
   entry: EntryStatus?,
+  is_marked: Bool,
 }
 
 data FundTotal is Row { fund_id: Int, cents: Int }
@@ -36,7 +39,7 @@ data FundTotal is Row { fund_id: Int, cents: Int }
 // The statements have to see one moment, so call this in a snapshot or under the appeal's lock.
 pub fn load(edit tx: Tx, appeal: Int) -> Loaded {
   rows = tx.all<PledgeRow>("""
-    select pledge.*, due.status as entry
+    select pledge.*, due.status as entry, due.paid_at is not null as is_marked
     from {access.pledges(appeal)} left join {access.all_entries()} on due.pledge_id = pledge.id
     order by pledge.id
     """)
@@ -60,7 +63,10 @@ pub fn load(edit tx: Tx, appeal: Int) -> Loaded {
       givers: Set.of(givers),
     },
     due: rows.map(row => row.entry == :due),
-    suspended: Set.of(rows.filter(row => row.entry == :suspended).map(row => row.id)),
+    suspended: Map.of(
+      rows.filter(row => row.entry == :suspended),
+      row => (row.id, Suspended { is_marked: row.is_marked }),
+    ),
   }
 }
 
@@ -107,9 +113,14 @@ pub data Release is Json {
   in_circle: Bool,
   explanation: Text,
   restored: Bool = false,
+  already_paid: Bool = false,
 }
 
-pub Release is Row { skip restored }
+pub Release is Row {
+  skip restored
+  skip already_paid
+}
+
 pub Release is row_ids.Searchable
 
 // Whether these are just the cascade's pledges, in order, each for exactly what was promised.
@@ -130,7 +141,7 @@ pub fn releases_of(
   appeal: Appeal,
   due: [Bool],
   rounds: [Round],
-  suspended: Set<Int>,
+  suspended: Map<Int, Suspended>,
   names: Names,
 ) -> List<Release> {
   proved require cascade.is_cascade(appeal, due, rounds) and cascade.is_prompt(appeal, due, rounds)
@@ -139,7 +150,7 @@ pub fn releases_of(
   grounds.of_cascade(appeal, due, rounds).map(each => release_of(each, suspended, names))
 }
 
-fn release_of(each: Grounds, suspended: Set<Int>, names: Names) -> Release {
+fn release_of(each: Grounds, suspended: Map<Int, Suspended>, names: Names) -> Release {
   Release {
     pledge_id: Id<Pledges>(each.pledge.id),
     donor_id: each.pledge.donor,
@@ -149,6 +160,7 @@ fn release_of(each: Grounds, suspended: Set<Int>, names: Names) -> Release {
     in_circle: each.in_circle,
     explanation: explain.in_words(each, names),
     restored: suspended.has(each.pledge.id),
+    already_paid: suspended.get(each.pledge.id) is some(entry) and entry.is_marked,
   }
 }
 

@@ -1072,7 +1072,6 @@ test "a void suspends a paid pledge too, and it isn't billed again when it's res
 
     again = mark_paid(appeal, 1)
     expect again.text_at("status") == "suspended" and again.text_at("paid_at") == paid_at
-    expect mark_paid(appeal, 2).text_at("code") == "not_due"
     expect every_change(ann, appeal, 1) == [200, 409, 409]
 
     expect released_ids(give(appeal, library_id, 5_000_000)) == [1, 2]
@@ -1148,7 +1147,7 @@ test "a paid pledge that outlasts a void stays paid, and its explanation stops c
   })
 }
 
-test "staff who mark one pledge as its gift is voided get one mark between them, or none" {
+test "staff who mark one pledge as its gift is voided get one mark between them" {
   with_server(() => {
     (appeal, _, _) = add_two_due()
     staff = ["Sam", "Tess"].map(name => add_donor(name, "staff").client)
@@ -1158,18 +1157,30 @@ test "staff who mark one pledge as its gift is voided get one mark between them,
 
     due = admin().get("{appeal}/due")
     expect due.text_at("items.0.status") == "suspended"
-    paid_at = due.json_at("items.0.paid_at")
     for reply in replies[..2] {
-      if paid_at == "null" {
-        expect reply.text_at("code") == "not_due"
-      } else {
-        expect reply.json_at("paid_at") == paid_at
-      }
+      expect reply.text_at("paid_at") == due.text_at("items.0.paid_at")
     }
   })
 }
 
-test "the database only marks an entry that's due, and never changes its mark and status together" {
+test "a withdrawal that races the mark on a suspended pledge either comes first or is refused" {
+  with_server(() => {
+    (appeal, ann, _) = add_two_due()
+    _ = void(appeal, 1)
+    statuses = simulate(only: [], () => tasks.map_index(2, i => {
+      (if i == 0 { ann.client.delete("{appeal}/pledges/1") } else { mark_paid(appeal, 1) }).status()
+    }))
+
+    due = admin().get("{appeal}/due")
+    expect (statuses, due.text_at("items.0.status"), due.json_at("items.0.paid_at") == "null") is (
+      [204, 404],
+      "withdrawn",
+      true,
+    ) | ([409, 200], "suspended", false)
+  })
+}
+
+test "the database never marks a withdrawn entry, and never changes its mark and status together" {
   with_server(() => {
     (appeal, _, _) = add_two_due()
     _ = mark_paid(appeal, 1)
@@ -1180,12 +1191,17 @@ test "the database only marks an entry that's due, and never changes its mark an
       }
 
       expect db.execute("update due set status = 'suspended'") == 2
-      expect db.execute("update due set paid_at = now() where id = 2") fails error.Error { .. }
+      expect db.execute(
+        "update due set status = 'due', restored_at = now(), paid_at = now() where id = 2"
+      ) fails error.Error { .. }
       expect db.execute("update due set status = 'withdrawn' where id = 1") fails error.Error { .. }
       expect db.execute(
         "update due set status = 'due', restored_at = now(), paid_at = null"
       ) fails error.Error { .. }
       expect db.execute("update due set paid_at = null") == 2
+      expect db.execute("update due set status = 'withdrawn' where id = 1") == 1
+      expect db.execute("update due set paid_at = now() where id = 1") fails error.Error { .. }
+      expect db.execute("update due set paid_at = now() where id = 2") == 1
     }
   })
 }

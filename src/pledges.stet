@@ -1,5 +1,5 @@
 // Donors enter their pledges. While one waits or is suspended, its donor may withdraw it, or agree
-// to its release with a circle. Once it's due, staff can mark it as paid.
+// to its release with a circle. Once it has fallen due, staff can mark it as paid.
 import error
 import json { Json }
 import sql { Row }
@@ -74,6 +74,7 @@ data PledgeView is Json {
   is_agreed: Bool,
   status: Status,
   explanation: Text?,
+  paid_at: Moment?,
 }
 
 fn Stored.view(self) -> PledgeView {
@@ -87,6 +88,7 @@ fn Stored.view(self) -> PledgeView {
     is_agreed: @is_agreed,
     status: @status,
     explanation: @explanation,
+    paid_at: @paid_at,
   }
 }
 
@@ -292,7 +294,7 @@ fn mark_paid(staff: StaffWriter, edit tx: Tx, appeal: Int, id: Int) -> Due {
   locked = access.lock_appeal(edit tx, appeal)
   pledge = find(edit tx, appeal, id)
   if pledge.paid_at is none {
-    if pledge.status is not :due {
+    if pledge.status is :waiting {
       fail error.conflict("The pledge isn't due.", code: "not_due")
     }
 

@@ -224,15 +224,17 @@ def check_paying_many():
     print(f"  {time.monotonic() - began:6.3f} s  600 marks", flush=True)
 
     def check_lists():
-        assert [each["pledge_id"] for each in listed(f"{appeal}/due?status=due")] == ids[600:]
+        assert [each["pledge_id"] for each in listed(f"{appeal}/due?status=due")] == ids[len(marks):]
         assert [each["paid_at"] for each in listed(f"{appeal}/due?status=paid")] == marks
         fund = timed("GET", f"{appeal}/funds")["items"][0]
-        assert (fund["due_cents"], fund["paid_cents"]) == (200_000, 60_000)
+        assert (fund["due_cents"], fund["paid_cents"]) == (200_000, 100 * len(marks))
 
     assert len(ids) == PLEDGES
     check_lists()
     assert void(appeal, first["gift"])["suspended"] == ids
-    assert len(give(appeal, library)["released"]) == PLEDGES
+    marks.append(timed("PUT", f"{appeal}/pledges/{ids[600]}/payment")["paid_at"])
+    restored = give(appeal, library)["released"]
+    assert [each["already_paid"] for each in restored] == [n <= 600 for n in range(PLEDGES)]
     check_lists()
 
 
