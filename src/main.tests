@@ -718,6 +718,28 @@ test "a void that's refused changes nothing, and one that's sent again is done o
   })
 }
 
+test "correcting an amount can't lose the gift's donor, unless staff say that it has none" {
+  with_server(() => {
+    (appeal, ann, bo) = (add_library_and_roof(), add_donor("Ann"), add_donor("Bo"))
+    _ = bo.pledge(appeal, roof_id, 3000, if_donor_gives(ann.id))
+    expect released_ids(give(appeal, library_id, 5_000_000, ann.id)) == [1]
+
+    unnamed = `{"fund_id":1,"cents":50000}`
+    refused = void(appeal, 1, unnamed)
+    expect refused.status() == 400 and refused.text_at("code") == "donor_needed"
+    expect void(appeal, 1, `{"fund_id":99,"cents":50000}`).text_at("code") == "unknown_fund"
+    expect void(appeal, 1, `{"fund_id":1,"cents":0}`).text_at("field") == "replacement.cents"
+    expect fund_cents(appeal)[0] == (5_000_000, 0, 0)
+
+    named = void(appeal, 1, gift_body(library_id, 50_000, ann.id))
+    expect named.status() == 200 and named.json_at("suspended") == "[]"
+    expect void(appeal, 1, unnamed).text_at("code") == "already_void"
+    anonymous_gift = void(appeal, 2, `{"fund_id":1,"cents":50000,"donor_id":null}`)
+    expect anonymous_gift.json_at("suspended") == "[1]"
+    expect void(appeal, 3, unnamed).status() == 200
+  })
+}
+
 test "a gift that was recorded before there were voids can be voided" {
   inserts: List<Sql> = [
     "insert into appeal (name) values ('Year end')",
