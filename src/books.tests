@@ -3,15 +3,16 @@
 import format { Flat }
 import json { Json }
 import ./model { World }
-import ./rules { Gift, Pledge }
+import ./rules { Cents, Gift, Pledge }
 import ./wording
 
 pub type Change = withdraw | agree | take_back
 
-// A new pledge's id is ignored.
+// A new pledge's id is ignored. `amend` is a void whose replacement doesn't mention a donor.
 pub type Action =
   | give(Gift)
   | void(id: Int, replacement: Gift?)
+  | amend(id: Int, fund: Int, cents: Cents)
   | enter(Pledge)
   | change(Change, caller: Int, id: Int)
   | mark(id: Int)
@@ -219,6 +220,15 @@ pub fn Books.apply(edit self, write: Write) -> Outcome {
       if replacement is not none { @gift_count += 1 }
       new_id = @gift_count
       book.void(at, replacement.map(gift => Recorded { id: new_id, gift }))
+    }
+    :amend(id, fund, cents) => {
+      if book.gifts.any(
+        each => each.id == id and not each.is_void and each.gift.donor is not none
+      ) {
+        return Outcome { status: 400 }
+      }
+
+      @apply(Write { ..write, action: :void(id, Gift { fund, cents }) })
     }
     :enter(pledge) => {
       if pledge.condition is :trustees_give(count) and count > book.world.trustees.size {

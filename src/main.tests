@@ -1822,7 +1822,7 @@ test "long stories with voids agree with the model, as pledges are suspended, re
       var story = Story()
       for turn in busy_turns(seed, 40, has_voids: true) {
         outcome = story.play(turn)
-        by = if turn.move is :void(_, _) and outcome.status == 200 {
+        by = if turn.move is (:void(_, _) | :amend(_, _, _)) and outcome.status == 200 {
           "replacement"
         } else {
           "other write"
@@ -1833,6 +1833,9 @@ test "long stories with voids agree with the model, as pledges are suspended, re
         }
 
         for due in story.books.appeals[0].due { seen.add(due.status) }
+        if turn.move is :amend(_, _, _) and outcome.status != 201 {
+          seen.add("amended with {outcome.status}")
+        }
       }
     })
   }
@@ -1845,6 +1848,8 @@ test "long stories with voids agree with the model, as pledges are suspended, re
     "restored by replacement",
     "released by other write",
     "restored by other write",
+    "amended with 200",
+    "amended with 400",
   ])
 }
 
@@ -1950,16 +1955,15 @@ test "whatever a void writes of a pledge that stays due is true, and what it lea
       var story = Story()
       for turn in busy_turns(seed, 50, has_voids: true) {
         write = story.write_for(turn)
-        :void(gift_id, _) = write.action else {
-          story.carry_out(write)
+        (:void(gift_id, _) | :amend(gift_id, _, _)) = write.action else {
+          _ = story.carry_out(write)
           continue
         }
 
         before = explanations_of(story.books.appeals[write.appeal])
-        standing = story.books.appeals[write.appeal].gifts.filter(each => not each.is_void)
-        story.carry_out(write)
-        voided = standing.first_where(each => each.id == gift_id) else continue
+        if story.carry_out(write) != 200 { continue }
         book = story.books.appeals[write.appeal]
+        voided = book.gifts.first_where(each => each.id == gift_id) else panic("it was recorded")
         for id, words in explanations_of(book) {
           is_fresh = before.get(id) is some(was)
             and (was != words or book.world.pledge(id).condition.gauge() == :fund(voided.gift.fund))
@@ -1991,7 +1995,7 @@ fn seen_around_void(seed: Int, who: Int?) -> (List<List<Text>>, List<List<Int>>)
   with_server(() => {
     var story = Story()
     outsider = add_donor("Ed").client
-    for turn in busy_turns(seed, 30, has_voids: true) { story.carry_out(story.write_for(turn)) }
+    for turn in busy_turns(seed, 30, has_voids: true) { _ = story.carry_out(story.write_for(turn)) }
 
     (funds, secret_id) = (copy story.books.appeals[0].funds, story.books.gift_count + 1)
     secret = Gift { donor: who.map(at => story.donors[at].id), fund: funds[seed % 2], cents: 2 }
@@ -2005,10 +2009,14 @@ fn seen_around_void(seed: Int, who: Int?) -> (List<List<Text>>, List<List<Int>>)
     ]
 
     for action in actions {
-      story.carry_out(Write { appeal: 0, action })
+      before = story.books.appeals[0].due_ids()
+      _ = story.carry_out(Write { appeal: 0, action })
       book = story.books.appeals[0]
       seen.push(seen_by(outsider, book.path))
-      counted += book.world.pledges.map(pledge => book.world.givers_for(book.due_ids(), pledge))
+
+      // A gift that comes just ahead of its donor's pledge does make them count.
+      kept = book.due_ids().filter(id => before.has(id))
+      counted += book.world.pledges.map(pledge => book.world.givers_for(kept, pledge))
     }
   })
 

@@ -39,7 +39,12 @@ pub fn give(appeal: Str, fund_id: Int, cents: Int, donor_id: Int? = none) -> Rep
   admin().post("{appeal}/gifts", gift_body(fund_id, cents, donor_id))
 }
 
-// `replacement` is a `gift_body`.
+// Where `gift_body` leaves an anonymous gift's donor out, this has a null.
+pub fn replacement_body(fund_id: Int, cents: Int, donor_id: Int?) -> Text {
+  "\{\"fund_id\":{fund_id},\"cents\":{cents},\"donor_id\":{json.encode(donor_id)}}"
+}
+
+// `replacement` is a `gift_body` or a `replacement_body`.
 pub fn void_body(replacement: Str = "null", reason: Str = "Mistyped") -> Text {
   "\{\"reason\":{json.quote(reason)},\"replacement\":{replacement}}"
 }

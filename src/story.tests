@@ -6,11 +6,11 @@ import random
 import tasks
 import server/scenarios { Reply }
 import ./books { Action, Book, Books, Change, Due, Outcome, Released, Write }
-import ./model { SmallGift, SmallPledge, Who, World }
+import ./model { Amount, SmallGift, SmallPledge, Where, Who, World }
 import ./rules { Condition, Gift, Pledge }
 import ./scene {
   Donor, add_appeal, add_donor, add_fund, admin, gift_body, give, if_donor_gives, if_fund_reaches,
-  if_trustees_give, mark_paid, pages, take_mark_off, void,
+  if_trustees_give, mark_paid, pages, replacement_body, take_mark_off, void,
 }
 import ./wording
 
@@ -18,8 +18,9 @@ import ./wording
 
 // A change picks one of the appeal's waiting pledges, latest first, and is sent by that one's
 // donor. A stray change is anyone's, to any id, which may be due, withdrawn or another appeal's.
-// A void picks one of the appeal's gifts in the same way, and a stray void any id. A payment
-// picks one of its entries in what's due, whatever its status, to mark or to take the mark off.
+// A void picks one of the appeal's gifts in the same way, and a stray void any id. An amendment is
+// a void whose replacement mentions no donor. A payment picks one of the appeal's entries in what's
+// due, whatever its status, to mark or to take the mark off.
 pub type Pick = Int where 0 <= it <= 5
 pub type AnyId = Int where 1 <= it <= 12
 
@@ -29,6 +30,7 @@ pub type Move =
   | change(Change, Pick)
   | stray(Change, Who, AnyId)
   | void(Pick, replacement: SmallGift?)
+  | amend(Pick, Where, Amount)
   | stray_void(AnyId)
   | payment(Pick, is_paid: Bool)
   | stray_payment(AnyId, is_paid: Bool)
@@ -43,7 +45,7 @@ pub fn busy_turns(seed: Int, count: Int, has_voids: Bool = false) -> List<Turn> 
   while turns.size < count {
     change = Change.all[rng.below(3)]
     enter = Move.enter(model.crowded(rng.below(1_000_000))[0])
-    moves: List<Move> = match rng.below(if has_voids { 19 } else { 12 }) {
+    moves: List<Move> = match rng.below(if has_voids { 20 } else { 12 }) {
       0..=1 | 12..=13 => [:give(small_gift(edit rng))]
       2..=3 => [enter]
       4..=7 => [enter, :change(:agree, 0)]
@@ -52,6 +54,7 @@ pub fn busy_turns(seed: Int, count: Int, has_voids: Bool = false) -> List<Turn> 
       14 => [:void(rng.below(6), none), :change(change, rng.below(6))]
       15..=17 => [:void(rng.below(6), small_gift(edit rng))]
       18 => [:stray_void(1 + rng.below(6))]
+      19 => [:amend(rng.below(6), rng.below(2), 1 + rng.below(4))]
       else => Change.all.map(each => Move.stray(each, rng.below(4), 1 + rng.below(6)))
     }
 
@@ -155,11 +158,13 @@ pub fn Story.write_for(self, turn: Turn) -> Write {
       :change(change, pledge.donor, pledge.id)
     }
     :stray(change, who, id) => :change(change, @donors[who].id, id)
-    :void(_, _) if standing.is_empty() => :give(@gift(book, turn.supposed))
+    :void(_, _) | :amend(_, _, _) if standing.is_empty() => :give(@gift(book, turn.supposed))
     :void(pick, replacement) => :void(
       standing.reversed()[pick % standing.size].id,
       replacement.map(small => @gift(book, small)),
     )
+    :amend(pick, fund, cents) =>
+      :amend(standing.reversed()[pick % standing.size].id, book.funds[fund], cents)
     :stray_void(id) => :void(id, none)
     :payment(_, is_paid) if book.due.is_empty() => payment(1, is_paid)
     :payment(pick, is_paid) =>
@@ -191,7 +196,8 @@ pub fn Story.send(self, write: Write) -> Outcome {
   reply = match write.action {
     :give(gift) => give(path, gift.fund, gift.cents, gift.donor)
     :void(id, none) => void(path, id)
-    :void(id, some(gift)) => void(path, id, gift_body(gift.fund, gift.cents, gift.donor))
+    :void(id, some(gift)) => void(path, id, replacement_body(gift.fund, gift.cents, gift.donor))
+    :amend(id, fund, cents) => void(path, id, gift_body(fund, cents))
     :enter(new) => @donor(new.donor).pledge(path, new.fund, new.cents, terms(new.condition))
     :change(:agree, caller, id) => @donor(caller).agree(path, id)
     :change(:withdraw, caller, id) => @donor(caller).client.delete("{path}/pledges/{id}")
@@ -202,7 +208,12 @@ pub fn Story.send(self, write: Write) -> Outcome {
 
   status = reply.status()
   if status is not (200 | 201) or write.action is :mark(_) { return Outcome { status } }
-  suspended = if write.action is :void(_, _) { reply.json_at("suspended") } else { "[]" }
+  suspended = if write.action is :void(_, _) | :amend(_, _, _) {
+    reply.json_at("suspended")
+  } else {
+    "[]"
+  }
+
   Outcome { status, released: released_in(reply), suspended: json.decode<List<Int>>(suspended) }
 }
 
@@ -218,8 +229,10 @@ pub fn Story.play(edit self, turn: Turn) -> Outcome {
 }
 
 // Like `play`, for a test that asks less of the model. It compares nothing but the status.
-pub fn Story.carry_out(edit self, write: Write) {
-  expect @send(write).status == @books.apply(write).status
+pub fn Story.carry_out(edit self, write: Write) -> Int {
+  status = @send(write).status
+  expect status == @books.apply(write).status
+  status
 }
 
 // Sends the writes all at once. Their replies, and what's left saved, have to be those of some
