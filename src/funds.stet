@@ -101,7 +101,10 @@ fn add_gift(edit tx: Tx, staff: StaffWriter, locked: Locked, new: NewGift) -> Gi
 
 type Reason = Text where 1 <= it.char_count() <= 200 and not it.is_blank()
 
-data Correction is Json { reason: Reason, replacement: NewGift? = none }
+// `donor_id` is none if it's left out, and `some(none)` if it's null.
+data Replacement is Json { fund_id: Int, cents: Cents, donor_id: Int?? }
+
+data Correction is Json { reason: Reason, replacement: Replacement? = none }
 
 data Voided {
   gift: GiftView,
@@ -125,11 +128,13 @@ fn void_gift(
 
   locked = access.lock_appeal(edit tx, appeal)
   gifts = access.gifts_for_staff(staff, locked)
-  if error.found(tx.find<GiftView>(gifts, id)).voided_at is not none {
+  wrong = error.found(tx.find<GiftView>(gifts, id))
+  if wrong.voided_at is not none {
     fail error.conflict("The gift is already void.", code: "already_void")
   }
 
-  replacement = correction.replacement.map(new => add_gift(edit tx, staff, locked, new))
+  replacement =
+    correction.replacement.map(new => add_replacement(edit tx, staff, locked, wrong, new))
   replacement_id = replacement?.id.value
   gift = row.required(tx.execute_one<GiftView>("""
     update {gifts} set voided_at = statement_timestamp(), reason = {correction.reason},
@@ -141,6 +146,26 @@ fn void_gift(
   voided = Gift { donor: gift.donor_id, fund: gift.fund_id, cents: gift.cents }
   changes = ledger.resettle(edit tx, locked, voided, replacement_id else id)
   Voided { gift, replacement, suspended: changes.suspended, released: changes.released }
+}
+
+// A gift only loses its donor if staff say so.
+fn add_replacement(
+  edit tx: Tx,
+  staff: StaffWriter,
+  locked: Locked,
+  wrong: GiftView,
+  new: Replacement,
+) -> GiftView {
+  if wrong.donor_id is not none and new.donor_id is none {
+    _ = require_fund(edit tx, locked.appeal, new.fund_id)  // That refusal comes first.
+    fail error.bad_request(
+      "The gift has a donor, so its replacement needs a donor_id, which may be null.",
+      code: "donor_needed",
+    )
+  }
+
+  gift = NewGift { fund_id: new.fund_id, cents: new.cents, donor_id: new.donor_id else none }
+  add_gift(edit tx, staff, locked, gift)
 }
 
 fn list_gifts(

@@ -16,7 +16,8 @@ import ./model { SmallGifts, SmallPledges }
 import ./rules { Gift }
 import ./scene {
   Donor, add_appeal, add_donor, add_fund, admin, admin_token, gift_body, give, if_donor_gives,
-  if_fund_reaches, if_trustees_give, mark_paid, pages, take_mark_off, void, void_body, with_token,
+  if_fund_reaches, if_trustees_give, mark_paid, pages, replacement_body, take_mark_off, void,
+  void_body, with_token,
 }
 import ./story { Story, Turn, busy_turns, compare_saved, explanations_of, paying_turns }
 import ./wording
@@ -695,7 +696,7 @@ test "a void that's refused changes nothing, and one that's sent again is done o
     expect ann.client.post("{appeal}/gifts/1/void", void_body()).status() == 403
     expect void(other, 1).status() == 404 and void(appeal, 2).status() == 404
     for reason in ["", " ", "é".repeat(201), "a\u{0}"] {
-      expect void(appeal, 1, gift_body(library_id, 5), reason).status() == 400
+      expect void(appeal, 1, gift_body(library_id, 5, ann.id), reason).status() == 400
     }
 
     expect void(appeal, 1, gift_body(add_fund(other, "Roof"), 5)).text_at("code") == "unknown_fund"
@@ -704,7 +705,7 @@ test "a void that's refused changes nothing, and one that's sent again is done o
     expect admin().get("{appeal}/gifts").body == before
 
     staff = admin().with_header("idempotency-key", "cheque 1")
-    body = void_body(gift_body(library_id, 5), "é".repeat(200))
+    body = void_body(gift_body(library_id, 5, ann.id), "é".repeat(200))
     voided = staff.post("{appeal}/gifts/1/void", body)
     expect voided.status() == 200 and staff.post("{appeal}/gifts/1/void", body).body == voided.body
     again = admin().post("{appeal}/gifts/1/void", body)
@@ -1696,7 +1697,7 @@ test "whatever fails, a void that's sent again replaces its gift once, and suspe
     (appeal, _, bo, _) = add_circle()
     _ = give(appeal, 1, 700, bo.id)
     staff = admin().with_header("idempotency-key", "void 1")
-    (path, body) = ("{appeal}/gifts/1/void", void_body(gift_body(1, 7)))
+    (path, body) = ("{appeal}/gifts/1/void", void_body(replacement_body(1, 7, none)))
     _ = simulate(() => staff.post(path, body))
     expect totals(appeal) is (700, 123) | (7, 0)
     expect staff.post(path, body).json_at("suspended") == "[1,2,3]"

@@ -149,14 +149,18 @@ def check(shape):
     for name in ["funds", "gifts", "pledges", "due", "pledges?status=paid", "due?status=paid"]:
         timed("GET", f"{appeal}/{name}")
 
-    # These voids reword the whole cascade, then suspend it, and then restore it.
+    # These voids keep the whole cascade, then suspend it, and then restore it.
     starter = {**gift, "donor_id": STARTER}
     kept = void(appeal, recorded["gift"], starter)
     assert kept["suspended"] == [] and kept["released"] == []
-    undone = void(appeal, kept["replacement"], gift)
+    undone = void(appeal, kept["replacement"], {**gift, "donor_id": None})
     assert undone["suspended"] == sorted(each["pledge_id"] for each in recorded["released"])
     redone = void(appeal, undone["replacement"], starter)
     assert redone["released"] == [{**each, "restored": True} for each in recorded["released"]]
+
+    # This one rewords all that watch the first fund.
+    extra = call("POST", f"{appeal}/gifts", {"fund_id": funds[0], "cents": 1}, 201)
+    assert void(appeal, extra["gift"])["suspended"] == []
 
 
 def void(appeal, gift, replacement=None):
@@ -200,6 +204,11 @@ def check_suspending_everything():
     ids = [each["pledge_id"] for each in first["released"]]
     entries = [(each["id"], each["pledge_id"], each["due_at"]) for each in listed(f"{appeal}/due")]
     assert len(ids) == len(entries) == PLEDGES
+
+    # This rewords every entry.
+    assert void(appeal, give(appeal, library)["gift"])["suspended"] == []
+    assert all(each["explanation"].endswith("has 2,000.00.") for each in listed(f"{appeal}/due"))
+
     with ThreadPoolExecutor(4) as pool:
         others = [pool.submit(give, appeal, roof) for _ in range(20)]
         assert void(appeal, first["gift"])["suspended"] == ids
