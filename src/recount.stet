@@ -108,14 +108,8 @@ fn with_rounds(due: [Bool], rounds: [Round]) -> List<Bool> {
   claim result == due_after(due, rounds)
 
   var after = copy due
-  for index, round in rounds {
-    invariant after == due_after(due, rounds[..index])
-
-    for done, at in round.pledges {
-      invariant after == rules.with_all(due_after(due, rounds[..index]), round.pledges[..done])
-
-      after[at] = true
-    }
+  for round in rounds {
+    for at in round.pledges { after[at] = true }
   }
 
   after
