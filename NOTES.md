@@ -1,13 +1,8 @@
 # Notes
 
-## Open questions about the spec
-- **Does a trustee count as having given, toward their own pledge on trustees, through that pledge?**
-  Today they don't, as in rule 1. So voiding their last gift rewords that pledge, or it could go on
-  naming them for a void gift (rule 9). That can show whose gift it was, though the pledge still makes
-  them count toward everyone else's conditions. Rule 8 takes this as their ceasing to count.
-
 ## What must always hold
-1. My pledge falls due only when my condition is met, and it never counts toward that itself.
+1. My pledge falls due only when my condition is met, and it never counts toward that itself. So a
+   trustee's pledge doesn't make them count toward its own condition.
 2. My pledge is released with a circle only if I, and every other donor in it, have agreed.
 3. However often my pledge is suspended and restored, it has one entry in what's due, and I never owe
    more than I promised, once. A due pledge stays due unless a void suspends it. In these rules, one
@@ -19,7 +14,8 @@
    and no gift is erased.
 8. Other donors see my gifts only in a fund's total, except that a condition or an explanation can
    show that a named donor or a trustee has given. If a void changes no pledge's status, and nobody
-   starts or stops counting as having given, they see the same whoever's gift it was.
+   starts or stops counting as having given toward any condition, they see the same whoever's gift
+   it was.
 9. Each pledge that's due is explained. The figures and names in that are true when it's written, by
    a void too, and none goes on counting a void gift or a suspended pledge.
 10. Every circle is listed, by itself or within a larger one, and no pledge is listed in two.
@@ -32,25 +28,16 @@
 15. A request with a body or a query parameter that its route doesn't take changes nothing.
 
 ## Other rules
-- Appeals are separate. A gift or a pledge in one counts for nothing in another.
-- An appeal doesn't end, so pledges wait for as long as it takes.
+
+### Appeals and conditions
+- Appeals are separate, so a gift or a pledge in one counts for nothing in another. They don't end.
 - An appeal's trustees and a fund's target can't be changed, since pledges rest on them.
-- A pledge has one condition. One that's already met makes it fall due at once.
-- A condition that asks for more trustees than the appeal has is refused.
-- A condition names a donor, and not a pledge. Any standing gift or due pledge of theirs in the appeal
-  meets it, whatever its fund and size.
-- A donor's other gifts and pledges do count toward their condition. Only the pledge itself doesn't.
-- A pledge is paid in full or not at all. It has already been counted, so mark it, and don't record
-  its payment as a gift too.
-- A void that undoes a paid pledge's condition suspends it like any due one. It keeps its mark, so
-  that it's restored as `paid` and isn't billed again. Meanwhile its money is in none of a fund's
-  totals, and refunds aren't tracked.
-- While a suspended pledge has a mark, its donor can't withdraw it or take back its agreement. Staff
-  have to take the mark off first, as they might after a refund.
-- Marking a suspended pledge, or taking its mark off, leaves it suspended. Marking a waiting one gets
-  409 `not_due`.
-- `released_cents`, in a preview or a smallest gift, includes pledges that have already been paid.
-- Marking a withdrawn pledge, or taking its mark off, gets 404, even if it has an entry in `/due`.
+- A pledge has one condition. If that's already met, the pledge falls due at once, and if it asks for
+  more trustees than the appeal has, the pledge is refused.
+- A donor has given if they have any standing gift or due pledge in the appeal, whatever its fund and
+  size. That counts toward the conditions of their own other pledges too.
+
+### Agreements and circles
 - An agreement is given for a pledge, and not for one list of names. It says "release this together
   with other agreed pledges, if they meet its condition". A donor can agree before any circle exists,
   and the agreement lasts until it's taken back. Agreeing to a due or paid pledge saves nothing.
@@ -58,23 +45,36 @@
   then fall due if their conditions are met, even if their donors never agreed.
 - `/circles` leaves out a pledge that only follows a circle. But if its donor has agreed, it's
   released in the same round, with `in_circle` true.
-- It does matter whether a withdrawal comes before or after a gift, since it's too late while the
-  pledge is due. The same goes for taking back an agreement.
+
+### Suspended pledges and marks
+- A donor can withdraw a pledge, or take back its agreement, unless it's due or has a mark. So it
+  matters whether that comes before or after a gift. The donor of a suspended pledge that has a mark
+  can agree, but can't take that back until staff take the mark off, as they might after a refund.
+- A suspended pledge is otherwise like a waiting one, and keeps any agreement. Its entry has
+  `in_circle` false and words that name nobody and no amount, even once the pledge is withdrawn.
+- A mark says that a pledge was paid in full, and is independent of whether it's due or suspended. A
+  void suspends a paid pledge like any other, and one with a mark is restored as `paid`, so it isn't
+  billed again. Meanwhile its money is in none of a fund's totals, and refunds aren't tracked.
+- Marking a waiting pledge gets 409 `not_due`. Marking a withdrawn one, or taking its mark off, gets
+  404, even if it has an entry in `/due`.
+
+### Voids
 - A void gift counts for nothing, and can't be unvoided. Its replacement is an ordinary gift.
 - Voiding and replacing are one step, so a pledge that's due before and after isn't suspended or
-  restored. Its entry keeps its cause and round, even if that cause is the void gift. It keeps
-  `in_circle` too, even if the pledge now stands only with a circle, or no longer needs one.
-- An explanation that an older build's void wrote stays until its condition loses something.
+  restored. Its entry keeps its cause, its round and `in_circle`, even if that cause is the void
+  gift, or the pledge now stands only with a circle, or no longer needs one.
 - What a replacement releases is numbered from round 1, as for any gift. If a pledge stays due only
   through those, it takes its turn among them, so `released` can skip a round.
-- A suspended pledge is like a waiting one, and keeps any agreement. Its explanation names nobody and
-  no amount. Its entry has `in_circle` false, and keeps those words if the pledge is withdrawn.
+
+### What others can see
 - Everyone who's signed in sees every pledge, its donor's name, and when it was marked as paid.
 - Anyone can learn whether a donor has given, by pledging on that condition. And anyone who watches a
   fund's total can see it move with each gift and void. So two pledges of one cent can show when a
   donor first gave, and how much.
 - Only staff see a gift's id, since ids would count other people's gifts. For a donor it's null, as
   are the `cause_id` of what a gift set off, and a void's `reason`, `voided_by` and `replacement_id`.
+
+### Accounts and limits
 - Staff can pledge for themselves. They're also trusted to issue a donor's token, and so to act as
   them, and to add more staff.
 - No account can be closed. To shut someone out, replace their token and those that they've issued.
@@ -83,10 +83,9 @@
   suspended pledges count, so 40 donors can fill an appeal for good. Withdrawn ones don't. There's no
   limit on gifts or funds.
 - An account can make 500 writes to its pledges at once, and then 500 an hour, on each copy of the
-  server. More get 429. Recording and voiding gifts have no such limit, and nor does marking a pledge
-  or taking the mark off.
+  server. More get 429. Gifts, voids and marks have no such limit.
+- A page has up to 100 items, or 20 funds' smallest gifts.
 - Input that a route doesn't take is refused after a 401, or a 403 for the caller's role, and before
   anything is looked up. So it gets 400 even if the appeal doesn't exist or the pledge is another's.
 - A repeated write whose reply was over 1 MiB gets 409 `already_done`, and isn't done again.
 - `/healthz` says that the server is up, even while the database is down.
-- A page has up to 100 items, or 20 funds' smallest gifts.
