@@ -16,10 +16,10 @@ import ./model { SmallGifts, SmallPledges }
 import ./rules { Gift }
 import ./scene {
   Donor, add_appeal, add_donor, add_fund, admin, admin_token, gift_body, give, if_donor_gives,
-  if_fund_reaches, if_trustees_give, mark_paid, pages, replacement_body, take_mark_off, void,
-  void_body, with_token,
+  if_fund_reaches, if_trustees_give, mark_paid, pages, add_five_donors, explanations, take_mark_off,
+  void, void_body, with_token,
 }
-import ./story { Story, Turn, busy_turns, compare_saved, explanations_of, paying_turns }
+import ./story { Story, Turn, busy_turns, compare_saved, paying_turns }
 import ./wording
 
 with scenarios
@@ -297,8 +297,7 @@ fn released_ids(reply: Reply) -> List<Int> {
 
 test "one gift sets off the spec's three pledges, and each is explained" {
   with_server(() => {
-    [ann, bo, cy, di, ed] =
-      ["Ann", "Bo", "Cy", "Di", "Ed"].map(name => add_donor(name)) else panic("five")
+    (ann, bo, cy, di, ed) = add_five_donors()
     appeal = add_appeal([ann.id, di.id, ed.id])
     (library, roof) = (add_fund(appeal, "Library", 1000), add_fund(appeal, "Roof"))
     _ = ann.pledge(appeal, roof, 100, if_fund_reaches(library))
@@ -646,8 +645,7 @@ test "a pledge that stays due keeps its entry, and its explanation stops countin
 
 test "a gift that's put down to the right trustee moves the pledges that wait on each" {
   with_server(() => {
-    [ann, bo, cy, di, ed] =
-      ["Ann", "Bo", "Cy", "Di", "Ed"].map(name => add_donor(name)) else panic("five")
+    (ann, bo, cy, di, ed) = add_five_donors()
     appeal = add_library_and_roof([di.id, ed.id])
     _ = ann.pledge(appeal, roof_id, 5000, if_donor_gives(di.id))
     _ = bo.pledge(appeal, roof_id, 3000, if_donor_gives(ed.id))
@@ -807,12 +805,6 @@ test "staff who void one gift at the same time replace it once" {
 
 // ## Explanations after a void
 
-// Each entry's, in the order that they first fell due.
-fn explanations(appeal: Str) -> List<Text> {
-  due = admin().get("{appeal}/due")
-  List.filled_by(due.int_at("items.size"), at => due.text_at("items.{at}.explanation"))
-}
-
 fn give_and_void_a_cent(appeal: Str, fund_id: Int) {
   expect void(appeal, give(appeal, fund_id, 1).int_at("gift.id")).status() == 200
 }
@@ -911,7 +903,7 @@ test "a void leaves other funds' figures alone, and gives all that its own fund 
 
 // What follows these words in each explanation.
 fn endings(appeal: Str, after: Str) -> List<Text> {
-  explanations(appeal).map(words => copy (words.cut_text(after).1 else panic("{words}")))
+  explanations(appeal).values().map(words => copy (words.cut_text(after).1 else panic("{words}")))
 }
 
 test "an explanation names the pledge that set it off until that one is suspended" {
@@ -925,11 +917,13 @@ test "an explanation names the pledge that set it off until that one is suspende
     _ = give(appeal, roof_id, 6000, ann.id)
 
     give_and_void_a_cent(appeal, library_id)
-    expect explanations(appeal)[0].ends_with("that fund has 108.00.")
-    expect explanations(appeal)[1..].all(words => words.ends_with("set off by Ann's pledge 1."))
+    expect explanations(appeal)[1].ends_with("that fund has 108.00.")
+    for id in [2, 3] {
+      expect explanations(appeal)[id].ends_with("set off by Ann's pledge 1.")
+    }
 
     expect void(appeal, 1).json_at("suspended") == "[1]"
-    expect explanations(appeal)[1..] == [
+    expect explanations(appeal).values() == [
       "Cy's pledge of 7.00 to Library falls due because Ann has given.",
       "Bo's pledge of 1.00 to Library falls due because it waited for Roof to reach 50.00, and without it that fund has 60.00.",
     ]
@@ -942,8 +936,7 @@ test "an explanation names the pledge that set it off until that one is suspende
 
 test "new words still say that a circle released a pledge, and drop a trustee with their last gift" {
   with_server(() => {
-    [ann, bo, cy, di, ed] =
-      ["Ann", "Bo", "Cy", "Di", "Ed"].map(name => add_donor(name)) else panic("five")
+    (ann, bo, cy, di, ed) = add_five_donors()
     appeal = add_library_and_roof([di.id, ed.id])
     for at, donor in [ann, bo] {
       _ = donor.pledge(appeal, library_id, 10_000, if_fund_reaches(library_id, 10_000))
@@ -953,15 +946,15 @@ test "new words still say that a circle released a pledge, and drop a trustee wi
     _ = give(appeal, library_id, 500)
     _ = void(appeal, 1, gift_body(library_id, 300))
     expect admin().get("{appeal}/due").json_at("items.0.in_circle") == "true"
-    expect explanations(appeal)[0]
+    expect explanations(appeal)[1]
       == "Ann's pledge of 100.00 to Library falls due because it waited for Library to reach 100.00, and without it that fund has 103.00. It was released once a circle's donors had all agreed."
 
     _ = cy.pledge(appeal, roof_id, 2000, if_trustees_give(1))
     gifts = [di, di, ed].map(donor => give(appeal, roof_id, 100, donor.id).int_at("gift.id"))
     _ = void(appeal, gifts[0])
-    expect explanations(appeal)[2].ends_with("1 trustee to give, and Di has.")
+    expect explanations(appeal)[3].ends_with("1 trustee to give, and Di has.")
     _ = void(appeal, gifts[1])
-    expect explanations(appeal)[2].ends_with("1 trustee to give, and Ed has.")
+    expect explanations(appeal)[3].ends_with("1 trustee to give, and Ed has.")
   })
 }
 
@@ -1585,8 +1578,7 @@ fn keep_from_others(
   except: [Str] = [],
 ) {
   two_worlds.run(with_server, worlds => {
-    [ann, bo, cy, di, ed] =
-      ["Ann", "Bo", "Cy", "Di", "Ed"].map(name => add_donor(name)) else panic("five")
+    (ann, bo, cy, di, ed) = add_five_donors()
     appeal = add_appeal([ed.id])
     (library, roof) = (add_fund(appeal, "Library"), add_fund(appeal, "Roof"))
     _ = bo.pledge(appeal, roof, 5, if_fund_reaches(library, 510))
@@ -1686,8 +1678,7 @@ test "whatever fails, a gift that's sent again counts once, and its cascade isn'
     _ = simulate(() => staff.post("{appeal}/gifts", gift_body(1, 7, bo.id)))
     expect released_ids(staff.post("{appeal}/gifts", gift_body(1, 7, bo.id))) == [1, 2, 3]
 
-    funds = admin().get("{appeal}/funds")
-    expect funds.int_at("items.0.gift_cents") == 7 and funds.int_at("items.0.due_cents") == 123
+    expect fund_cents(appeal)[0] == (7, 123, 0)
   })
 }
 
@@ -1697,11 +1688,11 @@ test "whatever fails, a void that's sent again replaces its gift once, and suspe
     (appeal, _, bo, _) = add_circle()
     _ = give(appeal, 1, 700, bo.id)
     staff = admin().with_header("idempotency-key", "void 1")
-    (path, body) = ("{appeal}/gifts/1/void", void_body(replacement_body(1, 7, none)))
+    (path, body) = ("{appeal}/gifts/1/void", void_body(gift_body(1, 7, some(none))))
     _ = simulate(() => staff.post(path, body))
-    expect totals(appeal) is (700, 123) | (7, 0)
+    expect fund_cents(appeal)[0] is (700, 123, 0) | (7, 0, 0)
     expect staff.post(path, body).json_at("suspended") == "[1,2,3]"
-    expect totals(appeal) == (7, 0)
+    expect fund_cents(appeal)[0] == (7, 0, 0)
   })
 }
 
@@ -1716,12 +1707,6 @@ test "whatever fails, a payment that's sent again is marked once, and raises not
     expect admin().get("{appeal}/due").json_at("items.0") == paid.body
     expect fund_cents(appeal)[1] == (0, 1_025_000, 1_000_000)
   })
-}
-
-// The first fund's gifts, and what's due to it.
-fn totals(appeal: Str) -> (Int, Int) {
-  funds = admin().get("{appeal}/funds")
-  (funds.int_at("items.0.gift_cents"), funds.int_at("items.0.due_cents"))
 }
 
 // The model's donors and funds are numbered from 0, and the server's from 2 and 1.
@@ -1961,11 +1946,11 @@ test "whatever a void writes of a pledge that stays due is true, and what it lea
           continue
         }
 
-        before = explanations_of(story.books.appeals[write.appeal])
+        before = explanations(story.books.appeals[write.appeal].path)
         if story.carry_out(write) != 200 { continue }
         book = story.books.appeals[write.appeal]
         voided = book.gifts.first_where(each => each.id == gift_id) else panic("it was recorded")
-        for id, words in explanations_of(book) {
+        for id, words in explanations(book.path) {
           is_fresh = before.get(id) is some(was)
             and (was != words or book.world.pledge(id).condition.gauge() == :fund(voided.gift.fund))
           check_words(book, id, words, is_fresh)
@@ -2040,28 +2025,26 @@ test "if a gift makes nobody count as having given, voiding it doesn't show whos
   expect compared > 10
 }
 
-test "writes that arrive three at a time act as if they had taken turns" (seed: u16) {
-  set_time_limit(5m)
+fn race_in_threes(turns: [Turn]) {
   with_server(() => {
     var story = Story()
-    for turns in busy_turns(seed, 24).chunks(3) { story.race(turns) }
+    for three in turns.chunks(3) { story.race(three) }
   })
+}
+
+test "writes that arrive three at a time act as if they had taken turns" (seed: u16) {
+  set_time_limit(5m)
+  race_in_threes(busy_turns(seed, 24))
 }
 
 test "voids that race other writes act as if they had taken turns" (seed: u16) {
   set_time_limit(5m)
-  with_server(() => {
-    var story = Story()
-    for turns in busy_turns(seed, 30, has_voids: true).chunks(3) { story.race(turns) }
-  })
+  race_in_threes(busy_turns(seed, 30, has_voids: true))
 }
 
 test "payments that race other writes act as if they had taken turns" (seed: u16) {
   set_time_limit(5m)
-  with_server(() => {
-    var story = Story()
-    for turns in paying_turns(seed, 24).chunks(3) { story.race(turns) }
-  })
+  race_in_threes(paying_turns(seed, 24))
 }
 
 fn set_up_donor(name: Str) -> Customer {

@@ -18,6 +18,10 @@ pub fn add_donor(name: Str, role: Str = "donor") -> Donor {
   Donor { id, client: with_token(name, admin().post("/accounts/{id}/token", "").text_at("token")) }
 }
 
+pub fn add_five_donors() -> (Donor, Donor, Donor, Donor, Donor) {
+  (add_donor("Ann"), add_donor("Bo"), add_donor("Cy"), add_donor("Di"), add_donor("Ed"))
+}
+
 // Returns the appeal's path.
 pub fn add_appeal(trustee_ids: [Int] = []) -> Text {
   body = json.object().put("name", "Year end").put("trustee_ids", trustee_ids).finish()
@@ -29,22 +33,18 @@ pub fn add_fund(appeal: Str, name: Str, target_cents: Int = 100_000) -> Int {
   admin().post("{appeal}/funds", body).int_at("id")
 }
 
-data NewGift is Json { fund_id: Int, cents: Int, donor_id: Int? }
+// `donor_id` is left out if it's none, and is null if it's `some(none)`.
+data NewGift is Json { fund_id: Int, cents: Int, donor_id: Int?? }
 
-pub fn gift_body(fund_id: Int, cents: Int, donor_id: Int? = none) -> Text {
+pub fn gift_body(fund_id: Int, cents: Int, donor_id: Int?? = none) -> Text {
   json.encode(NewGift { fund_id, cents, donor_id })
 }
 
 pub fn give(appeal: Str, fund_id: Int, cents: Int, donor_id: Int? = none) -> Reply {
-  admin().post("{appeal}/gifts", gift_body(fund_id, cents, donor_id))
+  admin().post("{appeal}/gifts", gift_body(fund_id, cents, donor_id.map(id => some(id))))
 }
 
-// Where `gift_body` leaves an anonymous gift's donor out, this has a null.
-pub fn replacement_body(fund_id: Int, cents: Int, donor_id: Int?) -> Text {
-  "\{\"fund_id\":{fund_id},\"cents\":{cents},\"donor_id\":{json.encode(donor_id)}}"
-}
-
-// `replacement` is a `gift_body` or a `replacement_body`.
+// `replacement` is a `gift_body`.
 pub fn void_body(replacement: Str = "null", reason: Str = "Mistyped") -> Text {
   "\{\"reason\":{json.quote(reason)},\"replacement\":{replacement}}"
 }
@@ -108,4 +108,14 @@ pub fn pages<T: Json + Owned>(
     address = "{first}&after={next else return found}"
     between()
   }
+}
+
+data Explained is Json { pledge_id: Int, status: Text, explanation: Text }
+
+// The explanation of each pledge that's due or paid, by its id, in the order that they first fell
+// due.
+pub fn explanations(appeal: Str) -> Map<Int, Text> {
+  entries = pages<Explained>(admin(), "{appeal}/due", 20, () => {}).flat_map(page => copy page)
+  owed = entries.filter(entry => entry.status is "due" | "paid")
+  Map.of(owed, entry => (entry.pledge_id, copy entry.explanation))
 }

@@ -10,7 +10,7 @@ import ./model { Amount, SmallGift, SmallPledge, Where, Who, World }
 import ./rules { Condition, Gift, Pledge }
 import ./scene {
   Donor, add_appeal, add_donor, add_fund, admin, gift_body, give, if_donor_gives, if_fund_reaches,
-  if_trustees_give, mark_paid, pages, replacement_body, take_mark_off, void,
+  if_trustees_give, mark_paid, pages, take_mark_off, void,
 }
 import ./wording
 
@@ -196,7 +196,7 @@ pub fn Story.send(self, write: Write) -> Outcome {
   reply = match write.action {
     :give(gift) => give(path, gift.fund, gift.cents, gift.donor)
     :void(id, none) => void(path, id)
-    :void(id, some(gift)) => void(path, id, replacement_body(gift.fund, gift.cents, gift.donor))
+    :void(id, some(gift)) => void(path, id, gift_body(gift.fund, gift.cents, some(gift.donor)))
     :amend(id, fund, cents) => void(path, id, gift_body(fund, cents))
     :enter(new) => @donor(new.donor).pledge(path, new.fund, new.cents, terms(new.condition))
     :change(:agree, caller, id) => @donor(caller).agree(path, id)
@@ -342,12 +342,6 @@ pub fn compare_saved(book: Book) {
 
   // However it came about, what's due is what the gifts and pledges that now stand would unlock.
   expect book.due_ids().sorted() == book.world.due()
-}
-
-// The server's explanation of each pledge that's due or paid, by the pledge's id.
-pub fn explanations_of(book: Book) -> Map<Int, Text> {
-  owed = saved_of(book).due.filter(each => each.status is "due" | "paid")
-  Map.of(owed, each => (each.release.value.pledge_id, copy each.release.value.explanation))
 }
 
 data ShownCircle is Json { pledge_ids: List<Int>, cents: Int, donor_ids_yet_to_agree: List<Int> }
