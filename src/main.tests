@@ -1,34 +1,31 @@
 // These tests run the real server beside an empty database, on a simulated network and clock.
 import error
 import json { Json }
-import keys { FakeKeys }
 import random
 import sql
 import tasks
 import server/access_test { Customer }
 import server/db { Db, Schema }
 import server/request_search
-import server/scenarios { Reply, TestClient, anonymous, as_user }
+import server/scenarios { Reply, TestClient, anonymous }
 import server/test_db
 import server/two_worlds
 import ./books { Book, Write }
+import ./database
 import ./model { SmallGifts, SmallPledges }
 import ./rules { Gift }
 import ./scene {
-  Donor, add_appeal, add_donor, add_fund, admin, admin_token, gift_body, give, if_donor_gives,
-  if_fund_reaches, if_trustees_give, mark_paid, pages, add_five_donors, explanations, take_mark_off,
-  void, void_body, with_token,
+  Donor, Numbered, OfCents, add_appeal, add_circle, add_donor, add_five_donors, add_fund,
+  add_library_and_roof, add_two_due, admin, every_change, explanations, fund_cents, gift_body, give,
+  give_and_void_a_cent, if_donor_gives, if_fund_reaches, if_trustees_give, library_id, mark_paid,
+  paged_cents, paged_ids, pages, released_ids, roof_id, take_mark_off, void, void_body, with_server,
+  with_token,
 }
 import ./story { Story, Turn, busy_turns, compare_saved, paying_turns }
 import ./wording
 
 with scenarios
-
-// The test database accepts any client, so its password is empty.
-with Keys, KeyChecks =
-  FakeKeys.with_keys([("DATABASE_URL", "".bytes), ("ADMIN_TOKEN", admin_token.bytes)])
-
-fn with_server(steps: fn()) { test_db.run(main, database.Migrations.steps, steps) }
+with Keys, KeyChecks = scene.test_keys()
 
 test "only staff hand out tokens, and a new token ends the last one" {
   with_server(() => {
@@ -280,20 +277,7 @@ test "a donor can use every route on all their pledges at once, but no mix of wr
   })
 }
 
-// Agrees to a pledge, takes that back and withdraws it.
-fn every_change(donor: Donor, appeal: Str, id: Int) -> List<Int> {
-  [
-    donor.agree(appeal, id).status(),
-    donor.client.delete("{appeal}/pledges/{id}/agreement").status(),
-    donor.client.delete("{appeal}/pledges/{id}").status(),
-  ]
-}
-
 // ## Cascades
-
-fn released_ids(reply: Reply) -> List<Int> {
-  List.filled_by(reply.int_at("released.size"), at => reply.int_at("released.{at}.pledge_id"))
-}
 
 test "one gift sets off the spec's three pledges, and each is explained" {
   with_server(() => {
@@ -415,16 +399,6 @@ fn add_due(pledge_id: Int, cents: Int, in_circle: Bool = false) -> Int {
 }
 
 // ## Circles
-
-// Ann's pledge 1 and Bo's pledge 2 wait on each other, and Cy's pledge 3 follows Ann's.
-fn add_circle() -> (Text, Donor, Donor, Donor) {
-  (appeal, ann, bo, cy) = (add_appeal(), add_donor("Ann"), add_donor("Bo"), add_donor("Cy"))
-  library = add_fund(appeal, "Library")
-  _ = ann.pledge(appeal, library, 100, if_donor_gives(bo.id))
-  _ = bo.pledge(appeal, library, 20, if_donor_gives(ann.id))
-  _ = cy.pledge(appeal, library, 3, if_donor_gives(ann.id))
-  (appeal, ann, bo, cy)
-}
 
 test "a circle is listed until its last donor agrees, and is then released" {
   with_server(() => {
@@ -553,15 +527,6 @@ test "the database only restores or withdraws an entry that's suspended, and nev
 }
 
 // ## Voiding a gift
-
-const library_id = 1
-const roof_id = 2
-
-fn add_library_and_roof(trustee_ids: [Int] = []) -> Text {
-  appeal = add_appeal(trustee_ids)
-  expect [add_fund(appeal, "Library"), add_fund(appeal, "Roof")] == [library_id, roof_id]
-  appeal
-}
 
 test "a mistyped gift's pledges are suspended, and restored once their conditions are really met" {
   with_server(() => {
@@ -805,10 +770,6 @@ test "staff who void one gift at the same time replace it once" {
 
 // ## Explanations after a void
 
-fn give_and_void_a_cent(appeal: Str, fund_id: Int) {
-  expect void(appeal, give(appeal, fund_id, 1).int_at("gift.id")).status() == 200
-}
-
 // Ann already counts as having given, by her pledge. `record` records the 777,700 as gift 2.
 fn void_beside_a_due_pledge(waits_for_trustee: Bool, record: fn(Str, [Donor]) -> Reply) {
   donors = ["Ann", "Bo", "Cy"].map(name => add_donor(name))
@@ -971,28 +932,6 @@ test "a trustee's own pledge stops naming them once their gift is void" {
 }
 
 // ## Payments
-
-// Gift 1 has released Ann's pledge 1, which set off Cy's pledge 2.
-fn add_two_due() -> (Text, Donor, Donor) {
-  (appeal, ann, cy) = (add_library_and_roof(), add_donor("Ann"), add_donor("Cy"))
-  _ = ann.pledge(appeal, roof_id, 1_000_000, if_fund_reaches(library_id, 5_000_000))
-  _ = cy.pledge(appeal, roof_id, 25_000, if_donor_gives(ann.id))
-  expect released_ids(give(appeal, library_id, 5_000_000)) == [1, 2]
-  (appeal, ann, cy)
-}
-
-// Each fund's `gift_cents`, `due_cents` and `paid_cents`.
-fn fund_cents(appeal: Str) -> List<(Int, Int, Int)> {
-  funds = admin().get("{appeal}/funds")
-  List.filled_by(
-    funds.int_at("items.size"),
-    at => (
-      funds.int_at("items.{at}.gift_cents"),
-      funds.int_at("items.{at}.due_cents"),
-      funds.int_at("items.{at}.paid_cents"),
-    ),
-  )
-}
 
 test "a pledge that's marked as paid leaves what's owed, and still counts as a due one does" {
   with_server(() => {
@@ -1297,24 +1236,6 @@ test "each fund's smallest gift starts the cascade that's shown, and one cent le
 }
 
 // ## Pages
-
-data Numbered is Json { id: Int }
-data OfCents is Json { cents: Int }
-
-// The amounts in a list, which has to show the same ones whatever the size of its pages.
-fn paged_cents(client: TestClient, path: Str) -> List<Int> {
-  whole = pages<OfCents>(client, path, 20, () => {}).flat_map(page => page.map(item => item.cents))
-  for limit in 1..=3 {
-    expect pages<OfCents>(client, path, limit, () => {}).map(page => page.map(item => item.cents))
-      == whole.chunks(limit).map(chunk => copy chunk)
-  }
-
-  whole
-}
-
-fn paged_ids(client: TestClient, path: Str) -> List<List<Int>> {
-  pages<Numbered>(client, path, 2, () => {}).map(page => page.map(item => item.id))
-}
 
 test "each list's pages show every row once, in order, and none of another appeal's" {
   with_server(() => {

@@ -1,8 +1,23 @@
-// Steps that the server's scenes share.
+// Steps that the scenes in src/scenes/ share. A scene runs the real server beside an empty
+// database, on a simulated network and clock.
 import json { Json }
+import keys { FakeKeys }
+import server/db { Schema }
 import server/scenarios { Reply, TestClient, as_user }
+import server/test_db
+import ./database
+import ./main
+
+// ## The server and its accounts
 
 pub const admin_token: Str = "the admin's token for tests"
+
+// The test database accepts any client, so its password is empty.
+pub fn test_keys() -> FakeKeys {
+  FakeKeys.with_keys([("DATABASE_URL", "".bytes), ("ADMIN_TOKEN", admin_token.bytes)])
+}
+
+pub fn with_server(steps: fn()) { test_db.run(main.main, database.Migrations.steps, steps) }
 
 pub fn with_token(name: Str, token: Str) -> TestClient {
   as_user(name).with_header("authorization", "Bearer {token}")
@@ -21,6 +36,8 @@ pub fn add_donor(name: Str, role: Str = "donor") -> Donor {
 pub fn add_five_donors() -> (Donor, Donor, Donor, Donor, Donor) {
   (add_donor("Ann"), add_donor("Bo"), add_donor("Cy"), add_donor("Di"), add_donor("Ed"))
 }
+
+// ## Writing
 
 // Returns the appeal's path.
 pub fn add_appeal(trustee_ids: [Int] = []) -> Text {
@@ -58,6 +75,10 @@ pub fn void(
   admin().post("{appeal}/gifts/{gift_id}/void", void_body(replacement, reason))
 }
 
+pub fn give_and_void_a_cent(appeal: Str, fund_id: Int) {
+  expect void(appeal, give(appeal, fund_id, 1).int_at("gift.id")).status() == 200
+}
+
 pub fn if_fund_reaches(fund_id: Int, cents: Int? = none) -> Text {
   amount = if cents is some(goal) { ",\"cents\":{goal}" } else { "" }
   "\{\"type\":\"fund_reaches\",\"fund_id\":{fund_id}{amount}}"
@@ -80,12 +101,70 @@ pub fn Donor.agree(self, appeal: Str, pledge_id: Int) -> Reply {
   @client.put("{appeal}/pledges/{pledge_id}/agreement", "")
 }
 
+// Agrees to a pledge, takes that back and withdraws it.
+pub fn every_change(donor: Donor, appeal: Str, id: Int) -> List<Int> {
+  [
+    donor.agree(appeal, id).status(),
+    donor.client.delete("{appeal}/pledges/{id}/agreement").status(),
+    donor.client.delete("{appeal}/pledges/{id}").status(),
+  ]
+}
+
 pub fn mark_paid(appeal: Str, pledge_id: Int) -> Reply {
   admin().put("{appeal}/pledges/{pledge_id}/payment", "")
 }
 
 pub fn take_mark_off(appeal: Str, pledge_id: Int) -> Reply {
   admin().delete("{appeal}/pledges/{pledge_id}/payment")
+}
+
+// ## Appeals to start from
+
+pub const library_id = 1
+pub const roof_id = 2
+
+pub fn add_library_and_roof(trustee_ids: [Int] = []) -> Text {
+  appeal = add_appeal(trustee_ids)
+  expect [add_fund(appeal, "Library"), add_fund(appeal, "Roof")] == [library_id, roof_id]
+  appeal
+}
+
+// Ann's pledge 1 and Bo's pledge 2 wait on each other, and Cy's pledge 3 follows Ann's.
+pub fn add_circle() -> (Text, Donor, Donor, Donor) {
+  (appeal, ann, bo, cy) = (add_appeal(), add_donor("Ann"), add_donor("Bo"), add_donor("Cy"))
+  library = add_fund(appeal, "Library")
+  _ = ann.pledge(appeal, library, 100, if_donor_gives(bo.id))
+  _ = bo.pledge(appeal, library, 20, if_donor_gives(ann.id))
+  _ = cy.pledge(appeal, library, 3, if_donor_gives(ann.id))
+  (appeal, ann, bo, cy)
+}
+
+// Gift 1 has released Ann's pledge 1, which set off Cy's pledge 2.
+pub fn add_two_due() -> (Text, Donor, Donor) {
+  (appeal, ann, cy) = (add_library_and_roof(), add_donor("Ann"), add_donor("Cy"))
+  _ = ann.pledge(appeal, roof_id, 1_000_000, if_fund_reaches(library_id, 5_000_000))
+  _ = cy.pledge(appeal, roof_id, 25_000, if_donor_gives(ann.id))
+  expect released_ids(give(appeal, library_id, 5_000_000)) == [1, 2]
+  (appeal, ann, cy)
+}
+
+// ## Reading
+
+pub fn released_ids(reply: Reply) -> List<Int> {
+  List.filled_by(reply.int_at("released.size"), at => reply.int_at("released.{at}.pledge_id"))
+}
+
+// Each fund's `gift_cents`, `due_cents` and `paid_cents`.
+pub fn fund_cents(appeal: Str) -> List<(Int, Int, Int)> {
+  funds = admin().get("{appeal}/funds")
+  List.filled_by(
+    funds.int_at("items.size"),
+    at => (
+      funds.int_at("items.{at}.gift_cents"),
+      funds.int_at("items.{at}.due_cents"),
+      funds.int_at("items.{at}.paid_cents"),
+    ),
+  )
 }
 
 data Listed<T> { items: List<T>, next: Text? = none }
@@ -108,6 +187,24 @@ pub fn pages<T: Json + Owned>(
     address = "{first}&after={next else return found}"
     between()
   }
+}
+
+pub data Numbered is Json { id: Int }
+pub data OfCents is Json { cents: Int }
+
+// The amounts in a list, which has to show the same ones whatever the size of its pages.
+pub fn paged_cents(client: TestClient, path: Str) -> List<Int> {
+  whole = pages<OfCents>(client, path, 20, () => {}).flat_map(page => page.map(item => item.cents))
+  for limit in 1..=3 {
+    expect pages<OfCents>(client, path, limit, () => {}).map(page => page.map(item => item.cents))
+      == whole.chunks(limit).map(chunk => copy chunk)
+  }
+
+  whole
+}
+
+pub fn paged_ids(client: TestClient, path: Str) -> List<List<Int>> {
+  pages<Numbered>(client, path, 2, () => {}).map(page => page.map(item => item.id))
 }
 
 data Explained is Json { pledge_id: Int, status: Text, explanation: Text }
