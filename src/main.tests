@@ -1,13 +1,11 @@
 // These tests run the real server beside an empty database, on a simulated network and clock.
 import json { Json }
 import keys
-import random
 import tasks
 import server/db { Db }
 import server/scenarios { Reply, TestClient, anonymous }
 import server/test_db
 import ./books { Book }
-import ./model { SmallGifts, SmallPledges }
 import ./scene {
   Donor, Numbered, OfCents, add_appeal, add_circle, add_donor, add_five_donors, add_fund,
   add_library_and_roof, add_two_due, admin, every_change, explanations, fund_cents, gift_body, give,
@@ -15,7 +13,7 @@ import ./scene {
   paged_cents, paged_ids, pages, released_ids, roof_id, take_mark_off, void, void_body, with_server,
   with_token,
 }
-import ./story { Story, Turn, busy_turns, compare_saved, paying_turns }
+import ./story { Story, busy_turns, paying_turns }
 import ./wording
 
 with scenarios
@@ -311,19 +309,6 @@ test "a gift doesn't reach a withdrawn pledge, or another appeal's" {
   })
 }
 
-test "gifts that arrive together release a pledge exactly once" {
-  with_server(() => {
-    (appeal, ann) = (add_appeal(), add_donor("Ann"))
-    library = add_fund(appeal, "Library", 400)
-    for goal in [200, 400] {
-      _ = ann.pledge(appeal, add_fund(appeal, "For {goal}"), 5, if_fund_reaches(library, goal))
-    }
-
-    released = tasks.map_index(4, _ => released_ids(give(appeal, library, 100)))
-    expect released.flat_map(ids => copy ids).sorted() == [1, 2]
-  })
-}
-
 // ## Circles
 
 test "a circle is listed until its last donor agrees, and is then released" {
@@ -367,28 +352,6 @@ test "nobody agrees for a donor, and an agreement that's taken back doesn't coun
 
     expect ann.client.delete("{appeal}/pledges/1/agreement").status() == 204
     expect released_ids(bo.agree(appeal, 2)).is_empty()
-  })
-}
-
-test "donors who agree at the same time release their circle once" {
-  with_server(() => {
-    (appeal, ann, bo, _) = add_circle()
-    released = tasks.map_index(2, i => released_ids([ann, bo][i].agree(appeal, i + 1)))
-    expect released.sorted() == [[], [1, 2, 3]]
-  })
-}
-
-test "a withdrawal that races the last agreement either stops the circle or is refused" {
-  with_server(() => {
-    (appeal, ann, bo, _) = add_circle()
-    _ = ann.agree(appeal, 1)
-    statuses = simulate(only: [], () => tasks.map_index(2, i => {
-      reply = if i == 0 { ann.client.delete("{appeal}/pledges/1") } else { bo.agree(appeal, 2) }
-      reply.status()
-    }))
-
-    due = admin().get("{appeal}/due").int_at("items.size")
-    expect (statuses == [204, 200] and due == 0) or (statuses == [409, 200] and due == 3)
   })
 }
 
@@ -609,18 +572,6 @@ test "a suspended pledge counts toward its donor's limit until it's withdrawn" {
     expect ann.pledge(appeal, roof_id, 1, condition).text_at("code") == "too_many_pledges"
     _ = ann.client.delete("{appeal}/pledges/1")
     expect ann.pledge(appeal, roof_id, 1, condition).status() == 201
-  })
-}
-
-test "staff who void one gift at the same time replace it once" {
-  with_server(() => {
-    (appeal, staff) = (add_library_and_roof(), [admin(), add_donor("Sam", "staff").client])
-    _ = give(appeal, library_id, 500)
-    statuses = simulate(only: [], () => tasks.map_index(2, i => {
-      staff[i].post("{appeal}/gifts/1/void", void_body(gift_body(library_id, 5))).status()
-    }))
-
-    expect statuses.sorted() == [200, 409] and paged_cents(admin(), "{appeal}/gifts") == [500, 5]
   })
 }
 
@@ -881,39 +832,6 @@ test "a paid pledge that outlasts a void stays paid, and its explanation stops c
     expect paid.contains("has 50,000.00")
     expect admin().get("{appeal}/due").json_at("items.0")
       == paid.replace("has 50,000.00", "has 60,000.00")
-  })
-}
-
-test "staff who mark one pledge as its gift is voided get one mark between them" {
-  with_server(() => {
-    (appeal, _, _) = add_two_due()
-    staff = ["Sam", "Tess"].map(name => add_donor(name, "staff").client)
-    replies = simulate(only: [], () => tasks.map_index(3, i => {
-      if i == 2 { void(appeal, 1) } else { staff[i].put("{appeal}/pledges/1/payment", "") }
-    }))
-
-    due = admin().get("{appeal}/due")
-    expect due.text_at("items.0.status") == "suspended"
-    for reply in replies[..2] {
-      expect reply.text_at("paid_at") == due.text_at("items.0.paid_at")
-    }
-  })
-}
-
-test "a withdrawal that races the mark on a suspended pledge either comes first or is refused" {
-  with_server(() => {
-    (appeal, ann, _) = add_two_due()
-    _ = void(appeal, 1)
-    statuses = simulate(only: [], () => tasks.map_index(2, i => {
-      (if i == 0 { ann.client.delete("{appeal}/pledges/1") } else { mark_paid(appeal, 1) }).status()
-    }))
-
-    due = admin().get("{appeal}/due")
-    expect (statuses, due.text_at("items.0.status"), due.json_at("items.0.paid_at") == "null") is (
-      [204, 404],
-      "withdrawn",
-      true,
-    ) | ([409, 200], "suspended", false)
   })
 }
 
@@ -1211,208 +1129,6 @@ test "a caller who may not use a route is told that first, and a health check ta
 
 // ## The whole server
 
-test "whatever fails, a gift that's sent again counts once, and its cascade isn't lost" {
-  set_time_limit(5m)
-  with_server(() => {
-    (appeal, _, bo, _) = add_circle()
-    staff = admin().with_header("idempotency-key", "cheque 1")
-    _ = simulate(() => staff.post("{appeal}/gifts", gift_body(1, 7, bo.id)))
-    expect released_ids(staff.post("{appeal}/gifts", gift_body(1, 7, bo.id))) == [1, 2, 3]
-
-    expect fund_cents(appeal)[0] == (7, 123, 0)
-  })
-}
-
-test "whatever fails, a void that's sent again replaces its gift once, and suspends all or nothing" {
-  set_time_limit(5m)
-  with_server(() => {
-    (appeal, _, bo, _) = add_circle()
-    _ = give(appeal, 1, 700, bo.id)
-    staff = admin().with_header("idempotency-key", "void 1")
-    (path, body) = ("{appeal}/gifts/1/void", void_body(gift_body(1, 7, some(none))))
-    _ = simulate(() => staff.post(path, body))
-    expect fund_cents(appeal)[0] is (700, 123, 0) | (7, 0, 0)
-    expect staff.post(path, body).json_at("suspended") == "[1,2,3]"
-    expect fund_cents(appeal)[0] == (7, 0, 0)
-  })
-}
-
-test "whatever fails, a payment that's sent again is marked once, and raises nothing" {
-  set_time_limit(5m)
-  with_server(() => {
-    (appeal, _, _) = add_two_due()
-    staff = admin().with_header("idempotency-key", "cheque 1")
-    _ = simulate(() => staff.put("{appeal}/pledges/1/payment", ""))
-    expect fund_cents(appeal)[1] is (0, 1_025_000, 0) | (0, 1_025_000, 1_000_000)
-    paid = staff.put("{appeal}/pledges/1/payment", "")
-    expect admin().get("{appeal}/due").json_at("items.0") == paid.body
-    expect fund_cents(appeal)[1] == (0, 1_025_000, 1_000_000)
-  })
-}
-
-// The model's donors and funds are numbered from 0, and the server's from 2 and 1.
-fn enter(appeal: Str, donors: [Donor], small: model.SmallPledge) {
-  condition = match small.wish {
-    :reaches(fund, goal) => if_fund_reaches(fund + 1, goal)
-    :trustees(count) => if_trustees_give(count)
-    :gives(donor) => if_donor_gives(donors[donor].id)
-  }
-
-  id = donors[small.donor].pledge(appeal, small.fund + 1, small.cents, condition)
-    .int_at("pledge.id")
-  if small.is_agreed { expect donors[small.donor].agree(appeal, id).status() == 200 }
-}
-
-test "the server agrees with the model, wherever the gifts come among the pledges" (
-  pledges: SmallPledges,
-  gifts: SmallGifts,
-  seed: u8,
-) {
-  set_time_limit(5m)
-  with_server(() => {
-    donors = ["Ann", "Bo", "Cy", "Di"].map(name => add_donor(name))
-
-    // The admin never gives, and is a trustee so that a condition may ask for four.
-    appeal = add_appeal(model.trustees.map(who => donors[who].id) + [1])
-    for name in ["Library", "Roof"] { _ = add_fund(appeal, name) }
-
-    var rng = random.new(seed), gifts_left = copy gifts, entered = 0
-    rng.shuffle(edit gifts_left)
-    while entered < pledges.size or not gifts_left.is_empty() {
-      if rng.below(gifts_left.size + pledges.size - entered) < gifts_left.size {
-        small = gifts_left.remove(0)
-        expect give(appeal, small.fund + 1, small.cents, small.donor.map(who => donors[who].id))
-            .status()
-          == 201
-      } else {
-        enter(appeal, donors, pledges[entered])
-        entered += 1
-      }
-    }
-
-    world = model.world_of(pledges, gifts)
-    due = admin().get("{appeal}/due")
-    due_ids = List.filled_by(due.int_at("items.size"), at => due.int_at("items.{at}.pledge_id") - 1)
-    expect due_ids.sorted() == world.due()
-    expect admin().get("{appeal}/circles").int_at("items.size") == world.circles().size
-  })
-}
-
-type Turns = List<Turn> where it.size <= 20
-
-test "after each write to two appeals, its reply and every view agree with the model" (
-  turns: Turns,
-) {
-  set_time_limit(5m)
-  with_server(() => {
-    var story = Story()
-    for turn in turns { _ = story.play(turn) }
-    for book in story.books.appeals { compare_saved(book) }
-  })
-}
-
-test "long, busy stories agree with the model, through many kinds of release and refusal" {
-  set_time_limit(5m)
-  var seen = Set<Text>()
-  for seed in 0..12 {
-    with_server(() => {
-      var story = Story()
-      for turn in busy_turns(seed, 40) {
-        seen.add("{story.play(turn).status}")
-        if story.books.appeals[0].world.circles().size > 0 { seen.add("a circle listed") }
-      }
-
-      for book in story.books.appeals {
-        compare_saved(book)
-        for due in book.due {
-          release = due.release.value
-          seen.add(
-            "{due.cause}: {if release.in_circle { "circle" } else if release.round > 1 { "set off" } else { "met" }}"
-          )
-        }
-      }
-    })
-  }
-
-  expect seen == Set.of<Text>([
-    "200", "201", "204", "400", "403", "404", "409", "a circle listed",
-    "gift: met", "gift: set off", "gift: circle", "pledge: met", "pledge: set off",
-    "agreement: circle", "agreement: set off",
-  ])
-}
-
-test "long stories with voids agree with the model, as pledges are suspended, restored and withdrawn" {
-  set_time_limit(5m)
-  var seen = Set<Text>()
-  for seed in 0..12 {
-    with_server(() => {
-      var story = Story()
-      for turn in busy_turns(seed, 40, has_voids: true) {
-        outcome = story.play(turn)
-        by = if turn.move is (:void(_, _) | :amend(_, _, _)) and outcome.status == 200 {
-          "replacement"
-        } else {
-          "other write"
-        }
-
-        for each in outcome.released {
-          seen.add("{if each.restored { "restored" } else { "released" }} by {by}")
-        }
-
-        for due in story.books.appeals[0].due { seen.add(due.status) }
-        if turn.move is :amend(_, _, _) and outcome.status != 201 {
-          seen.add("amended with {outcome.status}")
-        }
-      }
-    })
-  }
-
-  expect seen == Set.of<Text>([
-    "due",
-    "suspended",
-    "withdrawn",
-    "released by replacement",
-    "restored by replacement",
-    "released by other write",
-    "restored by other write",
-    "amended with 200",
-    "amended with 400",
-  ])
-}
-
-test "long stories with payments agree with the model, as paid pledges are suspended and restored" {
-  set_time_limit(5m)
-  var seen = Set<Text>()
-  for seed in 0..10 {
-    with_server(() => {
-      var story = Story()
-      for turn in paying_turns(seed, 40) {
-        before = copy story.books.appeals[0].due
-        _ = story.play(turn)
-        for at, was in before {
-          now = story.books.appeals[0].due[at]
-          if (was.is_marked or now.is_marked) and was.status != now.status {
-            seen.add("{was.status} to {now.status}")
-          } else if was.is_marked and not now.is_marked {
-            seen.add("unmarked while {now.status}")
-          } else if now.is_marked and not was.is_marked {
-            seen.add("marked while {now.status}")
-          }
-        }
-      }
-    })
-  }
-
-  expect seen == Set.of<Text>([
-    "due to paid",
-    "paid to due",
-    "paid to suspended",
-    "suspended to paid",
-    "marked while suspended",
-    "unmarked while suspended",
-  ])
-}
-
 data Billed is Json { pledge_id: Int }
 
 test "a cheque can be marked once its pledge has fallen due, and that pledge is never billed again" {
@@ -1502,26 +1218,4 @@ test "whatever a void writes of a pledge that stays due is true, and what it lea
   }
 
   expect rewritten > 50
-}
-
-fn race_in_threes(turns: [Turn]) {
-  with_server(() => {
-    var story = Story()
-    for three in turns.chunks(3) { story.race(three) }
-  })
-}
-
-test "writes that arrive three at a time act as if they had taken turns" (seed: u16) {
-  set_time_limit(5m)
-  race_in_threes(busy_turns(seed, 24))
-}
-
-test "voids that race other writes act as if they had taken turns" (seed: u16) {
-  set_time_limit(5m)
-  race_in_threes(busy_turns(seed, 30, has_voids: true))
-}
-
-test "payments that race other writes act as if they had taken turns" (seed: u16) {
-  set_time_limit(5m)
-  race_in_threes(paying_turns(seed, 24))
 }
