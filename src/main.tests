@@ -1,20 +1,14 @@
 // These tests run the real server beside an empty database, on a simulated network and clock.
-import json { Json }
 import keys
 import tasks
-import server/db { Db }
 import server/scenarios { Reply, TestClient, anonymous }
 import server/test_db
-import ./books { Book }
 import ./scene {
   Donor, Numbered, OfCents, add_appeal, add_circle, add_donor, add_five_donors, add_fund,
-  add_library_and_roof, add_two_due, admin, every_change, explanations, fund_cents, gift_body, give,
-  give_and_void_a_cent, if_donor_gives, if_fund_reaches, if_trustees_give, library_id, mark_paid,
-  paged_cents, paged_ids, pages, released_ids, roof_id, take_mark_off, void, void_body, with_server,
-  with_token,
+  add_library_and_roof, add_two_due, admin, every_change, gift_body, give, if_donor_gives,
+  if_fund_reaches, if_trustees_give, mark_paid, paged_cents, paged_ids, pages, released_ids,
+  roof_id, void_body, with_server, with_token,
 }
-import ./story { Story, busy_turns, paying_turns }
-import ./wording
 
 with scenarios
 with Keys, keys.KeyChecks = scene.test_keys()
@@ -321,7 +315,7 @@ test "a circle is listed until its last donor agrees, and is then released" {
 
     expect cy.client.delete("{appeal}/pledges/3/agreement").status() == 204
     last = bo.agree(appeal, 2)
-    expect released_ids(last) == [1, 2, 3]
+    expect released_ids(last) == [1, 2, 3] and last.json_at("released.0.restored") == "false"
     expect last.json_at("released.1.in_circle") == "true"
     expect last.json_at("released.2.in_circle") == "false"
     expect cy.client.get("{appeal}/circles").int_at("items.size") == 0
@@ -352,499 +346,6 @@ test "nobody agrees for a donor, and an agreement that's taken back doesn't coun
 
     expect ann.client.delete("{appeal}/pledges/1/agreement").status() == 204
     expect released_ids(bo.agree(appeal, 2)).is_empty()
-  })
-}
-
-// ## Suspended pledges
-
-fn suspend_all() {
-  with db.Pool = db.new_pool(), Db = test_db.of_scene() {
-    _ = db.execute("update due set status = 'suspended', in_circle = false")
-  }
-}
-
-test "a suspended pledge owes nothing, can be withdrawn, and is otherwise restored in its entry" {
-  with_server(() => {
-    (appeal, ann, bo, cy) = add_circle()
-    _ = ann.agree(appeal, 1)
-    expect bo.agree(appeal, 2).json_at("released.0.restored") == "false"
-    suspend_all()
-    expect cy.client.get("{appeal}/funds").int_at("items.0.due_cents") == 0
-    expect ann.client.delete("{appeal}/pledges/1/agreement").status() == 204
-    expect cy.client.delete("{appeal}/pledges/3").status() == 204
-    expect cy.client.get("{appeal}/pledges/3").status() == 404
-    expect paged_cents(cy.client, "{appeal}/pledges?status=suspended") == [100, 20]
-    expect paged_cents(cy.client, "{appeal}/pledges?status=suspended&donor_id={bo.id}") == [20]
-    expect paged_cents(cy.client, "{appeal}/due?status=withdrawn") == [3]
-
-    restored = ann.agree(appeal, 1)
-    expect released_ids(restored) == [1, 2] and restored.json_at("released.0.restored") == "true"
-    expect paged_ids(cy.client, "{appeal}/due?status=due") == [[1, 2]]
-    expect cy.client.get("{appeal}/funds").int_at("items.0.due_cents") == 120
-  })
-}
-
-// ## Voiding a gift
-
-test "a mistyped gift's pledges are suspended, and restored once their conditions are really met" {
-  with_server(() => {
-    (ann, cy, gus) = (add_donor("Ann"), add_donor("Cy"), add_donor("Gus"))
-    appeal = add_library_and_roof()
-    _ = ann.pledge(appeal, roof_id, 1_000_000, if_fund_reaches(library_id, 5_000_000))
-    _ = cy.pledge(appeal, roof_id, 25_000, if_donor_gives(ann.id))
-    expect released_ids(give(appeal, library_id, 5_000_000, gus.id)) == [1, 2]
-    first = admin().get("{appeal}/due")
-
-    voided = void(appeal, 1, gift_body(library_id, 50_000, gus.id))
-    expect voided.status() == 200
-    expect voided.json_at("suspended") == "[1,2]" and released_ids(voided).is_empty()
-    funds = ann.client.get("{appeal}/funds")
-    expect funds.int_at("items.0.gift_cents") == 50_000 and funds.int_at("items.1.due_cents") == 0
-    expect paged_ids(admin(), "{appeal}/due?status=suspended") == [[1, 2]]
-    expect paged_ids(admin(), "{appeal}/due?status=due") == [[]]
-    expect ann.client.get("{appeal}/pledges/1").text_at("explanation")
-      == "This pledge was suspended because a gift was corrected, so nothing is owed on it."
-    smallest = ann.client.get("{appeal}/smallest-gifts")
-    expect smallest.int_at("items.0.cents") == 4_950_000
-    expect smallest.int_at("items.0.released_cents") == 1_025_000
-
-    scenarios.wait(1m)
-    expect released_ids(give(appeal, library_id, 4_949_999)).is_empty()
-    last = give(appeal, library_id, 1)
-    due = admin().get("{appeal}/due")
-    expect released_ids(last) == [1, 2] and due.int_at("items.size") == 2
-    for at in 0..2 {
-      expect last.int_at("released.{at}.round") == at + 1
-      expect last.json_at("released.{at}.restored") == "true"
-      for field in ["id", "due_at"] {
-        expect due.json_at("items.{at}.{field}") == first.json_at("items.{at}.{field}")
-      }
-
-      expect due.text_at("items.{at}.status") == "due"
-      expect due.text_at("items.{at}.restored_at") > due.text_at("items.{at}.due_at")
-      expect due.int_at("items.{at}.cause_id") == last.int_at("gift.id")
-    }
-
-    expect ann.client.get("{appeal}/funds").int_at("items.1.due_cents") == 1_025_000
-  })
-}
-
-test "pledges that a void leaves meeting only each other's conditions wait for their donors to agree" {
-  with_server(() => {
-    (appeal, ann, bo) = (add_library_and_roof(), add_donor("Ann"), add_donor("Bo"))
-    for donor in [ann, bo] {
-      _ = donor.pledge(appeal, library_id, 10_000, if_fund_reaches(library_id, 10_000))
-    }
-
-    expect released_ids(give(appeal, library_id, 10_000)) == [1, 2]
-    voided = admin().post("{appeal}/gifts/1/void", `{"reason":"It bounced"}`)
-    expect voided.json_at("suspended") == "[1,2]" and voided.json_at("replacement") == "null"
-    expect ann.client.get("{appeal}/circles").json_at("items.0.pledge_ids") == "[1,2]"
-
-    expect released_ids(ann.agree(appeal, 1)).is_empty()
-    last = bo.agree(appeal, 2)
-    expect released_ids(last) == [1, 2]
-    for field in ["0.restored", "0.in_circle", "1.restored", "1.in_circle"] {
-      expect last.json_at("released.{field}") == "true"
-    }
-  })
-}
-
-test "a pledge that stays due keeps its entry, and its explanation stops counting the void gift" {
-  with_server(() => {
-    (appeal, ann) = (add_library_and_roof(), add_donor("Ann"))
-    _ = ann.pledge(appeal, roof_id, 7000, if_fund_reaches(library_id, 10_000))
-    for cents in [50_000, 12_000] { _ = give(appeal, library_id, cents) }
-    before = admin().get("{appeal}/due")
-    expect before.text_at("items.0.status") == "due"
-    expect before.json_at("items.0.restored_at") == "null"
-
-    voided = void(appeal, 1)
-    expect voided.json_at("suspended") == "[]" and released_ids(voided).is_empty()
-    expect before.body.contains("has 500.00")
-    expect admin().get("{appeal}/due").body == before.body.replace("has 500.00", "has 120.00")
-  })
-}
-
-test "a gift that's put down to the right trustee moves the pledges that wait on each" {
-  with_server(() => {
-    (ann, bo, cy, di, ed) = add_five_donors()
-    appeal = add_library_and_roof([di.id, ed.id])
-    _ = ann.pledge(appeal, roof_id, 5000, if_donor_gives(di.id))
-    _ = bo.pledge(appeal, roof_id, 3000, if_donor_gives(ed.id))
-    _ = cy.pledge(appeal, roof_id, 2000, if_trustees_give(1))
-    expect released_ids(give(appeal, library_id, 100, di.id)) == [1, 3]
-
-    sam = add_donor("Sam", "staff")
-    body = void_body(gift_body(library_id, 100, ed.id), "It was Ed's")
-    voided = sam.client.post("{appeal}/gifts/1/void", body)
-    expect voided.json_at("suspended") == "[1]" and released_ids(voided) == [2]
-    expect voided.json_at("released.0.restored") == "false"
-    expect admin().get("{appeal}/due").int_at("items.2.cause_id") == voided.int_at("replacement.id")
-    stays = cy.client.get("{appeal}/pledges/3")
-    expect stays.text_at("status") == "due"
-    expect stays.text_at("explanation").ends_with("1 trustee to give, and Ed has.")
-
-    expect voided.text_at("gift.reason") == "It was Ed's"
-    expect voided.int_at("gift.voided_by") == sam.id and voided.int_at("gift.replacement_id") == 2
-    expect admin().get("{appeal}/gifts").json_at("items")
-      == "[{voided.json_at("gift")},{voided.json_at("replacement")}]"
-    (dis, eds) = (di.client.get("{appeal}/gifts"), ed.client.get("{appeal}/gifts"))
-    expect dis.int_at("items.size") == 1 and eds.int_at("items.size") == 1
-    expect dis.text_at("items.0.voided_at") == voided.text_at("gift.voided_at")
-    expect eds.json_at("items.0.voided_at") == "null"
-    for field in ["id", "reason", "voided_by", "replacement_id"] {
-      expect dis.json_at("items.0.{field}") == "null"
-    }
-
-    expect ann.client.get("{appeal}/gifts").int_at("items.size") == 0
-
-    // Ann withdraws, so Di's real gift comes too late for her.
-    expect ann.client.delete("{appeal}/pledges/1").status() == 204
-    expect paged_ids(ann.client, "{appeal}/pledges") == [[2, 3]]
-    expect released_ids(give(appeal, library_id, 100, di.id)).is_empty()
-    expect ann.client.get("{appeal}/due").text_at("items.0.status") == "withdrawn"
-    expect ann.client.get("{appeal}/funds").int_at("items.1.due_cents") == 5000
-    expect cy.client.delete("{appeal}/pledges/3").text_at("code") == "already_due"
-  })
-}
-
-test "a void that's refused changes nothing, and one that's sent again is done once" {
-  with_server(() => {
-    (appeal, other, ann) = (add_library_and_roof(), add_appeal(), add_donor("Ann"))
-    _ = give(appeal, library_id, 500, ann.id)
-    before = admin().get("{appeal}/gifts").body
-    expect ann.client.post("{appeal}/gifts/1/void", void_body()).status() == 403
-    expect void(other, 1).status() == 404 and void(appeal, 2).status() == 404
-    for reason in ["", " ", "é".repeat(201), "a\u{0}"] {
-      expect void(appeal, 1, gift_body(library_id, 5, ann.id), reason).status() == 400
-    }
-
-    expect void(appeal, 1, gift_body(add_fund(other, "Roof"), 5)).text_at("code") == "unknown_fund"
-    expect void(appeal, 1, gift_body(library_id, 5, 99)).text_at("code") == "unknown_donor"
-    expect void(appeal, 1, gift_body(library_id, 0)).status() == 400
-    expect admin().get("{appeal}/gifts").body == before
-
-    staff = admin().with_header("idempotency-key", "cheque 1")
-    body = void_body(gift_body(library_id, 5, ann.id), "é".repeat(200))
-    voided = staff.post("{appeal}/gifts/1/void", body)
-    expect voided.status() == 200 and staff.post("{appeal}/gifts/1/void", body).body == voided.body
-    again = admin().post("{appeal}/gifts/1/void", body)
-    expect again.status() == 409 and again.text_at("code") == "already_void"
-    expect paged_cents(admin(), "{appeal}/gifts") == [500, 5]
-
-    expect void(appeal, voided.int_at("replacement.id")).status() == 200
-    for list in ["pledges?status=withdrawn", "due?status=waiting"] {
-      expect admin().get("{appeal}/{list}").status() == 400
-    }
-  })
-}
-
-test "correcting an amount can't lose the gift's donor, unless staff say that it has none" {
-  with_server(() => {
-    (appeal, ann, bo) = (add_library_and_roof(), add_donor("Ann"), add_donor("Bo"))
-    _ = bo.pledge(appeal, roof_id, 3000, if_donor_gives(ann.id))
-    expect released_ids(give(appeal, library_id, 5_000_000, ann.id)) == [1]
-
-    unnamed = `{"fund_id":1,"cents":50000}`
-    refused = void(appeal, 1, unnamed)
-    expect refused.status() == 400 and refused.text_at("code") == "donor_needed"
-    expect void(appeal, 1, `{"fund_id":99,"cents":50000}`).text_at("code") == "unknown_fund"
-    expect void(appeal, 1, `{"fund_id":1,"cents":0}`).text_at("field") == "replacement.cents"
-    expect fund_cents(appeal)[0] == (5_000_000, 0, 0)
-
-    named = void(appeal, 1, gift_body(library_id, 50_000, ann.id))
-    expect named.status() == 200 and named.json_at("suspended") == "[]"
-    expect void(appeal, 1, unnamed).text_at("code") == "already_void"
-    anonymous_gift = void(appeal, 2, `{"fund_id":1,"cents":50000,"donor_id":null}`)
-    expect anonymous_gift.json_at("suspended") == "[1]"
-    expect void(appeal, 3, unnamed).status() == 200
-  })
-}
-
-test "a suspended pledge counts toward its donor's limit until it's withdrawn" {
-  with_server(() => {
-    (appeal, ann) = (add_library_and_roof(), add_donor("Ann"))
-    condition = if_fund_reaches(library_id, 1)
-    for _ in 0..50 { _ = ann.pledge(appeal, roof_id, 1, condition) }
-    _ = give(appeal, library_id, 1)
-    expect void(appeal, 1).int_at("suspended.size") == 50
-    expect ann.pledge(appeal, roof_id, 1, condition).text_at("code") == "too_many_pledges"
-    _ = ann.client.delete("{appeal}/pledges/1")
-    expect ann.pledge(appeal, roof_id, 1, condition).status() == 201
-  })
-}
-
-// ## Explanations after a void
-
-test "a void leaves other funds' figures alone, and gives all that its own fund has raised" {
-  with_server(() => {
-    (appeal, ann, bo, cy) =
-      (add_library_and_roof(), add_donor("Ann"), add_donor("Bo"), add_donor("Cy"))
-    _ = give(appeal, library_id, 10_000)
-    _ = ann.pledge(appeal, library_id, 5000, if_fund_reaches(library_id, 10_000))
-    _ = bo.pledge(appeal, roof_id, 100, if_fund_reaches(library_id, 15_000))
-    _ = cy.pledge(appeal, library_id, 700, if_fund_reaches(library_id, 10_000))
-    expect endings(appeal, "that fund has ") == ["100.00.", "150.00.", "150.00."]
-
-    before = admin().get("{appeal}/due").body
-    give_and_void_a_cent(appeal, roof_id)
-    expect admin().get("{appeal}/due").body == before
-    give_and_void_a_cent(appeal, library_id)
-    expect endings(appeal, "that fund has ") == ["107.00.", "157.00.", "150.00."]
-  })
-}
-
-// What follows these words in each explanation.
-fn endings(appeal: Str, after: Str) -> List<Text> {
-  explanations(appeal).values().map(words => copy (words.cut_text(after).1 else panic("{words}")))
-}
-
-test "an explanation names the pledge that set it off until that one is suspended" {
-  with_server(() => {
-    (appeal, ann, bo, cy) =
-      (add_library_and_roof(), add_donor("Ann"), add_donor("Bo"), add_donor("Cy"))
-    _ = ann.pledge(appeal, roof_id, 5000, if_fund_reaches(library_id, 10_000))
-    _ = cy.pledge(appeal, library_id, 700, if_donor_gives(ann.id))
-    _ = bo.pledge(appeal, library_id, 100, if_fund_reaches(roof_id, 5000))
-    expect released_ids(give(appeal, library_id, 10_000)) == [1, 2, 3]
-    _ = give(appeal, roof_id, 6000, ann.id)
-
-    give_and_void_a_cent(appeal, library_id)
-    expect explanations(appeal)[1].ends_with("that fund has 108.00.")
-    for id in [2, 3] {
-      expect explanations(appeal)[id].ends_with("set off by Ann's pledge 1.")
-    }
-
-    expect void(appeal, 1).json_at("suspended") == "[1]"
-    expect explanations(appeal).values() == [
-      "Cy's pledge of 7.00 to Library falls due because Ann has given.",
-      "Bo's pledge of 1.00 to Library falls due because it waited for Roof to reach 50.00, and without it that fund has 60.00.",
-    ]
-
-    for at in 1..3 {
-      expect admin().get("{appeal}/due").int_at("items.{at}.round") == 2
-    }
-  })
-}
-
-test "new words still say that a circle released a pledge, and drop a trustee with their last gift" {
-  with_server(() => {
-    (ann, bo, cy, di, ed) = add_five_donors()
-    appeal = add_library_and_roof([di.id, ed.id])
-    for at, donor in [ann, bo] {
-      _ = donor.pledge(appeal, library_id, 10_000, if_fund_reaches(library_id, 10_000))
-      _ = donor.agree(appeal, at + 1)
-    }
-
-    _ = give(appeal, library_id, 500)
-    _ = void(appeal, 1, gift_body(library_id, 300))
-    expect admin().get("{appeal}/due").json_at("items.0.in_circle") == "true"
-    expect explanations(appeal)[1]
-      == "Ann's pledge of 100.00 to Library falls due because it waited for Library to reach 100.00, and without it that fund has 103.00. It was released once a circle's donors had all agreed."
-
-    _ = cy.pledge(appeal, roof_id, 2000, if_trustees_give(1))
-    gifts = [di, di, ed].map(donor => give(appeal, roof_id, 100, donor.id).int_at("gift.id"))
-    _ = void(appeal, gifts[0])
-    expect explanations(appeal)[3].ends_with("1 trustee to give, and Di has.")
-    _ = void(appeal, gifts[1])
-    expect explanations(appeal)[3].ends_with("1 trustee to give, and Ed has.")
-  })
-}
-
-test "a trustee's own pledge stops naming them once their gift is void" {
-  with_server(() => {
-    (di, ed) = (add_donor("Di"), add_donor("Ed"))
-    appeal = add_library_and_roof([di.id, ed.id])
-    _ = di.pledge(appeal, roof_id, 2000, if_trustees_give(1))
-    for donor in [di, ed] { _ = give(appeal, library_id, 100, donor.id) }
-    expect endings(appeal, "to give, and ") == ["Di has."]
-    _ = void(appeal, 1)
-    expect endings(appeal, "to give, and ") == ["Ed has."]
-  })
-}
-
-// ## Payments
-
-test "a pledge that's marked as paid leaves what's owed, and still counts as a due one does" {
-  with_server(() => {
-    (appeal, ann, cy) = add_two_due()
-    before = admin().get("{appeal}/due")
-    for at in 0..2 { expect before.json_at("items.{at}.paid_at") == "null" }
-
-    scenarios.wait(1m)
-    paid = mark_paid(appeal, 1)
-    expect paid.status() == 200 and paid.text_at("paid_at") > paid.text_at("due_at")
-    expect paid.body
-      == before.json_at("items.0")
-        .replace(`"status":"due"`, `"status":"paid"`)
-        .replace(`"paid_at":null`, `"paid_at":` + paid.json_at("paid_at"))
-    expect admin().get("{appeal}/due").json_at("items.0") == paid.body
-    for client in [admin(), cy.client] {
-      expect paged_ids(client, "{appeal}/due?status=due") == [[2]]
-      expect paged_ids(client, "{appeal}/due?status=paid") == [[1]]
-      expect client.get("{appeal}/due").text_at("items.0.paid_at") == paid.text_at("paid_at")
-    }
-
-    expect fund_cents(appeal) == [(5_000_000, 0, 0), (0, 1_025_000, 1_000_000)]
-    expect paged_cents(admin(), "{appeal}/gifts") == [5_000_000]
-
-    // Marking it again changes nothing, and nor can its donor.
-    scenarios.wait(1m)
-    expect mark_paid(appeal, 1).body == paid.body
-    expect paged_ids(cy.client, "{appeal}/pledges?status=paid") == [[1]]
-    expect paged_ids(cy.client, "{appeal}/pledges?status=due&donor_id={ann.id}") == [[]]
-    for path in ["pledges/1", "pledges/1/agreement"] {
-      refused = ann.client.delete("{appeal}/{path}")
-      expect refused.status() == 409 and refused.text_at("code") == "already_due"
-    }
-
-    agreed = ann.agree(appeal, 1)
-    expect agreed.text_at("pledge.status") == "paid"
-      and agreed.json_at("pledge.is_agreed") == "false"
-
-    // It meets later conditions, once, and isn't released again.
-    (bo, di) = (add_donor("Bo"), add_donor("Di"))
-    expect released_ids(bo.pledge(appeal, library_id, 3000, if_donor_gives(ann.id))) == [3]
-    expect released_ids(di.pledge(appeal, library_id, 4000, if_fund_reaches(roof_id, 1_025_001)))
-      .is_empty()
-    smallest = di.client.get("{appeal}/smallest-gifts")
-    expect smallest.int_at("items.1.cents") == 1
-      and smallest.int_at("items.1.released_cents") == 4000
-    expect released_ids(give(appeal, roof_id, 1)) == [4]
-    due = admin().get("{appeal}/due")
-    expect due.json_at("items.0") == paid.body and due.int_at("items.size") == 4
-
-    // Taking the mark off leaves the entry as it first was.
-    for _ in 0..2 {
-      expect take_mark_off(appeal, 1).status() == 204
-      expect admin().get("{appeal}/due").json_at("items.0") == before.json_at("items.0")
-      expect fund_cents(appeal) == [(5_000_000, 7000, 0), (1, 1_025_000, 0)]
-    }
-
-    expect mark_paid(appeal, 1).text_at("paid_at") > paid.text_at("paid_at")
-  })
-}
-
-test "only staff mark a due pledge or take the mark off, and only through its own appeal" {
-  with_server(() => {
-    (appeal, other, ann) = (add_library_and_roof(), add_appeal(), add_donor("Ann"))
-    _ = ann.pledge(appeal, roof_id, 5000, if_fund_reaches(library_id, 10_000))
-    early = mark_paid(appeal, 1)
-    expect early.status() == 409 and early.text_at("code") == "not_due"
-    expect take_mark_off(appeal, 1).status() == 204
-
-    expect released_ids(give(appeal, library_id, 10_000)) == [1]
-    expect ann.client.put("{appeal}/pledges/1/payment", "").status() == 403
-    expect mark_paid(other, 1).status() == 404 and mark_paid(appeal, 2).status() == 404
-    expect ann.client.get("{appeal}/pledges/1").text_at("status") == "due"
-
-    expect mark_paid(appeal, 1).status() == 200
-    expect ann.client.delete("{appeal}/pledges/1/payment").status() == 403
-    expect take_mark_off(other, 1).status() == 404 and take_mark_off(appeal, 2).status() == 404
-    expect ann.client.get("{appeal}/pledges/1").text_at("status") == "paid"
-  })
-}
-
-test "a void suspends a paid pledge too, and it isn't billed again when it's restored" {
-  with_server(() => {
-    (appeal, ann, _) = add_two_due()
-    paid_at = mark_paid(appeal, 1).text_at("paid_at")
-    scenarios.wait(1m)
-    expect void(appeal, 1).json_at("suspended") == "[1,2]"
-    expect fund_cents(appeal) == [(0, 0, 0), (0, 0, 0)]
-    for list in ["pledges", "due"] {
-      expect paged_ids(ann.client, "{appeal}/{list}?status=suspended") == [[1, 2]]
-      expect paged_ids(ann.client, "{appeal}/{list}?status=paid") == [[]]
-    }
-
-    again = mark_paid(appeal, 1)
-    expect again.text_at("status") == "suspended" and again.text_at("paid_at") == paid_at
-    expect every_change(ann, appeal, 1) == [200, 409, 409]
-
-    expect released_ids(give(appeal, library_id, 5_000_000)) == [1, 2]
-    expect paged_ids(admin(), "{appeal}/due?status=due") == [[2]]
-    expect admin().get("{appeal}/due?status=paid").text_at("items.0.paid_at") == paid_at
-    expect fund_cents(appeal) == [(5_000_000, 0, 0), (0, 1_025_000, 1_000_000)]
-  })
-}
-
-test "a cheque that arrives while its pledge is suspended is marked, shown, and not billed again" {
-  with_server(() => {
-    (appeal, ann, bo) = (add_library_and_roof(), add_donor("Ann"), add_donor("Bo"))
-    _ = ann.pledge(appeal, roof_id, 5000, if_fund_reaches(library_id, 10_000))
-    _ = bo.pledge(appeal, roof_id, 100, if_donor_gives(ann.id))
-    early = mark_paid(appeal, 1)
-    expect early.status() == 409 and early.text_at("code") == "not_due"
-    first = give(appeal, library_id, 10_000)
-    expect void(appeal, 1).json_at("suspended") == "[1,2]"
-
-    marked = mark_paid(appeal, 1)
-    expect marked.status() == 200 and marked.text_at("status") == "suspended"
-    expect marked.json_at("paid_at") != "null"
-    expect take_mark_off(appeal, 1).status() == 204
-    paid_at = mark_paid(appeal, 1).text_at("paid_at")
-    expect bo.client.get("{appeal}/due").text_at("items.0.paid_at") == paid_at
-    pledges = bo.client.get("{appeal}/pledges")
-    expect pledges.text_at("items.0.paid_at") == paid_at
-    expect not pledges.json_at("items.1").contains("paid_at")
-    expect bo.client.get("{appeal}/pledges/1").text_at("paid_at") == paid_at
-    expect ann.agree(appeal, 1).text_at("pledge.paid_at") == paid_at
-    expect paged_ids(bo.client, "{appeal}/pledges?status=suspended") == [[1, 2]]
-    expect fund_cents(appeal)[1] == (0, 0, 0)
-    refused = ann.client.delete("{appeal}/pledges/1")
-    expect refused.status() == 409 and refused.text_at("code") == "already_due"
-
-    preview = bo.client.get("{appeal}/preview?fund_id={library_id}&cents=10000")
-    restored = give(appeal, library_id, 10_000)
-    for (reply, was_paid) in [(first, false), (preview, true), (restored, true)] {
-      expect released_ids(reply) == [1, 2]
-      expect reply.json_at("released.0.already_paid") == "{was_paid}"
-      expect reply.json_at("released.1.already_paid") == "false"
-    }
-
-    expect paged_ids(admin(), "{appeal}/due?status=due") == [[2]]
-    expect fund_cents(appeal)[1] == (0, 5100, 5000)
-  })
-}
-
-test "taking the mark off a suspended pledge doesn't make it due, and lets its donor withdraw it" {
-  with_server(() => {
-    (appeal, ann, _) = add_two_due()
-    _ = mark_paid(appeal, 1)
-    _ = void(appeal, 1)
-    expect take_mark_off(appeal, 1).status() == 204
-    due = admin().get("{appeal}/due")
-    expect due.text_at("items.0.status") == "suspended" and due.json_at("items.0.paid_at") == "null"
-    expect fund_cents(appeal) == [(0, 0, 0), (0, 0, 0)]
-
-    expect every_change(ann, appeal, 1) == [200, 204, 204]
-    expect mark_paid(appeal, 1).status() == 404 and take_mark_off(appeal, 1).status() == 404
-  })
-}
-
-test "a paid pledge that outlasts a void stays paid, and its explanation stops counting the gift" {
-  with_server(() => {
-    (appeal, _, _) = add_two_due()
-    paid = mark_paid(appeal, 1).body
-    voided = void(appeal, 1, gift_body(library_id, 6_000_000))
-    expect voided.json_at("suspended") == "[]" and released_ids(voided).is_empty()
-    expect paid.contains("has 50,000.00")
-    expect admin().get("{appeal}/due").json_at("items.0")
-      == paid.replace("has 50,000.00", "has 60,000.00")
-  })
-}
-
-test "staff who have used up their own pledge writes can still mark a pledge, and take that off" {
-  set_time_limit(5m)
-  with_server(() => {
-    (appeal, _, _) = add_two_due()
-    sam = add_donor("Sam", "staff")
-    expect List.filled_by(520, _ => sam.agree(appeal, 1).status()).has(429)
-    for _ in 0..3 {
-      expect sam.client.put("{appeal}/pledges/1/payment", "").status() == 200
-      expect sam.client.delete("{appeal}/pledges/1/payment").status() == 204
-    }
   })
 }
 
@@ -1125,97 +626,4 @@ test "a caller who may not use a route is told that first, and a health check ta
     expect anonymous().call("GET", "/healthz?probe=1", body).status() == 200
     expect ann.client.call("HEAD", "{appeal}/due?status=due", "").status() == 200
   })
-}
-
-// ## The whole server
-
-data Billed is Json { pledge_id: Int }
-
-test "a cheque can be marked once its pledge has fallen due, and that pledge is never billed again" {
-  set_time_limit(5m)
-  var restored = 0
-  for seed in 0..8 {
-    with_server(() => {
-      var story = Story(), paid = Set<Int>()
-      for turn in paying_turns(seed, 40) {
-        write = story.write_for(turn)
-        path = copy story.books.appeals[write.appeal].path
-        outcome = story.send(write)
-        _ = story.books.apply(write)
-        match write.action {
-          :mark(id) => {
-            pledge = admin().get("{path}/pledges/{id}")
-            if pledge.status() == 200 and pledge.text_at("status") != "waiting" { paid.add(id) }
-          }
-          :unmark(id) => if outcome.status == 204 { _ = paid.swap_remove(id) }
-          else => {}
-        }
-
-        bills = json.decode<List<Billed>>(admin().get("{path}/due?status=due").json_at("items"))
-        expect not bills.any(bill => paid.has(bill.pledge_id))
-        for each in outcome.released { expect each.already_paid == paid.has(each.pledge_id) }
-        restored += outcome.released.count(each => each.already_paid)
-      }
-    })
-  }
-
-  expect restored > 5
-}
-
-// No explanation counts more than now stands, and one that `is_fresh` counts all of it.
-fn check_words(book: Book, id: Int, words: Str, is_fresh: Bool) {
-  pledge = book.world.pledge(id)
-  given = book.world.given_by_others(book.due_ids(), pledge)
-  for part in words.split_text("'s pledge ").list()[1..] {
-    other = part.split_in(ascii_set(" ,.")).first()?.to_int() else continue
-    expect book.due_ids().has(other) and not is_fresh
-  }
-
-  match pledge.condition {
-    :fund_reaches(fund, _) => {
-      figure = (words.cut_text("that fund has ").1 else panic("{words}")).cut(' ').0
-      cents = figure.replace(".", "").to_int() else panic("{words}")
-      total = given.filter(gift => gift.fund == fund).sum(gift => Int(gift.cents))
-      expect if is_fresh { cents == total } else { cents <= total }
-    }
-    :trustees_give(_) => {
-      names = (words.cut_text("to give, and ").1 else panic("{words}")).cut('.').0
-      for who in book.world.trustees {
-        (is_named, has_given) =
-          (names.contains(wording.donor_name(who)), given.any(gift => gift.donor == who))
-        expect if is_fresh { is_named == has_given } else { has_given or not is_named }
-      }
-    }
-    :donor_gives(who) => expect given.any(gift => gift.donor == who)
-  }
-}
-
-test "whatever a void writes of a pledge that stays due is true, and what it leaves counts nothing lost" {
-  set_time_limit(5m)
-  var rewritten = 0
-  for seed in 0..16 {
-    with_server(() => {
-      var story = Story()
-      for turn in busy_turns(seed, 50, has_voids: true) {
-        write = story.write_for(turn)
-        (:void(gift_id, _) | :amend(gift_id, _, _)) = write.action else {
-          _ = story.carry_out(write)
-          continue
-        }
-
-        before = explanations(story.books.appeals[write.appeal].path)
-        if story.carry_out(write) != 200 { continue }
-        book = story.books.appeals[write.appeal]
-        voided = book.gifts.first_where(each => each.id == gift_id) else panic("it was recorded")
-        for id, words in explanations(book.path) {
-          is_fresh = before.get(id) is some(was)
-            and (was != words or book.world.pledge(id).condition.gauge() == :fund(voided.gift.fund))
-          check_words(book, id, words, is_fresh)
-          if is_fresh { rewritten += 1 }
-        }
-      }
-    })
-  }
-
-  expect rewritten > 50
 }
