@@ -1,7 +1,7 @@
 // Marking a pledge as paid, and taking the mark off.
 import json { Json }
 import keys
-import server/scenarios
+import server/scenarios { Reply }
 import ../scene {
   add_appeal, add_donor, add_library_and_roof, add_two_due, admin, every_change, fund_cents,
   gift_body, give, if_donor_gives, if_fund_reaches, library_id, mark_paid, paged_cents, paged_ids,
@@ -11,6 +11,14 @@ import ../story { Story, paying_turns }
 
 with scenarios
 with Keys, keys.KeyChecks = scene.test_keys()
+
+fn field_names(reply: Reply) -> List<Text> {
+  json.decode<Map<Text, json.RawJson>>(reply.body).keys()
+}
+
+fn expect_conflict(reply: Reply, message: Str) {
+  expect reply.status() == 409 and reply.text_at("error") == message
+}
 
 test "a pledge that's marked as paid leaves what's owed, and still counts as a due one does" {
   with_server(() => {
@@ -191,6 +199,32 @@ test "staff who have used up their own pledge writes can still mark a pledge, an
       expect sam.client.put("{appeal}/pledges/1/payment", "").status() == 200
       expect sam.client.delete("{appeal}/pledges/1/payment").status() == 204
     }
+  })
+}
+
+test "a pledge gains its explanation and then its mark, and each says why it can't be withdrawn" {
+  with_server(() => {
+    (appeal, ann) = (add_library_and_roof(), add_donor("Ann"))
+    _ = ann.pledge(appeal, roof_id, 5000, if_fund_reaches(library_id, 10_000))
+    pledge = "{appeal}/pledges/1"
+    fields: List<Text> = [
+      "id", "donor_id", "donor_name", "fund_id", "cents", "condition", "is_agreed", "status",
+    ]
+    expect field_names(ann.client.get(pledge)) == fields
+
+    _ = give(appeal, library_id, 10_000)
+    expect field_names(ann.client.get(pledge)) == fields + ["explanation"]
+    expect_conflict(ann.client.delete(pledge), "The pledge has fallen due.")
+
+    _ = mark_paid(appeal, 1)
+    expect field_names(ann.client.get(pledge)) == fields + ["explanation", "paid_at"]
+    expect_conflict(ann.client.delete(pledge), "The pledge has been paid.")
+
+    _ = void(appeal, 1)
+    expect_conflict(ann.client.delete(pledge), "The pledge has been paid.")
+    smallest = ann.client.get("{appeal}/smallest-gifts")
+    expect smallest.int_at("items.0.cents") == 10_000
+    expect smallest.int_at("items.0.released_cents") == 5000
   })
 }
 

@@ -3,8 +3,9 @@ import keys
 import server/scenarios
 import server/test_db
 import ../scene {
-  Donor, add_appeal, add_circle, add_donor, add_fund, admin, every_change, if_donor_gives,
-  if_fund_reaches, if_trustees_give, with_server,
+  Donor, add_appeal, add_circle, add_donor, add_five_donors, add_fund, add_library_and_roof, admin,
+  every_change, fund_cents, give, if_donor_gives, if_fund_reaches, if_trustees_give, library_id,
+  roof_id, with_server,
 }
 
 with scenarios
@@ -74,6 +75,24 @@ test "one donor can't fill an appeal" {
 // Each write that's sent with a new key leaves its reply in the database for a day.
 fn with_key(donor: Donor, key: Int) -> Donor {
   Donor { id: donor.id, client: donor.client.with_header("idempotency-key", "write {key}") }
+}
+
+test "a pledge that's sent again is owed again, unless the same donor sends the same key" {
+  with_server(() => {
+    (ann, bo, cy, _, _) = add_five_donors()
+    appeal = add_library_and_roof()
+    _ = give(appeal, library_id, 1, cy.id)
+    condition = if_donor_gives(cy.id)
+    first = with_key(ann, 1).pledge(appeal, roof_id, 700, condition)
+    again = with_key(ann, 1).pledge(appeal, roof_id, 700, condition)
+    expect first.status() == 201 and again.status() == 201 and again.body == first.body
+    expect fund_cents(appeal)[1] == (0, 700, 0)
+
+    _ = with_key(bo, 1).pledge(appeal, roof_id, 700, condition)
+    expect fund_cents(appeal)[1] == (0, 1400, 0)
+    _ = ann.pledge(appeal, roof_id, 700, condition)
+    expect fund_cents(appeal)[1] == (0, 2100, 0)
+  })
 }
 
 test "one donor can't fill the database by sending the same write again and again" {

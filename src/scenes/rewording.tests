@@ -116,6 +116,20 @@ test "a trustee's own pledge stops naming them once their gift is void" {
   })
 }
 
+test "a long list of trustees is in the order of their accounts, before a void and after it" {
+  with_server(() => {
+    trustees = ["Ann", "Bo", "Cy", "Di", "Ed", "Fay", "Gus"].map(name => add_donor(name))
+    appeal = add_library_and_roof(trustees.map(trustee => trustee.id))
+    for trustee in trustees.reversed() { _ = give(appeal, library_id, 100, trustee.id) }
+    _ = trustees[0].pledge(appeal, roof_id, 500, if_trustees_give(5))
+    expect explanations(appeal)[1]
+      == "Ann's pledge of 5.00 to Roof falls due because it waited for 5 trustees to give, and Ann, Bo, Cy, Di, Ed and 2 more have."
+
+    expect void(appeal, 6).int_at("gift.donor_id") == trustees[1].id
+    expect endings(appeal, "to give, and ") == ["Ann, Cy, Di, Ed, Fay and 1 more have."]
+  })
+}
+
 // ## In drawn stories
 
 // No explanation counts more than now stands, and one that `is_fresh` counts all of it.

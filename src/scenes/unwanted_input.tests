@@ -172,3 +172,17 @@ test "a caller who may not use a route is told that first, and a health check ta
     expect ann.client.call("HEAD", "{appeal}/due?status=due", "").status() == 200
   })
 }
+
+test "unwanted input is refused before the pledge's donor or the appeal is looked up" {
+  with_server(() => {
+    (appeal, ann, bo) = (add_library_and_roof(), add_donor("Ann"), add_donor("Bo"))
+    _ = ann.pledge(appeal, roof_id, 5000, if_donor_gives(bo.id))
+    expect bo.client.put("{appeal}/pledges/1/agreement", `{"is_agreed": false}`).status() == 400
+    expect bo.agree(appeal, 1).status() == 403
+
+    misspelt = bo.client.get("/appeals/99/due?staus=due")
+    expect misspelt.status() == 400
+    expect misspelt.text_at("code") == "unknown_name" and misspelt.text_at("field") == "staus"
+    expect bo.client.get("/appeals/99/due?status=due").status() == 404
+  })
+}

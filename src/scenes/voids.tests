@@ -3,8 +3,8 @@ import keys
 import server/scenarios
 import ../scene {
   add_appeal, add_circle, add_donor, add_five_donors, add_fund, add_library_and_roof, admin,
-  fund_cents, gift_body, give, if_donor_gives, if_fund_reaches, if_trustees_give, library_id,
-  paged_cents, paged_ids, released_ids, roof_id, void, void_body, with_server,
+  explanations, fund_cents, gift_body, give, if_donor_gives, if_fund_reaches, if_trustees_give,
+  library_id, paged_cents, paged_ids, released_ids, roof_id, void, void_body, with_server,
 }
 
 with scenarios
@@ -167,6 +167,52 @@ test "correcting an amount can't lose the gift's donor, unless staff say that it
     anonymous_gift = void(appeal, 2, `{"fund_id":1,"cents":50000,"donor_id":null}`)
     expect anonymous_gift.json_at("suspended") == "[1]"
     expect void(appeal, 3, unnamed).status() == 200
+  })
+}
+
+test "a pledge that stays due through a replacement's releases takes a round, and keeps its entry" {
+  with_server(() => {
+    (ann, bo, cy, di, _) = add_five_donors()
+    appeal = add_library_and_roof()
+    _ = ann.pledge(appeal, roof_id, 5000, if_fund_reaches(library_id, 10_000))
+    _ = bo.pledge(appeal, library_id, 10_000, if_donor_gives(di.id))
+    _ = cy.pledge(appeal, roof_id, 100, if_fund_reaches(roof_id, 5100))
+    expect released_ids(give(appeal, library_id, 10_000)) == [1]
+
+    voided = void(appeal, 1, gift_body(roof_id, 100, di.id))
+    expect voided.json_at("suspended") == "[]" and released_ids(voided) == [2, 3]
+    expect voided.int_at("released.0.round") == 1 and voided.int_at("released.1.round") == 3
+    expect explanations(appeal)[3].ends_with("has 51.00. It was set off by Ann's pledge 1.")
+
+    due = admin().get("{appeal}/due")
+    expect due.int_at("items.0.round") == 1 and due.json_at("items.0.restored_at") == "null"
+    expect [0, 1, 2].map(at => due.int_at("items.{at}.cause_id")) == [1, 2, 2]
+  })
+}
+
+test "pledges that come to stand only as a circle keep their entries, until a void suspends them" {
+  with_server(() => {
+    (appeal, ann, bo) = (add_library_and_roof(), add_donor("Ann"), add_donor("Bo"))
+    for at, donor in [ann, bo] {
+      _ = donor.pledge(appeal, library_id, 10_000, if_fund_reaches(library_id, 15_000))
+      expect released_ids(donor.agree(appeal, at + 1)).is_empty()
+    }
+
+    expect released_ids(give(appeal, library_id, 20_000)) == [1, 2]
+    kept = void(appeal, 1, gift_body(library_id, 5000))
+    expect kept.json_at("suspended") == "[]" and released_ids(kept).is_empty()
+    due = admin().get("{appeal}/due")
+    for at in 0..2 {
+      expect due.json_at("items.{at}.in_circle") == "false"
+      expect due.text_at("items.{at}.explanation").ends_with("that fund has 150.00.")
+    }
+
+    expect void(appeal, 2, gift_body(library_id, 4999)).json_at("suspended") == "[1,2]"
+    last = give(appeal, library_id, 1)
+    expect released_ids(last) == [1, 2]
+    for field in ["0.restored", "0.in_circle", "1.restored", "1.in_circle"] {
+      expect last.json_at("released.{field}") == "true"
+    }
   })
 }
 
