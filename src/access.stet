@@ -256,7 +256,7 @@ pub fn pledges(appeal: Int) -> sql.Rows<Pledges> {
   Pledges.rows()
     .where("""
       appeal_id = {appeal}
-      and id not in (select due.pledge_id from {due(appeal)} where due.status = 'withdrawn')
+      and id not in (select due.pledge_id from {entries(appeal)} where due.status = 'withdrawn')
       """)
     .read_only()
 }
@@ -266,33 +266,33 @@ pub fn own_pledges(donor: Pledger, locked: Locked) -> sql.Writable<Pledges, sql.
   Pledges.rows().restrict_to("appeal_id = {locked.appeal} and donor_id = {donor.id}")
 }
 
-pub type DuePledges {}
-DuePledges is tables.Shared { name = "due" }
+// An entry for each pledge that has ever fallen due, whether or not it still is. Only the table and
+// its route are called "due".
+pub type Entries {}
+Entries is tables.Shared { name = "due" }
 
-pub DuePledges is row_ids.Table {
+pub Entries is row_ids.Table {
   Key = Int
-  fn column() -> row_ids.Column { DuePledges.whole().ids_in("id") }
+  fn column() -> row_ids.Column { Entries.whole().ids_in("id") }
 }
 
-// An entry for each pledge that has ever fallen due. Its `status` says whether it still is, paid or
-// not, and its `paid_at` whether staff have marked it as paid.
-pub fn due(appeal: Int) -> sql.Rows<DuePledges> {
-  DuePledges.rows().where("appeal_id = {appeal}").read_only()
+pub fn entries(appeal: Int) -> sql.Rows<Entries> {
+  Entries.rows().where("appeal_id = {appeal}").read_only()
 }
 
 // For joining to an appeal's pledges. Given the appeal too, Postgres may go through all of its
 // entries for each pledge, until it has statistics on that appeal.
-pub fn all_entries() -> sql.Rows<DuePledges> { DuePledges.rows().read_only() }
+pub fn all_entries() -> sql.Rows<Entries> { Entries.rows().read_only() }
 
 // package.stet lets only ledger.stet call this.
-pub fn due_to_write(locked: Locked) -> sql.Writable<DuePledges, sql.Everyone> {
-  DuePledges.rows().restrict_to("appeal_id = {locked.appeal}")
+pub fn entries_to_settle(locked: Locked) -> sql.Writable<Entries, sql.Everyone> {
+  Entries.rows().restrict_to("appeal_id = {locked.appeal}")
 }
 
-pub fn entries_to_mark(_: StaffWriter, locked: Locked) -> sql.Writable<DuePledges, sql.Everyone> {
-  DuePledges.rows().restrict_to("appeal_id = {locked.appeal}")
+pub fn entries_to_mark(_: StaffWriter, locked: Locked) -> sql.Writable<Entries, sql.Everyone> {
+  Entries.rows().restrict_to("appeal_id = {locked.appeal}")
 }
 
-pub fn own_entries(donor: Pledger, locked: Locked) -> sql.Writable<DuePledges, sql.Everyone> {
-  DuePledges.rows().restrict_to("appeal_id = {locked.appeal} and donor_id = {donor.id}")
+pub fn own_entries(donor: Pledger, locked: Locked) -> sql.Writable<Entries, sql.Everyone> {
+  Entries.rows().restrict_to("appeal_id = {locked.appeal} and donor_id = {donor.id}")
 }

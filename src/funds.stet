@@ -52,7 +52,7 @@ fn list_funds(_: SignedIn<User>, edit tx: Tx, appeal: Int, paging: Paging) -> Pa
     from {access.funds(appeal)} cross join lateral (
       select coalesce(sum(cents), 0)::bigint as due_cents,
         coalesce(sum(cents) filter (where paid_at is not null), 0)::bigint as paid_cents
-      from {access.due(appeal)} where due.fund_id = fund.id and due.status = 'due') pledged
+      from {access.entries(appeal)} where due.fund_id = fund.id and due.status = 'due') pledged
     """
   tx.page<Progress>(rows, "id", paging.page())
 }

@@ -181,12 +181,14 @@ pub fn settle(edit tx: Tx, locked: Locked, cause: Cause, cause_id: Int) -> List<
   }
 
   // It saves just those, and doesn't return until it has.
-  claim before add_due(_, _, _, _, releases) {
-    not add_due called
+  claim before save_releases(_, _, _, _, releases) {
+    not save_releases called
       and any cascade.follow(appeal, _) returned rounds { are_releases(releases, appeal, rounds) }
   }
 
-  claim if succeeds { result.is_empty() or add_due(releases: result) returned _ }
+  claim if succeeds {
+    result.is_empty() or save_releases(releases: result) returned _
+  }
 
   Loaded { appeal, due, suspended } = load(edit tx, locked.appeal)
   rounds = cascade.follow(appeal, due)
@@ -194,14 +196,14 @@ pub fn settle(edit tx: Tx, locked: Locked, cause: Cause, cause_id: Int) -> List<
 
   names = load_names(edit tx, locked.appeal)
   releases = releases_of(appeal, due, rounds, suspended, names)
-  add_due(edit tx, locked, cause, cause_id, releases)
+  save_releases(edit tx, locked, cause, cause_id, releases)
   releases
 }
 
 // A pledge that's restored has an entry already.
-fn add_due(edit tx: Tx, locked: Locked, cause: Cause, cause_id: Int, releases: [Release]) {
+fn save_releases(edit tx: Tx, locked: Locked, cause: Cause, cause_id: Int, releases: [Release]) {
   _ = tx.insert_all(
-    access.due_to_write(locked),
+    access.entries_to_settle(locked),
     releases.map(release => DueRow { appeal_id: locked.appeal, cause, cause_id, release }),
     on_conflict: """
       (pledge_id) do update set status = 'due', restored_at = statement_timestamp(),
@@ -243,13 +245,13 @@ pub fn resettle(edit tx: Tx, locked: Locked, voided: Gift, cause_id: Int) -> Res
   }
 
   // It saves and returns just what that finds.
-  claim suspend.calls.size <= 1 and reword.calls.size <= 1 and add_due.calls.size <= 1
+  claim suspend.calls.size <= 1 and reword.calls.size <= 1 and save_releases.calls.size <= 1
   claim if succeeds {
     any recount.of(_, _) returned found {
       result.suspended == found.suspended
         and are_as_promised(result.released, found.released)
         and suspend(pledge_ids: found.suspended) returned _
-        and add_due(releases: result.released) returned _
+        and save_releases(releases: result.released) returned _
     }
   }
 
@@ -271,13 +273,13 @@ pub fn resettle(edit tx: Tx, locked: Locked, voided: Gift, cause_id: Int) -> Res
 
   suspend(edit tx, locked, found.suspended)
   reword(edit tx, locked, restate.of(appeal, due, found.due, voided), names)
-  add_due(edit tx, locked, :gift, cause_id, released)
+  save_releases(edit tx, locked, :gift, cause_id, released)
   Resettled { suspended: found.suspended, released }
 }
 
 fn suspend(edit tx: Tx, locked: Locked, pledge_ids: [Int]) {
   tx.execute("""
-    update {access.due_to_write(locked)}
+    update {access.entries_to_settle(locked)}
     set status = 'suspended', in_circle = false, explanation = {explain.suspended}
     where pledge_id = any({pledge_ids})
     """)
@@ -286,7 +288,7 @@ fn suspend(edit tx: Tx, locked: Locked, pledge_ids: [Int]) {
 fn reword(edit tx: Tx, locked: Locked, restated: [Restated], names: Names) {
   for each in restated {
     tx.must_change("""
-      update {access.due_to_write(locked)}
+      update {access.entries_to_settle(locked)}
       set explanation = {explain.facts(each.pledge, each.reason, names)}
         || case when in_circle then {explain.after_circle} else '' end
       where pledge_id = {each.pledge.id}

@@ -33,7 +33,7 @@ claim never uses access.own_pledges except [
   pledges.take_back_agreement,
 ]
 
-claim never uses access.due_to_write except [ledger.settle, ledger.resettle]
+claim never uses access.entries_to_settle except [ledger.settle, ledger.resettle]
 claim never uses access.own_entries except [pledges.withdraw]
 claim never uses access.entries_to_mark except [pledges.mark_paid, pledges.take_mark_off]
 

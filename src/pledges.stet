@@ -8,7 +8,7 @@ import server/http { Created, MaybeStaff, SignedIn }
 import server/row
 import server/row_ids { Id }
 import server/verbs { Verbs }
-import ./access { DuePledges, Locked, Pledger, Pledges, StaffWriter, User }
+import ./access { Entries, Locked, Pledger, Pledges, StaffWriter, User }
 import ./accounts
 import ./conditions { Columns, Terms }
 import ./funds
@@ -25,7 +25,7 @@ pub fn add_routes(edit router: http.Router<User>) {
   router.change("DELETE /appeals/:appeal/pledges/:id/agreement", take_back_agreement)
   router.change("PUT /appeals/:appeal/pledges/:id/payment", mark_paid)
   router.change("DELETE /appeals/:appeal/pledges/:id/payment", take_mark_off)
-  router.query("GET /appeals/:appeal/due", list_due)
+  router.query("GET /appeals/:appeal/due", list_entries)
 }
 
 // Each write follows all of the appeal's pledges, so their number bounds its time.
@@ -121,8 +121,8 @@ type DueStatus = due | paid | suspended | withdrawn
 DueStatus is Json
 DueStatus is Row
 
-data Due is Row {
-  id: Id<DuePledges>,
+data Entry is Row {
+  id: Id<Entries>,
   pledge_id: Int,
   donor_id: Int,
   fund_id: Int,
@@ -138,30 +138,30 @@ data Due is Row {
   paid_at: Moment?,
 }
 
-Due is Json { writes_null = true }
+Entry is Json { writes_null = true }
 
-fn entries(appeal: Int) -> sql.Rows<Due> {
+fn listed(appeal: Int) -> sql.Rows<Entry> {
   """
     select id, pledge_id, donor_id, fund_id, cents, round, in_circle, explanation, cause, cause_id,
       due_at, {shown_status} as status, restored_at, paid_at
-    from {access.due(appeal)}
+    from {access.entries(appeal)}
     """
 }
 
-data DueFilter is http.Query { status: DueStatus? = none }
+data EntryFilter is http.Query { status: DueStatus? = none }
 
 // In the order that they first fell due.
-fn list_due(
+fn list_entries(
   user: MaybeStaff<User>,
   edit tx: Tx,
   appeal: Int,
-  filter: DueFilter,
+  filter: EntryFilter,
   paging: Paging,
-) -> Page<Due> {
+) -> Page<Entry> {
   access.require_appeal(edit tx, appeal)
-  var rows = entries(appeal)
+  var rows = listed(appeal)
   if filter.status is some(status) { rows = rows.where("status = {status}") }
-  var page = tx.page<Due>(rows, "id", paging.page())
+  var page = tx.page<Entry>(rows, "id", paging.page())
   for edit due in page.items {
     if due.cause is :gift and not access.sees_gift_ids(user) { due.cause_id = none }
   }
@@ -288,7 +288,7 @@ fn require_not_due(pledge: Stored) {
 // ## Payments
 
 // A pledge counts the same with its mark as without, so neither of these has a cascade to follow.
-fn mark_paid(staff: StaffWriter, edit tx: Tx, appeal: Int, id: Int) -> Due {
+fn mark_paid(staff: StaffWriter, edit tx: Tx, appeal: Int, id: Int) -> Entry {
   claim never uses ledger.settle
 
   locked = access.lock_appeal(edit tx, appeal)
@@ -304,7 +304,7 @@ fn mark_paid(staff: StaffWriter, edit tx: Tx, appeal: Int, id: Int) -> Due {
       """)
   }
 
-  row.required(tx.one<Due>("select * from {entries(appeal)} entry where pledge_id = {id}"))
+  row.required(tx.one<Entry>("select * from {listed(appeal)} entry where pledge_id = {id}"))
 }
 
 fn take_mark_off(staff: StaffWriter, edit tx: Tx, appeal: Int, id: Int) {
