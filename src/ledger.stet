@@ -11,17 +11,13 @@ import ./grounds { Grounds }
 import ./recount
 import ./restate { Restated }
 import ./rules { Appeal, Cents, Gift, Pledge }
+import ./standing { Standing }
 
 // ## Reading
 
-// To the calculation, a suspended pledge is just one that isn't due. `suspended` has their ids.
-pub data Loaded { appeal: Appeal, due: List<Bool>, suspended: Map<Int, Suspended> }
-
-pub data Suspended { is_marked: Bool }
-
-// The stored status of a pledge's entry in what's due. One that has been paid is still `due` here.
-type EntryStatus = due | suspended | withdrawn
-EntryStatus is Row
+// Both lists have an item for each of the appeal's pledges. The calculation only sees `due`, so to
+// that a paid pledge is a due one, and a suspended pledge is a waiting one.
+pub data Loaded { appeal: Appeal, due: List<Bool>, standings: List<Standing> }
 
 data PledgeRow is Row {
   id: Int,
@@ -30,8 +26,7 @@ data PledgeRow is Row {
   cents: Cents,
   awaited: Columns,
   is_agreed: Bool,
-  entry: EntryStatus?,
-  is_marked: Bool,
+  standing: Standing,
 }
 
 data FundTotal is Row { fund_id: Int, cents: Int }
@@ -39,7 +34,7 @@ data FundTotal is Row { fund_id: Int, cents: Int }
 // The statements have to see one moment, so call this in a snapshot or under the appeal's lock.
 pub fn load(edit tx: Tx, appeal: Int) -> Loaded {
   rows = tx.all<PledgeRow>("""
-    select pledge.*, due.status as entry, due.paid_at is not null as is_marked
+    select pledge.*, {standing.columns}
     from {access.pledges(appeal)} left join {access.all_entries()} on due.pledge_id = pledge.id
     order by pledge.id
     """)
@@ -62,11 +57,8 @@ pub fn load(edit tx: Tx, appeal: Int) -> Loaded {
       cents_by_fund: Map.of(totals, total => (total.fund_id, total.cents)),
       givers: Set.of(givers),
     },
-    due: rows.map(row => row.entry == :due),
-    suspended: Map.of(
-      rows.filter(row => row.entry == :suspended),
-      row => (row.id, Suspended { is_marked: row.is_marked }),
-    ),
+    due: rows.map(row => row.standing.counts_as_due()),
+    standings: rows.map(row => row.standing),
   }
 }
 
@@ -141,16 +133,16 @@ pub fn releases_of(
   appeal: Appeal,
   due: [Bool],
   rounds: [Round],
-  suspended: Map<Int, Suspended>,
+  standings: [Standing],
   names: Names,
 ) -> List<Release> {
   proved require cascade.is_cascade(appeal, due, rounds) and cascade.is_prompt(appeal, due, rounds)
   claim are_releases(result, appeal, rounds)
 
-  grounds.of_cascade(appeal, due, rounds).map(each => release_of(each, suspended, names))
+  grounds.of_cascade(appeal, due, rounds).map(each => release_of(each, standings[each.at], names))
 }
 
-fn release_of(each: Grounds, suspended: Map<Int, Suspended>, names: Names) -> Release {
+fn release_of(each: Grounds, before: Standing, names: Names) -> Release {
   Release {
     pledge_id: Id<Pledges>(each.pledge.id),
     donor_id: each.pledge.donor,
@@ -159,8 +151,8 @@ fn release_of(each: Grounds, suspended: Map<Int, Suspended>, names: Names) -> Re
     round: each.round,
     in_circle: each.in_circle,
     explanation: explain.in_words(each, names),
-    restored: suspended.has(each.pledge.id),
-    already_paid: suspended.get(each.pledge.id) is some(entry) and entry.is_marked,
+    restored: before.status is :suspended,
+    already_paid: before.is_marked(),
   }
 }
 
@@ -190,12 +182,12 @@ pub fn settle(edit tx: Tx, locked: Locked, cause: Cause, cause_id: Int) -> List<
     result.is_empty() or save_releases(releases: result) returned _
   }
 
-  Loaded { appeal, due, suspended } = load(edit tx, locked.appeal)
+  Loaded { appeal, due, standings } = load(edit tx, locked.appeal)
   rounds = cascade.follow(appeal, due)
   if rounds.is_empty() { return [] }
 
   names = load_names(edit tx, locked.appeal)
-  releases = releases_of(appeal, due, rounds, suspended, names)
+  releases = releases_of(appeal, due, rounds, standings, names)
   save_releases(edit tx, locked, cause, cause_id, releases)
   releases
 }
@@ -266,10 +258,10 @@ pub fn resettle(edit tx: Tx, locked: Locked, voided: Gift, cause_id: Int) -> Res
     any restate.of(_, _, _, _) returned found { reword(restated: found) returned _ }
   }
 
-  Loaded { appeal, due, suspended } = load(edit tx, locked.appeal)
+  Loaded { appeal, due, standings } = load(edit tx, locked.appeal)
   found = recount.of(appeal, due)
   names = load_names(edit tx, locked.appeal)
-  released = found.released.map(each => release_of(each, suspended, names))
+  released = found.released.map(each => release_of(each, standings[each.at], names))
 
   suspend(edit tx, locked, found.suspended)
   reword(edit tx, locked, restate.of(appeal, due, found.due, voided), names)

@@ -72,7 +72,7 @@ fn preview_gift(
   released = request.compute(() => {
     after = loaded.appeal.with_gift(gift)
     rounds = cascade.follow(after, loaded.due)
-    ledger.releases_of(after, loaded.due, rounds, loaded.suspended, names)
+    ledger.releases_of(after, loaded.due, rounds, loaded.standings, names)
   })
 
   Preview { released_cents: released.sum(release => release.cents), released }

@@ -15,6 +15,7 @@ import ./funds
 import ./inputs { Paging }
 import ./ledger { Cause, Release }
 import ./rules { Cents }
+import ./standing { Standing, Status }
 
 pub fn add_routes(edit router: http.Router<User>) {
   router.change("POST /appeals/:appeal/pledges", enter_pledge)
@@ -34,14 +35,6 @@ const max_pledges_per_donor = 50
 
 // ## Showing pledges
 
-// An entry's status as it's shown.
-const shown_status: Sql =
-  "case when due.status = 'due' and due.paid_at is not null then 'paid' else due.status end"
-
-type Status = waiting | due | paid | suspended
-Status is Json
-Status is Row
-
 data Stored is Row {
   id: Id<Pledges>,
   donor_id: Int,
@@ -50,15 +43,13 @@ data Stored is Row {
   cents: Int,
   awaited: Columns,
   is_agreed: Bool,
-  status: Status,
+  standing: Standing,
   explanation: Text?,  // It has one unless it's waiting.
-  paid_at: Moment?,
 }
 
 fn stored(appeal: Int) -> sql.Rows<Stored> {
   """
-    select pledge.*, person.name as donor_name, coalesce({shown_status}, 'waiting') as status,
-      due.explanation, due.paid_at
+    select pledge.*, person.name as donor_name, {standing.columns}, due.explanation
     from {access.pledges(appeal)} join {access.people()} person on person.id = pledge.donor_id
       left join {access.all_entries()} on due.pledge_id = pledge.id
     """
@@ -86,9 +77,9 @@ fn Stored.view(self) -> PledgeView {
     cents: @cents,
     condition: conditions.terms_of(@awaited.condition()),
     is_agreed: @is_agreed,
-    status: @status,
+    status: @standing.status,
     explanation: @explanation,
-    paid_at: @paid_at,
+    paid_at: @standing.paid_at,
   }
 }
 
@@ -100,7 +91,7 @@ fn show_pledge(_: SignedIn<User>, edit tx: Tx, appeal: Int, id: Int) -> PledgeVi
   find(edit tx, appeal, id).view()
 }
 
-data Filter is http.Query { donor_id: Int? = none, status: Status? = none }
+data Filter is http.Query { donor_id: Int? = none, status: standing.PledgeFilter? = none }
 
 fn list_pledges(
   _: SignedIn<User>,
@@ -117,10 +108,6 @@ fn list_pledges(
   Page { items: page.items.map(pledge => pledge.view()), next: page.next }
 }
 
-type DueStatus = due | paid | suspended | withdrawn
-DueStatus is Json
-DueStatus is Row
-
 data Entry is Row {
   id: Id<Entries>,
   pledge_id: Int,
@@ -133,7 +120,7 @@ data Entry is Row {
   cause: Cause,
   cause_id: Int?,
   due_at: Moment,
-  status: DueStatus,
+  status: Status,
   restored_at: Moment?,
   paid_at: Moment?,
 }
@@ -143,19 +130,19 @@ Entry is Json { writes_null = true }
 fn listed(appeal: Int) -> sql.Rows<Entry> {
   """
     select id, pledge_id, donor_id, fund_id, cents, round, in_circle, explanation, cause, cause_id,
-      due_at, {shown_status} as status, restored_at, paid_at
+      due_at, restored_at, {standing.columns}
     from {access.entries(appeal)}
     """
 }
 
-data EntryFilter is http.Query { status: DueStatus? = none }
+data EntryQuery is http.Query { status: standing.EntryFilter? = none }
 
 // In the order that they first fell due.
 fn list_entries(
   user: MaybeStaff<User>,
   edit tx: Tx,
   appeal: Int,
-  filter: EntryFilter,
+  filter: EntryQuery,
   paging: Paging,
 ) -> Page<Entry> {
   access.require_appeal(edit tx, appeal)
@@ -236,8 +223,8 @@ fn check_room(edit tx: Tx, locked: Locked, donor_id: Int) {
 fn withdraw(donor: Pledger, edit tx: Tx, appeal: Int, id: Int) {
   locked = access.lock_appeal(edit tx, appeal)
   pledge = find_own(edit tx, donor, locked, id)
-  require_not_due(pledge)
-  if pledge.status is :suspended {
+  require_free_to_back_out(pledge.standing)
+  if pledge.standing.status is :suspended {
     tx.must_change(
       "update {access.own_entries(donor, locked)} set status = 'withdrawn' where pledge_id = {id}"
     )
@@ -251,7 +238,7 @@ fn agree(donor: Pledger, edit tx: Tx, appeal: Int, id: Int) -> Changed {
   claim if succeeds { ledger.ends_settled(appeal, result.released) }
 
   locked = access.lock_appeal(edit tx, appeal)
-  if find_own(edit tx, donor, locked, id).status is not (:due | :paid) {
+  if not find_own(edit tx, donor, locked, id).standing.counts_as_due() {
     tx.must_change(
       "update {access.own_pledges(donor, locked)} set is_agreed = true where id = {id}"
     )
@@ -263,7 +250,7 @@ fn agree(donor: Pledger, edit tx: Tx, appeal: Int, id: Int) -> Changed {
 
 fn take_back_agreement(donor: Pledger, edit tx: Tx, appeal: Int, id: Int) {
   locked = access.lock_appeal(edit tx, appeal)
-  require_not_due(find_own(edit tx, donor, locked, id))
+  require_free_to_back_out(find_own(edit tx, donor, locked, id).standing)
   tx.must_change("update {access.own_pledges(donor, locked)} set is_agreed = false where id = {id}")
 }
 
@@ -274,14 +261,14 @@ fn find_own(edit tx: Tx, donor: Pledger, locked: Locked, id: Int) -> Stored {
   pledge
 }
 
-fn require_not_due(pledge: Stored) {
-  if pledge.status is :due {
-    fail error.conflict("The pledge has fallen due.", code: "already_due")
+// A donor is held to a pledge that has a mark, even while it's suspended, and to one that's due.
+fn require_free_to_back_out(pledge: Standing) {
+  if pledge.is_marked() {
+    fail error.conflict("The pledge has been paid.", code: "already_due")
   }
 
-  // This holds even while it's suspended.
-  if pledge.paid_at is not none {
-    fail error.conflict("The pledge has been paid.", code: "already_due")
+  if pledge.counts_as_due() {
+    fail error.conflict("The pledge has fallen due.", code: "already_due")
   }
 }
 
@@ -292,8 +279,8 @@ fn mark_paid(staff: StaffWriter, edit tx: Tx, appeal: Int, id: Int) -> Entry {
   claim never uses ledger.settle
 
   locked = access.lock_appeal(edit tx, appeal)
-  pledge = find(edit tx, appeal, id)
-  if pledge.paid_at is none {
+  pledge = find(edit tx, appeal, id).standing
+  if not pledge.is_marked() {
     if pledge.status is :waiting {
       fail error.conflict("The pledge isn't due.", code: "not_due")
     }
@@ -311,7 +298,7 @@ fn take_mark_off(staff: StaffWriter, edit tx: Tx, appeal: Int, id: Int) {
   claim never uses ledger.settle
 
   locked = access.lock_appeal(edit tx, appeal)
-  if find(edit tx, appeal, id).paid_at is none { return }
+  if not find(edit tx, appeal, id).standing.is_marked() { return }
 
   tx.must_change(
     "update {access.entries_to_mark(staff, locked)} set paid_at = null where pledge_id = {id}"

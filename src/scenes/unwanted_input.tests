@@ -186,3 +186,14 @@ test "unwanted input is refused before the pledge's donor or the appeal is looke
     expect bo.client.get("/appeals/99/due?status=due").status() == 404
   })
 }
+
+test "a list refuses a status that none of its items can have, as it does an unknown one" {
+  with_server(() => {
+    appeal = add_library_and_roof()
+    for (list, status) in [("pledges", "withdrawn"), ("due", "waiting")] {
+      refused = admin().get("{appeal}/{list}?status={status}")
+      expect refused.status() == 400
+      expect refused.body == admin().get("{appeal}/{list}?status=nonsense").body
+    }
+  })
+}

@@ -142,9 +142,6 @@ test "a void that's refused changes nothing, and one that's sent again is done o
     expect paged_cents(admin(), "{appeal}/gifts") == [500, 5]
 
     expect void(appeal, voided.int_at("replacement.id")).status() == 200
-    for list in ["pledges?status=withdrawn", "due?status=waiting"] {
-      expect admin().get("{appeal}/{list}").status() == 400
-    }
   })
 }
 
