@@ -12,9 +12,11 @@ import ./access { Role, User }
 import ./accounts
 import ./appeals
 import ./database
+import ./entries
 import ./funds
 import ./ledger
 import ./outlook
+import ./payments
 import ./pledges
 import ./strict
 
@@ -35,7 +37,7 @@ claim never uses access.own_pledges except [
 
 claim never uses access.entries_to_settle except [ledger.settle, ledger.resettle]
 claim never uses access.own_entries except [pledges.withdraw]
-claim never uses access.entries_to_mark except [pledges.mark_paid, pledges.take_mark_off]
+claim never uses access.entries_to_mark except [payments.mark_paid, payments.take_mark_off]
 
 // A void, and nothing else, can suspend a pledge.
 claim never uses ledger.resettle except [funds.void_gift]
@@ -61,6 +63,8 @@ fn add_routes(edit router: http.Router<User>) {
   router.with(http.Options { cpu: 2s }, group => {
     funds.add_routes(edit group)
     pledges.add_routes(edit group)
+    payments.add_routes(edit group)
+    entries.add_routes(edit group)
     outlook.add_routes(edit group)
   })
 

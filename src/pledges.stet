@@ -1,19 +1,19 @@
 // Donors enter their pledges. While one waits or is suspended, its donor may withdraw it, or agree
-// to its release with a circle. Once it has fallen due, staff can mark it as paid.
+// to its release with a circle.
 import error
 import json { Json }
 import sql { Row }
 import server/db { Page, Tx }
-import server/http { Created, MaybeStaff, SignedIn }
+import server/http { Created, SignedIn }
 import server/row
 import server/row_ids { Id }
 import server/verbs { Verbs }
-import ./access { Entries, Locked, Pledger, Pledges, StaffWriter, User }
+import ./access { Locked, Pledger, Pledges, User }
 import ./accounts
 import ./conditions { Columns, Terms }
 import ./funds
 import ./inputs { Paging }
-import ./ledger { Cause, Release }
+import ./ledger { Release }
 import ./rules { Cents }
 import ./standing { Standing, Status }
 
@@ -24,9 +24,6 @@ pub fn add_routes(edit router: http.Router<User>) {
   router.change("DELETE /appeals/:appeal/pledges/:id", withdraw)
   router.change("PUT /appeals/:appeal/pledges/:id/agreement", agree)
   router.change("DELETE /appeals/:appeal/pledges/:id/agreement", take_back_agreement)
-  router.change("PUT /appeals/:appeal/pledges/:id/payment", mark_paid)
-  router.change("DELETE /appeals/:appeal/pledges/:id/payment", take_mark_off)
-  router.query("GET /appeals/:appeal/due", list_entries)
 }
 
 // Each write follows all of the appeal's pledges, so their number bounds its time.
@@ -87,6 +84,11 @@ fn find(edit tx: Tx, appeal: Int, id: Int) -> Stored {
   error.found(tx.find<Stored>(stored(appeal), id))
 }
 
+// Fails with 404 if the appeal has no such pledge, or it has been withdrawn.
+pub fn standing_of(edit tx: Tx, appeal: Int, id: Int) -> Standing {
+  find(edit tx, appeal, id).standing
+}
+
 fn show_pledge(_: SignedIn<User>, edit tx: Tx, appeal: Int, id: Int) -> PledgeView {
   find(edit tx, appeal, id).view()
 }
@@ -106,54 +108,6 @@ fn list_pledges(
   if filter.status is some(status) { rows = rows.where("status = {status}") }
   page = tx.page<Stored>(rows, "id", paging.page())
   Page { items: page.items.map(pledge => pledge.view()), next: page.next }
-}
-
-data Entry is Row {
-  id: Id<Entries>,
-  pledge_id: Int,
-  donor_id: Int,
-  fund_id: Int,
-  cents: Int,
-  round: Int,
-  in_circle: Bool,
-  explanation: Text,
-  cause: Cause,
-  cause_id: Int?,
-  due_at: Moment,
-  status: Status,
-  restored_at: Moment?,
-  paid_at: Moment?,
-}
-
-Entry is Json { writes_null = true }
-
-fn listed(appeal: Int) -> sql.Rows<Entry> {
-  """
-    select id, pledge_id, donor_id, fund_id, cents, round, in_circle, explanation, cause, cause_id,
-      due_at, restored_at, {standing.columns}
-    from {access.entries(appeal)}
-    """
-}
-
-data EntryQuery is http.Query { status: standing.EntryFilter? = none }
-
-// In the order that they first fell due.
-fn list_entries(
-  user: MaybeStaff<User>,
-  edit tx: Tx,
-  appeal: Int,
-  filter: EntryQuery,
-  paging: Paging,
-) -> Page<Entry> {
-  access.require_appeal(edit tx, appeal)
-  var rows = listed(appeal)
-  if filter.status is some(status) { rows = rows.where("status = {status}") }
-  var page = tx.page<Entry>(rows, "id", paging.page())
-  for edit due in page.items {
-    if due.cause is :gift and not access.sees_gift_ids(user) { due.cause_id = none }
-  }
-
-  page
 }
 
 // ## Changing pledges
@@ -270,37 +224,4 @@ fn require_free_to_back_out(pledge: Standing) {
   if pledge.counts_as_due() {
     fail error.conflict("The pledge has fallen due.", code: "already_due")
   }
-}
-
-// ## Payments
-
-// A pledge counts the same with its mark as without, so neither of these has a cascade to follow.
-fn mark_paid(staff: StaffWriter, edit tx: Tx, appeal: Int, id: Int) -> Entry {
-  claim never uses ledger.settle
-
-  locked = access.lock_appeal(edit tx, appeal)
-  pledge = find(edit tx, appeal, id).standing
-  if not pledge.is_marked() {
-    if pledge.status is :waiting {
-      fail error.conflict("The pledge isn't due.", code: "not_due")
-    }
-
-    tx.must_change("""
-      update {access.entries_to_mark(staff, locked)} set paid_at = statement_timestamp()
-      where pledge_id = {id}
-      """)
-  }
-
-  row.required(tx.one<Entry>("select * from {listed(appeal)} entry where pledge_id = {id}"))
-}
-
-fn take_mark_off(staff: StaffWriter, edit tx: Tx, appeal: Int, id: Int) {
-  claim never uses ledger.settle
-
-  locked = access.lock_appeal(edit tx, appeal)
-  if not find(edit tx, appeal, id).standing.is_marked() { return }
-
-  tx.must_change(
-    "update {access.entries_to_mark(staff, locked)} set paid_at = null where pledge_id = {id}"
-  )
 }
