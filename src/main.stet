@@ -14,11 +14,13 @@ import ./appeals
 import ./database
 import ./entries
 import ./funds
+import ./gifts
 import ./ledger
 import ./outlook
 import ./payments
 import ./pledges
 import ./strict
+import ./voids
 
 // Nobody saves anything once their token has been ended.
 claim before Db.write inside db.change { access.hold_token returned _ }
@@ -26,7 +28,7 @@ claim before Db.write inside db.change { access.hold_token returned _ }
 // Only these write gifts, pledges or what's due. A handler that's added here has to claim
 // `ledger.ends_settled` or `ledger.ends_resettled`, unless it only takes back a pledge that isn't
 // due, or its agreement, or only changes whether one is marked as paid.
-claim never uses access.gifts_for_staff except [funds.record_gift, funds.void_gift]
+claim never uses access.gifts_for_staff except [gifts.record_gift, voids.void_gift]
 
 claim never uses access.own_pledges except [
   pledges.enter_pledge,
@@ -40,7 +42,7 @@ claim never uses access.own_entries except [pledges.withdraw]
 claim never uses access.entries_to_mark except [payments.mark_paid, payments.take_mark_off]
 
 // A void, and nothing else, can suspend a pledge.
-claim never uses ledger.resettle except [funds.void_gift]
+claim never uses ledger.resettle except [voids.void_gift]
 
 // Everyone's gifts are only read for their totals, and to list those that the caller may see.
 claim never uses access.recorded_gifts except [access.gifts_to_tally, access.visible_gifts]
@@ -62,6 +64,8 @@ fn add_routes(edit router: http.Router<User>) {
   // The longest cascade in a full appeal takes about 0.1 s, which is too near the usual limit.
   router.with(http.Options { cpu: 2s }, group => {
     funds.add_routes(edit group)
+    gifts.add_routes(edit group)
+    voids.add_routes(edit group)
     pledges.add_routes(edit group)
     payments.add_routes(edit group)
     entries.add_routes(edit group)
