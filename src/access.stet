@@ -200,11 +200,9 @@ pub fn gifts_to_tally(appeal: Int) -> sql.Rows<Gifts> {
 // Gifts are numbered in turn, so the gap between two ids counts the gifts that others have made.
 pub fn sees_gift_ids(user: MaybeStaff<User>) -> Bool { user.staff is not none }
 
-// A page's `next` shows its sort key, so these are paged by `place`, which for a donor counts
-// nobody else's gifts.
-pub data VisibleGift is Row {
-  place: Int = 0,
-  id: Int?,
+// A gift as it's shown. Its id is optional in a list, since a donor isn't shown that.
+pub data GiftView<Key = Id<Gifts>> {
+  id: Key,
   fund_id: Int,
   cents: Int,
   donor_id: Int?,
@@ -215,19 +213,17 @@ pub data VisibleGift is Row {
   replacement_id: Int?,
 }
 
-pub VisibleGift is Json {
-  writes_null = true
-  skip place
-}
+pub GiftView<Key: Row> is Row
+pub GiftView<Key: Json> is Json { writes_null = true }
+
+// A page's `next` shows its sort key, so gifts are paged by `place`, which for a donor counts
+// nobody else's gifts.
+pub data VisibleGift is Row { place: Int, gift: GiftView<Int?> }
 
 // Staff see everyone's gifts, and a donor only their own, without who voided one or why.
 pub fn visible_gifts(user: MaybeStaff<User>, appeal: Int) -> sql.Rows<VisibleGift> {
   if user.staff is not none {
-    return """
-      select id as place, id, fund_id, cents, donor_id, recorded_at,
-        voided_at, reason, voided_by, replacement_id
-      from {recorded_gifts(appeal)}
-      """
+    return "select id as place, gift.* from {recorded_gifts(appeal)}"
   }
 
   """

@@ -1,12 +1,11 @@
 // The ordinary gifts that staff record. voids.stet corrects one that's wrong.
+import error
 import json { Json }
-import sql { Row }
 import server/db { Page, Tx }
 import server/http { Created, MaybeStaff }
 import server/row
-import server/row_ids { Id }
 import server/verbs { Verbs }
-import ./access { Gifts, Locked, StaffWriter, User, VisibleGift }
+import ./access { GiftView, Locked, StaffWriter, User, VisibleGift }
 import ./accounts
 import ./funds
 import ./inputs { Paging }
@@ -18,21 +17,8 @@ pub fn add_routes(edit router: http.Router<User>) {
   router.query("GET /appeals/:appeal/gifts", list_gifts)
 }
 
-pub data NewGift is Json { fund_id: Int, cents: Cents, donor_id: Int? = none }
-
-pub data GiftView is Row {
-  id: Id<Gifts>,
-  fund_id: Int,
-  cents: Int,
-  donor_id: Int?,
-  recorded_at: Moment,
-  voided_at: Moment?,
-  reason: Text?,
-  voided_by: Int?,
-  replacement_id: Int?,
-}
-
-pub GiftView is Json { writes_null = true }
+// `donor_id` is none if it's left out, and `some(none)` if it's null.
+pub data NewGift is Json { fund_id: Int, cents: Cents, donor_id: Int?? }
 
 data Recorded is Json { gift: GiftView, released: List<Release> }
 
@@ -44,13 +30,28 @@ fn record_gift(staff: StaffWriter, edit tx: Tx, appeal: Int, new: NewGift) -> Cr
   Created(Recorded { gift, released: ledger.settle(edit tx, locked, :gift, gift.id.value) })
 }
 
-pub fn add_gift(edit tx: Tx, staff: StaffWriter, locked: Locked, new: NewGift) -> GiftView {
+// If this replaces a gift that has a donor, it's only anonymous if staff say so.
+pub fn add_gift(
+  edit tx: Tx,
+  staff: StaffWriter,
+  locked: Locked,
+  new: NewGift,
+  replaced: GiftView? = none,
+) -> GiftView {
   _ = funds.require_fund(edit tx, locked.appeal, new.fund_id)
-  if new.donor_id is some(id) { accounts.require_donor(edit tx, id) }
+  if new.donor_id is none and replaced?.donor_id is not none {
+    fail error.bad_request(
+      "The gift has a donor, so its replacement needs a donor_id, which may be null.",
+      code: "donor_needed",
+    )
+  }
+
+  donor_id = new.donor_id else none
+  if donor_id is some(id) { accounts.require_donor(edit tx, id) }
 
   row.required(tx.execute_one<GiftView>("""
     insert into {access.gifts_for_staff(staff, locked)} (appeal_id, fund_id, cents, donor_id)
-    values ({locked.appeal}, {new.fund_id}, {new.cents}, {new.donor_id}) returning *
+    values ({locked.appeal}, {new.fund_id}, {new.cents}, {donor_id}) returning *
     """))
 }
 
@@ -59,7 +60,8 @@ fn list_gifts(
   edit tx: Tx,
   appeal: Int,
   paging: Paging,
-) -> Page<VisibleGift> {
+) -> Page<GiftView<Int?>> {
   access.require_appeal(edit tx, appeal)
-  tx.page<VisibleGift>(access.visible_gifts(user, appeal), "place", paging.page())
+  page = tx.page<VisibleGift>(access.visible_gifts(user, appeal), "place", paging.page())
+  Page { items: page.items.map(visible => copy visible.gift), next: page.next }
 }

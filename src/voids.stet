@@ -5,11 +5,10 @@ import server/db { Tx }
 import server/http
 import server/row
 import server/verbs { Verbs }
-import ./access { Locked, StaffWriter, User }
-import ./funds
-import ./gifts { GiftView, NewGift }
+import ./access { GiftView, StaffWriter, User }
+import ./gifts { NewGift }
 import ./ledger { Release }
-import ./rules { Cents, Gift }
+import ./rules { Gift }
 
 pub fn add_routes(edit router: http.Router<User>) {
   router.change("POST /appeals/:appeal/gifts/:id/void", void_gift)
@@ -17,10 +16,7 @@ pub fn add_routes(edit router: http.Router<User>) {
 
 type VoidReason = Text where 1 <= it.char_count() <= 200 and not it.is_blank()
 
-// `donor_id` is none if it's left out, and `some(none)` if it's null.
-data Replacement is Json { fund_id: Int, cents: Cents, donor_id: Int?? }
-
-data Correction is Json { reason: VoidReason, replacement: Replacement? = none }
+data Correction is Json { reason: VoidReason, replacement: NewGift? = none }
 
 data Voided {
   gift: GiftView,
@@ -50,7 +46,7 @@ fn void_gift(
   }
 
   replacement =
-    correction.replacement.map(new => add_replacement(edit tx, staff, locked, wrong, new))
+    correction.replacement.map(new => gifts.add_gift(edit tx, staff, locked, new, replaced: wrong))
   replacement_id = replacement?.id.value
   gift = row.required(tx.execute_one<GiftView>("""
     update {recorded} set voided_at = statement_timestamp(), reason = {correction.reason},
@@ -62,24 +58,4 @@ fn void_gift(
   voided = Gift { donor: gift.donor_id, fund: gift.fund_id, cents: gift.cents }
   changes = ledger.resettle(edit tx, locked, voided, replacement_id else id)
   Voided { gift, replacement, suspended: changes.suspended, released: changes.released }
-}
-
-// A gift only loses its donor if staff say so.
-fn add_replacement(
-  edit tx: Tx,
-  staff: StaffWriter,
-  locked: Locked,
-  wrong: GiftView,
-  new: Replacement,
-) -> GiftView {
-  if wrong.donor_id is not none and new.donor_id is none {
-    _ = funds.require_fund(edit tx, locked.appeal, new.fund_id)  // That refusal comes first.
-    fail error.bad_request(
-      "The gift has a donor, so its replacement needs a donor_id, which may be null.",
-      code: "donor_needed",
-    )
-  }
-
-  gift = NewGift { fund_id: new.fund_id, cents: new.cents, donor_id: new.donor_id else none }
-  gifts.add_gift(edit tx, staff, locked, gift)
 }
