@@ -7,5 +7,5 @@ limits src/main.stet
 
   // One file says which rows a statement can reach. Plain SQL can reach any.
   only src/access may use server/tables
-  only src/ledger may use src/access.entries_to_settle
+  only src/settling, src/voids may use src/access.entries_to_settle
   nobody may use db.unchecked

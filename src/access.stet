@@ -280,7 +280,7 @@ pub fn entries(appeal: Int) -> sql.Rows<Entries> {
 // entries for each pledge, until it has statistics on that appeal.
 pub fn all_entries() -> sql.Rows<Entries> { Entries.rows().read_only() }
 
-// package.stet lets only ledger.stet call this.
+// package.stet lets only settling.stet and voids.stet call this.
 pub fn entries_to_settle(locked: Locked) -> sql.Writable<Entries, sql.Everyone> {
   Entries.rows().restrict_to("appeal_id = {locked.appeal}")
 }

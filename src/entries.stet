@@ -8,7 +8,7 @@ import server/row_ids { Id }
 import server/verbs { Verbs }
 import ./access { Entries, User }
 import ./inputs { Paging }
-import ./ledger { Cause }
+import ./settling { Cause }
 import ./standing { Status }
 
 pub fn add_routes(edit router: http.Router<User>) {

@@ -9,8 +9,8 @@ import ./access { GiftView, Locked, StaffWriter, User, VisibleGift }
 import ./accounts
 import ./funds
 import ./inputs { Paging }
-import ./ledger { Release }
 import ./rules { Cents }
+import ./settling { Release }
 
 pub fn add_routes(edit router: http.Router<User>) {
   router.change("POST /appeals/:appeal/gifts", record_gift)
@@ -23,11 +23,11 @@ pub data NewGift is Json { fund_id: Int, cents: Cents, donor_id: Int?? }
 data Recorded is Json { gift: GiftView, released: List<Release> }
 
 fn record_gift(staff: StaffWriter, edit tx: Tx, appeal: Int, new: NewGift) -> Created<Recorded> {
-  claim if succeeds { ledger.ends_settled(appeal, result.value.released) }
+  claim if succeeds { settling.ends_settled(appeal, result.value.released) }
 
   locked = access.lock_appeal(edit tx, appeal)
   gift = add_gift(edit tx, staff, locked, new)
-  Created(Recorded { gift, released: ledger.settle(edit tx, locked, :gift, gift.id.value) })
+  Created(Recorded { gift, released: settling.settle(edit tx, locked, :gift, gift.id.value) })
 }
 
 // If this replaces a gift that has a donor, it's only anonymous if staff say so.

@@ -19,6 +19,7 @@ import ./ledger
 import ./outlook
 import ./payments
 import ./pledges
+import ./settling
 import ./strict
 import ./voids
 
@@ -26,7 +27,7 @@ import ./voids
 claim before Db.write inside db.change { access.hold_token returned _ }
 
 // Only these write gifts, pledges or what's due. A handler that's added here has to claim
-// `ledger.ends_settled` or `ledger.ends_resettled`, unless it only takes back a pledge that isn't
+// `settling.ends_settled` or `voids.ends_resettled`, unless it only takes back a pledge that isn't
 // due, or its agreement, or only changes whether one is marked as paid.
 claim never uses access.gifts_for_staff except [gifts.record_gift, voids.void_gift]
 
@@ -37,12 +38,12 @@ claim never uses access.own_pledges except [
   pledges.take_back_agreement,
 ]
 
-claim never uses access.entries_to_settle except [ledger.settle, ledger.resettle]
+claim never uses access.entries_to_settle except [settling.settle, voids.resettle]
 claim never uses access.own_entries except [pledges.withdraw]
 claim never uses access.entries_to_mark except [payments.mark_paid, payments.take_mark_off]
 
 // A void, and nothing else, can suspend a pledge.
-claim never uses ledger.resettle except [voids.void_gift]
+claim never uses voids.resettle except [voids.void_gift]
 
 // Everyone's gifts are only read for their totals, and to list those that the caller may see.
 claim never uses access.recorded_gifts except [access.gifts_to_tally, access.visible_gifts]
@@ -50,8 +51,8 @@ claim never uses access.gifts_to_tally except [ledger.load, funds.list_funds]
 
 // What's loaded says who has given, so a new caller of it has to keep that from other donors.
 claim never uses ledger.load except [
-  ledger.settle,
-  ledger.resettle,
+  settling.settle,
+  voids.resettle,
   outlook.list_circles,
   outlook.preview_gift,
   outlook.list_smallest_gifts,

@@ -10,8 +10,9 @@ import ./accounts
 import ./cascade
 import ./circles
 import ./funds { Fund }
-import ./ledger { Loaded, Release }
+import ./ledger { Loaded }
 import ./rules { Cents, Gift, Pledge }
+import ./settling { Release }
 import ./tipping
 
 pub fn add_routes(edit router: http.Router<User>) {
@@ -72,7 +73,7 @@ fn preview_gift(
   released = request.compute(() => {
     after = loaded.appeal.with_gift(gift)
     rounds = cascade.follow(after, loaded.due)
-    ledger.releases_of(after, loaded.due, rounds, loaded.standings, names)
+    settling.releases_of(after, loaded.due, rounds, loaded.standings, names)
   })
 
   Preview { released_cents: released.sum(release => release.cents), released }

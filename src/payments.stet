@@ -6,8 +6,8 @@ import server/http
 import server/verbs { Verbs }
 import ./access { StaffWriter, User }
 import ./entries { Entry }
-import ./ledger
 import ./pledges
+import ./settling
 
 pub fn add_routes(edit router: http.Router<User>) {
   router.change("PUT /appeals/:appeal/pledges/:id/payment", mark_paid)
@@ -15,7 +15,7 @@ pub fn add_routes(edit router: http.Router<User>) {
 }
 
 fn mark_paid(staff: StaffWriter, edit tx: Tx, appeal: Int, id: Int) -> Entry {
-  claim never uses ledger.settle
+  claim never uses settling.settle
 
   locked = access.lock_appeal(edit tx, appeal)
   pledge = pledges.standing_of(edit tx, appeal, id)
@@ -34,7 +34,7 @@ fn mark_paid(staff: StaffWriter, edit tx: Tx, appeal: Int, id: Int) -> Entry {
 }
 
 fn take_mark_off(staff: StaffWriter, edit tx: Tx, appeal: Int, id: Int) {
-  claim never uses ledger.settle
+  claim never uses settling.settle
 
   locked = access.lock_appeal(edit tx, appeal)
   if not pledges.standing_of(edit tx, appeal, id).is_marked() { return }

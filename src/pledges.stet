@@ -13,8 +13,8 @@ import ./accounts
 import ./conditions { Columns, Terms }
 import ./funds
 import ./inputs { Paging }
-import ./ledger { Release }
 import ./rules { Cents }
+import ./settling { Release }
 import ./standing { Standing, Status }
 
 pub fn add_routes(edit router: http.Router<User>) {
@@ -116,7 +116,7 @@ data NewPledge is Json { fund_id: Int, cents: Cents, condition: Terms }
 data Changed is Json { pledge: PledgeView, released: List<Release> }
 
 fn enter_pledge(donor: Pledger, edit tx: Tx, appeal: Int, new: NewPledge) -> Created<Changed> {
-  claim if succeeds { ledger.ends_settled(appeal, result.value.released) }
+  claim if succeeds { settling.ends_settled(appeal, result.value.released) }
 
   locked = access.lock_appeal(edit tx, appeal)
   _ = funds.require_fund(edit tx, appeal, new.fund_id)
@@ -130,7 +130,7 @@ fn enter_pledge(donor: Pledger, edit tx: Tx, appeal: Int, new: NewPledge) -> Cre
       {awaited.awaited_cents}, {awaited.awaited_trustees}, {awaited.awaited_donor_id})
     returning id
     """))
-  released = ledger.settle(edit tx, locked, :pledge, id)
+  released = settling.settle(edit tx, locked, :pledge, id)
   Created(Changed { pledge: find(edit tx, appeal, id).view(), released })
 }
 
@@ -189,7 +189,7 @@ fn withdraw(donor: Pledger, edit tx: Tx, appeal: Int, id: Int) {
 
 // Agreeing to a pledge that's due or paid changes nothing, so it's safe to send this again.
 fn agree(donor: Pledger, edit tx: Tx, appeal: Int, id: Int) -> Changed {
-  claim if succeeds { ledger.ends_settled(appeal, result.released) }
+  claim if succeeds { settling.ends_settled(appeal, result.released) }
 
   locked = access.lock_appeal(edit tx, appeal)
   if not find_own(edit tx, donor, locked, id).standing.counts_as_due() {
@@ -198,7 +198,7 @@ fn agree(donor: Pledger, edit tx: Tx, appeal: Int, id: Int) -> Changed {
     )
   }
 
-  released = ledger.settle(edit tx, locked, :agreement, id)
+  released = settling.settle(edit tx, locked, :agreement, id)
   Changed { pledge: find(edit tx, appeal, id).view(), released }
 }
 

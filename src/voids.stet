@@ -1,14 +1,20 @@
-// Staff void a wrong gift, and may replace it.
+// Staff void a wrong gift, and may replace it. The appeal is then recounted, and pledges that
+// rested on that gift are suspended.
 import error
 import json { Json }
-import server/db { Tx }
+import server/db { Db, Tx }
 import server/http
 import server/row
 import server/verbs { Verbs }
-import ./access { GiftView, StaffWriter, User }
+import ./access { GiftView, Locked, StaffWriter, User }
+import ./explain { Names }
 import ./gifts { NewGift }
-import ./ledger { Release }
+import ./grounds { Grounds }
+import ./ledger { Loaded }
+import ./recount
+import ./restate { Restated }
 import ./rules { Gift }
+import ./settling { Release }
 
 pub fn add_routes(edit router: http.Router<User>) {
   router.change("POST /appeals/:appeal/gifts/:id/void", void_gift)
@@ -34,9 +40,7 @@ fn void_gift(
   id: Int,
   correction: Correction,
 ) -> Voided {
-  claim if succeeds {
-    ledger.ends_resettled(appeal, result.suspended, result.released)
-  }
+  claim if succeeds { ends_resettled(appeal, result.suspended, result.released) }
 
   locked = access.lock_appeal(edit tx, appeal)
   recorded = access.gifts_for_staff(staff, locked)
@@ -56,6 +60,92 @@ fn void_gift(
 
   // Only a replacement can release anything.
   voided = Gift { donor: gift.donor_id, fund: gift.fund_id, cents: gift.cents }
-  changes = ledger.resettle(edit tx, locked, voided, replacement_id else id)
+  changes = resettle(edit tx, locked, voided, replacement_id else id)
   Voided { gift, replacement, suspended: changes.suspended, released: changes.released }
+}
+
+// ## What it changes
+
+data Resettled { suspended: List<Int>, released: List<Release> }
+
+spec fn are_as_promised(releases: [Release], fallen: [Grounds]) -> Bool {
+  releases.size == fallen.size and every i, release in releases {
+    pledge = fallen[i].pledge
+    (release.pledge_id.value, release.donor_id, release.fund_id, release.cents)
+      == (pledge.id, pledge.donor, pledge.fund, Int(pledge.cents))
+  }
+}
+
+// Makes due just what the gifts that stand would have, and suspends the rest. Whatever it releases
+// has the gift `cause_id` as its cause.
+fn resettle(edit tx: Tx, locked: Locked, voided: Gift, cause_id: Int) -> Resettled {
+  // It recounts the locked appeal, as that was loaded.
+  claim before recount.of(appeal, due) {
+    any ledger.load(_, id) returned loaded {
+      id == locked.appeal and identical(loaded.appeal, appeal) and loaded.due == due
+    }
+  }
+
+  // It saves and returns just what that finds.
+  claim suspend.calls.size <= 1
+    and reword.calls.size <= 1
+    and settling.save_releases.calls.size <= 1
+  claim if succeeds {
+    any recount.of(_, _) returned found {
+      result.suspended == found.suspended
+        and are_as_promised(result.released, found.released)
+        and suspend(pledge_ids: found.suspended) returned _
+        and settling.save_releases(releases: result.released) returned _
+    }
+  }
+
+  // It rewords just the pledges that are found for that recount, and for this gift.
+  claim before restate.of(appeal, before, after, gift) {
+    gift == voided and any recount.of(recounted, due) returned found {
+      identical(recounted, appeal) and due == before and found.due == after
+    }
+  }
+
+  claim if succeeds {
+    any restate.of(_, _, _, _) returned found { reword(restated: found) returned _ }
+  }
+
+  Loaded { appeal, due, standings } = ledger.load(edit tx, locked.appeal)
+  found = recount.of(appeal, due)
+  names = ledger.load_names(edit tx, locked.appeal)
+  released = found.released.map(each => settling.release_of(each, standings[each.at], names))
+
+  suspend(edit tx, locked, found.suspended)
+  reword(edit tx, locked, restate.of(appeal, due, found.due, voided), names)
+  settling.save_releases(edit tx, locked, :gift, cause_id, released)
+  Resettled { suspended: found.suspended, released }
+}
+
+fn suspend(edit tx: Tx, locked: Locked, pledge_ids: [Int]) {
+  tx.execute("""
+    update {access.entries_to_settle(locked)}
+    set status = 'suspended', in_circle = false, explanation = {explain.suspended}
+    where pledge_id = any({pledge_ids})
+    """)
+}
+
+fn reword(edit tx: Tx, locked: Locked, restated: [Restated], names: Names) {
+  for each in restated {
+    tx.must_change("""
+      update {access.entries_to_settle(locked)}
+      set explanation = {explain.facts(each.pledge, each.reason, names)}
+        || case when in_circle then {explain.after_circle} else '' end
+      where pledge_id = {each.pledge.id}
+      """)
+  }
+}
+
+// What voiding a gift claims, in place of `settling.ends_settled`.
+spec fn ends_resettled(appeal: Int, suspended: [Int], released: [Release]) -> Bool {
+  (after resettle returned _ { Db.write never called })
+    and any resettle(_, locked, _, _) returned changes {
+      changes.suspended == suspended
+        and changes.released == released
+        and access.lock_appeal(_, appeal) returned locked
+    }
 }
