@@ -16,6 +16,7 @@ pub type Cause = gift | pledge | agreement
 pub Cause is Json
 pub Cause is Row
 
+// A pledge that falls due, as a reply shows it.
 pub data Release is Json {
   pledge_id: Id<Pledges>,
   donor_id: Int,
@@ -24,13 +25,8 @@ pub data Release is Json {
   round: Int,
   in_circle: Bool,
   explanation: Text,
-  restored: Bool = false,
-  already_paid: Bool = false,
-}
-
-pub Release is Row {
-  skip restored
-  skip already_paid
+  restored: Bool,
+  already_paid: Bool,
 }
 
 pub Release is row_ids.Searchable
@@ -76,8 +72,6 @@ pub fn release_of(each: Grounds, before: Standing, names: Names) -> Release {
   }
 }
 
-data DueRow is Row { appeal_id: Int, cause: Cause, cause_id: Int, release: Release }
-
 // Makes due all that now unlocks, and returns it in order. Every write that could meet a condition
 // has to end with this, apart from a void.
 pub fn settle(edit tx: Tx, locked: Locked, cause: Cause, cause_id: Int) -> List<Release> {
@@ -112,6 +106,42 @@ pub fn settle(edit tx: Tx, locked: Locked, cause: Cause, cause_id: Int) -> List<
   releases
 }
 
+data NewEntry is Row {
+  appeal_id: Int,
+  cause: Cause,
+  cause_id: Int,
+  pledge_id: Int,
+  donor_id: Int,
+  fund_id: Int,
+  cents: Int,
+  round: Int,
+  in_circle: Bool,
+  explanation: Text,
+}
+
+fn Release.entry(self, appeal_id: Int, cause: Cause, cause_id: Int) -> NewEntry {
+  // What's saved is what the reply shows.
+  claim (result.pledge_id, result.donor_id, result.fund_id, result.cents)
+    == (@pledge_id.value, @donor_id, @fund_id, @cents)
+  claim (result.round, result.in_circle) == (@round, @in_circle)
+  claim result.explanation == @explanation
+
+  Release { donor_id, fund_id, cents, round, in_circle, explanation, .. } = self
+  pledge_id = @pledge_id.value
+  NewEntry {
+    appeal_id,
+    cause,
+    cause_id,
+    pledge_id,
+    donor_id,
+    fund_id,
+    cents,
+    round,
+    in_circle,
+    explanation,
+  }
+}
+
 // A pledge that's restored has an entry already.
 pub fn save_releases(
   edit tx: Tx,
@@ -122,7 +152,7 @@ pub fn save_releases(
 ) {
   _ = tx.insert_all(
     access.entries_to_settle(locked),
-    releases.map(release => DueRow { appeal_id: locked.appeal, cause, cause_id, release }),
+    releases.map(release => release.entry(locked.appeal, cause, cause_id)),
     on_conflict: """
       (pledge_id) do update set status = 'due', restored_at = statement_timestamp(),
         cause = excluded.cause, cause_id = excluded.cause_id, round = excluded.round,
