@@ -148,7 +148,7 @@ fn Book.void(edit self, at: Int, replacement: Recorded?) -> Outcome {
     pledge = @world.pledge(id)
     if not earlier.has_lost(pledge, @gifts[at].gift, @world) { continue }
     edit entry = @due[@entry_of(id) else panic("it was due")].release.value
-    entry.explanation = wording.restated(@world, after, pledge, entry.in_circle)
+    entry.explanation = wording.reworded(@world, after, pledge, entry.in_circle)
   }
 
   // Those that were due and still stand by themselves come before all that's released.

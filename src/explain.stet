@@ -21,14 +21,19 @@ pub fn in_words(given: Grounds, names: Names) -> Text {
   }
 }
 
-// This names no other pledge.
-pub fn facts(pledge: Pledge, reason: Reason, names: Names) -> Text {
+// New words for a pledge that stays due. They name no other pledge, since those that set it off may
+// now be suspended. Its entry keeps `in_circle`, so they still say if a circle had released it.
+pub fn after_void(pledge: Pledge, reason: Reason, in_circle: Bool, names: Names) -> Text {
+  opening = facts(pledge, reason, names)
+  if not in_circle { return opening }
+
+  "{opening} It was released once a circle's donors had all agreed."
+}
+
+fn facts(pledge: Pledge, reason: Reason, names: Names) -> Text {
   "{names.donor(pledge.donor)}'s pledge of {money(pledge.cents)} to "
     + "{names.fund(pledge.fund)} falls due because {because(reason, names)}."
 }
-
-// This follows the facts that a void gives, if a circle had released the pledge.
-pub const after_circle: Str = " It was released once a circle's donors had all agreed."
 
 // This names nobody and no amount, and stays true if the pledge is then withdrawn.
 pub const suspended: Str =

@@ -1,6 +1,6 @@
 import random
 import ./model { SmallGift, SmallGifts, SmallPledges }
-import ./restate
+import ./reword
 import ./rules { Condition, Gift, Pledge }
 
 const library = 1
@@ -81,12 +81,12 @@ fn check_recount(
     }
   }
 
-  // Just those whose conditions lost something are restated, with all that now counts for them.
-  restated = restate.of(appeal, due, recount.due, wrong.gift())
-  expect restated.map(each => each.pledge.id) == before.filter(
+  // Just those whose conditions lost something are reworded, with all that now counts for them.
+  reworded = reword.of(appeal, due, recount.due, wrong.gift())
+  expect reworded.map(each => each.pledge.id) == before.filter(
     id => after.has(id) and earlier.has_lost(world.pledge(id), wrong.gift(), world)
   )
-  for each in restated {
+  for each in reworded {
     given = world.given_by_others(after, each.pledge)
     expect match each.reason {
       :fund_has(fund, _, cents) =>

@@ -12,9 +12,10 @@ import ./gifts { NewGift }
 import ./grounds { Grounds }
 import ./ledger { Loaded }
 import ./recount
-import ./restate { Restated }
+import ./reword { Reworded }
 import ./rules { Gift }
 import ./settling { Release }
+import ./standing { Standing }
 
 pub fn add_routes(edit router: http.Router<User>) {
   router.change("POST /appeals/:appeal/gifts/:id/void", void_gift)
@@ -88,7 +89,7 @@ fn resettle(edit tx: Tx, locked: Locked, voided: Gift, cause_id: Int) -> Resettl
 
   // It saves and returns just what that finds.
   claim suspend.calls.size <= 1
-    and reword.calls.size <= 1
+    and save_words.calls.size <= 1
     and settling.save_releases.calls.size <= 1
   claim if succeeds {
     any recount.of(_, _) returned found {
@@ -100,14 +101,14 @@ fn resettle(edit tx: Tx, locked: Locked, voided: Gift, cause_id: Int) -> Resettl
   }
 
   // It rewords just the pledges that are found for that recount, and for this gift.
-  claim before restate.of(appeal, before, after, gift) {
+  claim before reword.of(appeal, before, after, gift) {
     gift == voided and any recount.of(recounted, due) returned found {
       identical(recounted, appeal) and due == before and found.due == after
     }
   }
 
   claim if succeeds {
-    any restate.of(_, _, _, _) returned found { reword(restated: found) returned _ }
+    any reword.of(_, _, _, _) returned found { save_words(reworded: found) returned _ }
   }
 
   Loaded { appeal, due, standings } = ledger.load(edit tx, locked.appeal)
@@ -116,7 +117,7 @@ fn resettle(edit tx: Tx, locked: Locked, voided: Gift, cause_id: Int) -> Resettl
   released = found.released.map(each => settling.release_of(each, standings[each.at], names))
 
   suspend(edit tx, locked, found.suspended)
-  reword(edit tx, locked, restate.of(appeal, due, found.due, voided), names)
+  save_words(edit tx, locked, reword.of(appeal, due, found.due, voided), standings, names)
   settling.save_releases(edit tx, locked, :gift, cause_id, released)
   Resettled { suspended: found.suspended, released }
 }
@@ -129,12 +130,17 @@ fn suspend(edit tx: Tx, locked: Locked, pledge_ids: [Int]) {
     """)
 }
 
-fn reword(edit tx: Tx, locked: Locked, restated: [Restated], names: Names) {
-  for each in restated {
+fn save_words(
+  edit tx: Tx,
+  locked: Locked,
+  reworded: [Reworded],
+  standings: [Standing],
+  names: Names,
+) {
+  for each in reworded {
+    words = explain.after_void(each.pledge, each.reason, standings[each.at].in_circle, names)
     tx.must_change("""
-      update {access.entries_to_settle(locked)}
-      set explanation = {explain.facts(each.pledge, each.reason, names)}
-        || case when in_circle then {explain.after_circle} else '' end
+      update {access.entries_to_settle(locked)} set explanation = {words}
       where pledge_id = {each.pledge.id}
       """)
   }

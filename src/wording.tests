@@ -32,7 +32,7 @@ pub fn explanation(world: World, due: [Int], waves: [Wave], pledge: Pledge) -> T
 }
 
 // What a void says of a pledge that stays due, once its condition has lost something.
-pub fn restated(world: World, due: [Int], pledge: Pledge, in_circle: Bool) -> Text {
+pub fn reworded(world: World, due: [Int], pledge: Pledge, in_circle: Bool) -> Text {
   facts(world, due, pledge)
     + if in_circle { " It was released once a circle's donors had all agreed." } else { "" }
 }

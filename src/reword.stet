@@ -5,10 +5,10 @@ import ./rules { Appeal, Condition, Gauge, Gift, Pledge, has, has_given, others_
 import ./tally { Tally }
 
 // `at` is the pledge's position.
-pub data Restated { at: Int, pledge: Pledge, reason: Reason }
+pub data Reworded { at: Int, pledge: Pledge, reason: Reason }
 
 // Whether this is of a pledge that stays due, and has the facts as they now are, without it.
-spec fn Restated.is_true(self, appeal: Appeal, before: [Bool], after: [Bool]) -> Bool {
+spec fn Reworded.is_true(self, appeal: Appeal, before: [Bool], after: [Bool]) -> Bool {
   appeal.pledges.get(@at) == some(@pledge)
     and has(before, @at)
     and has(after, @at)
@@ -17,8 +17,8 @@ spec fn Restated.is_true(self, appeal: Appeal, before: [Bool], after: [Bool]) ->
     }
 }
 
-spec fn lists(restated: [Restated], at: Int) -> Bool {
-  any each in restated { each.at == at }
+spec fn lists(reworded: [Reworded], at: Int) -> Bool {
+  any each in reworded { each.at == at }
 }
 
 spec fn counts_toward(appeal: Appeal, pledge: Pledge, condition: Condition) -> Bool {
@@ -56,7 +56,7 @@ spec fn still_counts(appeal: Appeal, due: [Bool], gift: Gift) -> Bool {
 }
 
 // `appeal` has the gifts that now stand. `before` and `after` are what was due, and what now is.
-pub fn of(appeal: Appeal, before: [Bool], after: [Bool], voided: Gift) -> List<Restated> {
+pub fn of(appeal: Appeal, before: [Bool], after: [Bool], voided: Gift) -> List<Reworded> {
   require before.size == appeal.pledges.size and after.size == appeal.pledges.size
 
   claim every each in result { each.is_true(appeal, before, after) }
@@ -76,7 +76,7 @@ pub fn of(appeal: Appeal, before: [Bool], after: [Bool], voided: Gift) -> List<R
   }
 
   lost = lost_gauges(appeal, before, after, voided)
-  var others = Tally(appeal, after), found = List<Restated>()
+  var others = Tally(appeal, after), found = List<Reworded>()
   for at, pledge in appeal.pledges {
     invariant others.is_of(appeal) and others.counted == after
     invariant every each in found { each.at < at and each.is_true(appeal, before, after) }
@@ -102,7 +102,7 @@ pub fn of(appeal: Appeal, before: [Bool], after: [Bool], voided: Gift) -> List<R
       and appeal.trustees.has(giver)
       and not others.has_given(appeal, giver)
     if has_lost_trustee or lost.has(pledge.condition.gauge()) {
-      found.push(Restated {
+      found.push(Reworded {
         at,
         pledge,
         reason: grounds.reason_for(appeal, others, pledge.condition),
