@@ -59,9 +59,8 @@ fn void_gift(
     where id = {id} returning *
     """))
 
-  // Only a replacement can release anything.
   voided = Gift { donor: gift.donor_id, fund: gift.fund_id, cents: gift.cents }
-  changes = resettle(edit tx, locked, voided, replacement_id else id)
+  changes = resettle(edit tx, locked, voided, replacement_id)
   Voided { gift, replacement, suspended: changes.suspended, released: changes.released }
 }
 
@@ -77,9 +76,9 @@ spec fn are_as_promised(releases: [Release], fallen: [Grounds]) -> Bool {
   }
 }
 
-// Makes due just what the gifts that stand would have, and suspends the rest. Whatever it releases
-// has the gift `cause_id` as its cause.
-fn resettle(edit tx: Tx, locked: Locked, voided: Gift, cause_id: Int) -> Resettled {
+// Makes due just what the gifts that stand would have, and suspends the rest. What it releases has
+// the replacement as its cause.
+fn resettle(edit tx: Tx, locked: Locked, voided: Gift, replacement_id: Int?) -> Resettled {
   // It recounts the locked appeal, as that was loaded.
   claim before recount.of(appeal, due) {
     any ledger.load(_, id) returned loaded {
@@ -96,7 +95,11 @@ fn resettle(edit tx: Tx, locked: Locked, voided: Gift, cause_id: Int) -> Resettl
       result.suspended == found.suspended
         and are_as_promised(result.released, found.released)
         and suspend(pledge_ids: found.suspended) returned _
-        and settling.save_releases(releases: result.released) returned _
+        and if result.released.is_empty() {
+          settling.save_releases never called
+        } else {
+          settling.save_releases(releases: result.released) returned _
+        }
     }
   }
 
@@ -113,12 +116,18 @@ fn resettle(edit tx: Tx, locked: Locked, voided: Gift, cause_id: Int) -> Resettl
 
   Loaded { appeal, due, standings } = ledger.load(edit tx, locked.appeal)
   found = recount.of(appeal, due)
+  reworded = reword.of(appeal, due, found.due, voided)
   names = ledger.load_names(edit tx, locked.appeal)
   released = found.released.map(each => settling.release_of(each, standings[each.at], names))
 
   suspend(edit tx, locked, found.suspended)
-  save_words(edit tx, locked, reword.of(appeal, due, found.due, voided), standings, names)
-  settling.save_releases(edit tx, locked, :gift, cause_id, released)
+  save_words(edit tx, locked, reworded, standings, names)
+  if not released.is_empty() {
+    // Every write leaves the appeal settled, and taking a gift away meets no new condition.
+    cause_id = replacement_id else panic("only a replacement can release a pledge")
+    settling.save_releases(edit tx, locked, :gift, cause_id, released)
+  }
+
   Resettled { suspended: found.suspended, released }
 }
 
