@@ -75,7 +75,7 @@ pub fn of(appeal: Appeal, before: [Bool], after: [Bool], voided: Gift) -> List<R
     }
   }
 
-  lost = lost_gauges(appeal, before, after, voided)
+  losses = Losses(appeal, before, after, voided)
   var others = Tally(appeal, after), found = List<Reworded>()
   for at, pledge in appeal.pledges {
     invariant others.is_of(appeal) and others.counted == after
@@ -95,18 +95,16 @@ pub fn of(appeal: Appeal, before: [Bool], after: [Bool], voided: Gift) -> List<R
 
     if not (before[at] and after[at]) { continue }
 
-    // A trustee's pledge doesn't make them count toward its own condition.
     others.set(appeal, at, false)
-    has_lost_trustee = pledge.condition is :trustees_give(_)
-      and voided.donor is some(giver)
-      and appeal.trustees.has(giver)
-      and not others.has_given(appeal, giver)
-    if has_lost_trustee or lost.has(pledge.condition.gauge()) {
-      found.push(Reworded {
-        at,
-        pledge,
-        reason: grounds.reason_for(appeal, others, pledge.condition),
-      })
+    is_affected = losses.affect(appeal, others, pledge.condition)
+    prove is_affected or keeps_all(appeal, before, after, voided, at)
+    prove if rules.is_subset(before, after) and still_counts(appeal, after, voided) {
+      is_affected == (pledge.condition.gauge() == :fund(voided.fund))
+    }
+
+    if is_affected {
+      reason = grounds.reason_for(appeal, others, pledge.condition)
+      found.push(Reworded { at, pledge, reason })
     }
 
     others.set(appeal, at, true)
@@ -115,28 +113,47 @@ pub fn of(appeal: Appeal, before: [Bool], after: [Bool], voided: Gift) -> List<R
   found
 }
 
-// What the void gift, or a pledge that's now suspended, had added to.
-fn lost_gauges(appeal: Appeal, before: [Bool], after: [Bool], voided: Gift) -> Set<Gauge> {
-  claim result.has(:fund(voided.fund))
+// All that a void has taken from conditions.
+type Losses {
+  gauges: Set<Gauge>,  // The void gift's fund, and what each suspended pledge had added to.
+  trustee: Int?,       // The void gift's donor, if they're a trustee.
+}
+
+fn Losses.new(appeal: Appeal, before: [Bool], after: [Bool], voided: Gift) -> Losses {
+  claim result.gauges.has(:fund(voided.fund))
   claim every at, pledge in appeal.pledges {
     if has(before, at) and not has(after, at) {
-      result.has(:fund(pledge.fund))
-        and result.has(:donor(pledge.donor))
-        and if appeal.trustees.has(pledge.donor) { result.has(:trustees) }
+      result.gauges.has(:fund(pledge.fund))
+        and result.gauges.has(:donor(pledge.donor))
+        and if appeal.trustees.has(pledge.donor) { result.gauges.has(:trustees) }
     }
   }
 
   claim if rules.is_subset(before, after) {
-    every gauge in result { gauge == :fund(voided.fund) }
+    every gauge in result.gauges { gauge == :fund(voided.fund) }
   }
 
-  var lost = Set.of<Gauge>([:fund(voided.fund)])
+  claim every giver: Int {
+    (result.trustee == some(giver)) == (voided.donor == some(giver) and appeal.trustees.has(giver))
+  }
+
+  var gauges = Set.of<Gauge>([:fund(voided.fund)])
   for at, pledge in appeal.pledges {
     if after[at] or not before[at] { continue }
-    lost.add(:fund(pledge.fund))
-    lost.add(:donor(pledge.donor))
-    if appeal.trustees.has(pledge.donor) { lost.add(:trustees) }
+    gauges.add(:fund(pledge.fund))
+    gauges.add(:donor(pledge.donor))
+    if appeal.trustees.has(pledge.donor) { gauges.add(:trustees) }
   }
 
-  lost
+  is_trustee = voided.donor is some(giver) and appeal.trustees.has(giver)
+  Losses { gauges, trustee: if is_trustee { voided.donor } else { none } }
+}
+
+// Whether a pledge's condition has lost something. A trustee is only lost if they no longer count
+// as having given, and `others` leaves the pledge out, since it can't make them count toward
+// itself.
+fn Losses.affect(self, appeal: Appeal, others: Tally, condition: Condition) -> Bool {
+  if @gauges.has(condition.gauge()) { return true }
+
+  condition is :trustees_give(_) and @trustee is some(giver) and not others.has_given(appeal, giver)
 }
