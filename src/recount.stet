@@ -19,6 +19,19 @@ spec fn is_from_scratch(appeal: Appeal, rounds: [Round]) -> Bool {
     and is_settled(appeal, due_after(none_due(appeal), rounds))
 }
 
+// Whether following the appeal to the end from these pledges ends where it would from nothing.
+spec fn is_head_start(appeal: Appeal, due: [Bool]) -> Bool {
+  every later: List<Round> {
+    every at_once: List<Round> {
+      if is_cascade(appeal, due, later)
+          and is_settled(appeal, due_after(due, later))
+          and is_from_scratch(appeal, at_once) {
+        due_after(due, later) == due_after(none_due(appeal), at_once)
+      }
+    }
+  }
+}
+
 spec fn explains(fallen: [Grounds], pledge: Pledge) -> Bool {
   any each in fallen { each.pledge == pledge }
 }
@@ -45,63 +58,44 @@ pub fn of(appeal: Appeal, due: [Bool]) -> Recount {
 
   // The pledges that were due go first. So what a replacement releases counts those that stand
   // without it, and has the rounds and the figures that any other gift would give it.
-  owed = only(appeal, due)
-  nothing = owed.pledges.map(_ => false)
-  first_rounds = cascade.follow(owed, nothing)
-  standing = flags_of(appeal, only(owed, with_rounds(nothing, first_rounds)).pledges)
-  later_rounds = cascade.follow(appeal, standing)
-  later = grounds.of_cascade(appeal, standing, later_rounds)
+  kept = due_by_themselves(appeal, due)
+  later = cascade.follow(appeal, kept)
+  fallen = grounds.of_cascade(appeal, kept, later)
+  proof if (State { appeal, due }).is_valid() { explains_just(appeal, kept, later, fallen) }
 
+  compare(appeal, due, with_rounds(kept, later), fallen)
+}
+
+// Those of the `due` pledges that would fall due again if the appeal had no others.
+fn due_by_themselves(appeal: Appeal, due: [Bool]) -> List<Bool> {
+  claim result.size == due.size
+  claim rules.is_subset(result, due)
+  claim if (State { appeal, due }).is_valid() { is_head_start(appeal, result) }
+
+  positions = positions_of(due)
+  owed = Appeal { ..copy appeal, pledges: positions.map(at => appeal.pledges[at]) }
+  nothing = positions.map(_ => false)
+  rounds = cascade.follow(owed, nothing)
+
+  var kept = due.map(_ => false)
+  for place, is_due in with_rounds(nothing, rounds) { kept[positions[place]] = is_due }
   proof if (State { appeal, due }).is_valid() {
-    explains_just(appeal, standing, later_rounds, later)
-    prove every rounds: List<Round> {
-      if is_from_scratch(appeal, rounds) {
-        due_after(standing, later_rounds) == due_after(none_due(appeal), rounds)
-      }
-    } by {
-      two_cascades_are_one(
-        owed,
-        first_rounds,
-        State { appeal, due: standing },
-        later_rounds,
-        rounds,
-      )
-    }
+    some_may_go_first(owed, rounds, State { appeal, due: kept }, positions)
   }
 
-  compare(appeal, due, with_rounds(standing, later_rounds), later)
+  kept
 }
 
-fn only(appeal: Appeal, chosen: [Bool]) -> Appeal {
-  claim identical(result, Appeal { ..appeal, pledges: result.pledges })
-  claim every pledge in result.pledges {
-    any at in 0..appeal.pledges.size { has(chosen, at) and appeal.pledges[at] == pledge }
+fn positions_of(flags: [Bool]) -> List<Int> {
+  claim rules.is_ascending(result)
+  claim every at: Int { result.has(at) == has(flags, at) }
+
+  var positions = List<Int>()
+  for at, is_set in flags {
+    if is_set { positions.push(at) }
   }
 
-  claim every at, pledge in appeal.pledges {
-    if has(chosen, at) { result.pledges.has(pledge) }
-  }
-
-  claim if has_distinct_ids(appeal.pledges) { has_distinct_ids(result.pledges) }
-
-  var pledges = List<Pledge>()
-  for at, pledge in appeal.pledges {
-    invariant every each in pledges {
-      any i in 0..at { has(chosen, i) and appeal.pledges[i] == each }
-    }
-
-    if chosen[at] { pledges.push(pledge) }
-  }
-
-  Appeal { ..copy appeal, pledges }
-}
-
-fn flags_of(appeal: Appeal, pledges: [Pledge]) -> List<Bool> {
-  claim result.size == appeal.pledges.size
-  claim every at, pledge in appeal.pledges { result[at] == pledges.has(pledge) }
-
-  chosen = Set.of(pledges)
-  appeal.pledges.map(pledge => chosen.has(pledge))
+  positions
 }
 
 fn with_rounds(due: [Bool], rounds: [Round]) -> List<Bool> {
@@ -118,6 +112,7 @@ fn with_rounds(due: [Bool], rounds: [Round]) -> List<Bool> {
 // `fallen` explains all that has become due, and may explain some that stay due.
 fn compare(appeal: Appeal, before: [Bool], after: [Bool], fallen: [Grounds]) -> Recount {
   claim if (State { appeal, due: before }).is_valid()
+      and (every each in fallen { appeal.pledges.get(each.at) == some(each.pledge) })
       and (every at, pledge in appeal.pledges {
         if not has(before, at) { has(after, at) == explains(fallen, pledge) }
       }) {
@@ -126,11 +121,9 @@ fn compare(appeal: Appeal, before: [Bool], after: [Bool], fallen: [Grounds]) -> 
 
   claim every each in result.released { fallen.has(each) }
 
-  owed = only(appeal, before).pledges
-  (were_due, are_due) = (Set.of(owed), Set.of(only(appeal, after).pledges))
   Recount {
     due: copy after,
-    suspended: owed.filter(pledge => not are_due.has(pledge)).map(pledge => pledge.id),
-    released: fallen.filter(each => not were_due.has(each.pledge)),
+    suspended: positions_of(before).filter(at => not after[at]).map(at => appeal.pledges[at].id),
+    released: fallen.filter(each => not before[each.at]),
   }
 }

@@ -1,11 +1,5 @@
 part of recount
 
-spec fn has_distinct_ids(pledges: [Pledge]) -> Bool {
-  every i, pledge in pledges {
-    every j in 0..i { pledges[j].id != pledge.id }
-  }
-}
-
 // A cascade's grounds are about just the pledges that it makes due.
 proof fn explains_just(appeal: Appeal, due: [Bool], rounds: [Round], fallen: [Grounds]) {
   require (State { appeal, due }).is_valid(), is_cascade(appeal, due, rounds)
@@ -44,5 +38,46 @@ proof fn two_cascades_are_one(
     due_after(all.due, later)[at] == due_after(blank.due, at_once)[at]
   } by {
     order.is_placed(all, at)
+  }
+}
+
+// `some_of` has the pledges at these positions, and `all` starts with just those that they made
+// due.
+proof fn some_may_go_first(some_of: Appeal, first: [Round], all: State, positions: [Int]) {
+  spec end = State { appeal: some_of, due: due_after(none_due(some_of), first) }
+
+  require all.is_valid(), rules.is_ascending(positions)
+  require identical(some_of, Appeal { ..all.appeal, pledges: some_of.pledges })
+  require some_of.pledges.size == positions.size, is_cascade(some_of, none_due(some_of), first)
+  require every place, at in positions {
+    all.appeal.pledges.get(at) == some(some_of.pledges[place])
+      and has(all.due, at) == has(end.due, place)
+  }
+
+  require every at, is_due in all.due {
+    if is_due { positions.has(at) }
+  }
+
+  claim is_head_start(all.appeal, all.due)
+
+  prove end.is_valid()
+  prove every place, at in positions {
+    end.place(some_of.pledges[place]) == place and all.place(some_of.pledges[place]) == at
+  } by {
+    order.is_placed(end, place)
+    order.is_placed(all, at)
+  }
+
+  prove order.may_follow(end, all)
+  prove every later: List<Round> {
+    every at_once: List<Round> {
+      if is_cascade(all.appeal, all.due, later)
+          and is_settled(all.appeal, due_after(all.due, later))
+          and is_from_scratch(all.appeal, at_once) {
+        due_after(all.due, later) == due_after(none_due(all.appeal), at_once)
+      }
+    }
+  } by {
+    two_cascades_are_one(some_of, first, all, later, at_once)
   }
 }
