@@ -6,16 +6,16 @@ import server/auth
 import server/db { Page, Tx }
 import server/http { Created, Staff }
 import server/row
-import server/verbs { Verbs }
 import ./access { Person, Role, StaffWriter, User }
 import ./inputs { Name, Paging }
+import ./strict { Routes }
 
-pub fn add_routes(edit router: http.Router<User>) {
-  router.change("POST /accounts", add_account)
-  router.read("GET /accounts", list_accounts)
+pub fn add_routes(edit routes: any Routes of User) {
+  strict.change(edit routes, "POST /accounts", add_account)
+  strict.read(edit routes, "GET /accounts", list_accounts)
 
   // A token is never stored, so a retry can't be sent the same one. It gets a new one.
-  router.change("POST /accounts/:id/token", replace_token, key: :ignored)
+  strict.change(edit routes, "POST /accounts/:id/token", replace_token, key: :ignored)
 }
 
 data NewAccount is Json { name: Name, role: Role }

@@ -6,14 +6,14 @@ import server/db { Page, Tx }
 import server/http { Created, SignedIn }
 import server/row
 import server/row_ids { Id }
-import server/verbs { Verbs }
 import ./access { Appeals, Person, StaffWriter, User }
 import ./inputs { Name, Paging }
+import ./strict { Routes }
 
-pub fn add_routes(edit router: http.Router<User>) {
-  router.change("POST /appeals", add_appeal)
-  router.read("GET /appeals", list_appeals)
-  router.query("GET /appeals/:appeal", show_appeal)
+pub fn add_routes(edit routes: any Routes of User) {
+  strict.change(edit routes, "POST /appeals", add_appeal)
+  strict.read(edit routes, "GET /appeals", list_appeals)
+  strict.query(edit routes, "GET /appeals/:appeal", show_appeal)
 }
 
 type TrusteeIds = List<Int> where it.size <= 200

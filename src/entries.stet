@@ -5,14 +5,14 @@ import server/db { Page, Tx }
 import server/http { MaybeStaff }
 import server/row
 import server/row_ids { Id }
-import server/verbs { Verbs }
 import ./access { Entries, User }
 import ./inputs { Paging }
 import ./settling { Cause }
 import ./standing { Status }
+import ./strict { Routes }
 
-pub fn add_routes(edit router: http.Router<User>) {
-  router.query("GET /appeals/:appeal/due", list_entries)
+pub fn add_routes(edit routes: any Routes of User) {
+  strict.query(edit routes, "GET /appeals/:appeal/due", list_entries)
 }
 
 pub data Entry is Row {

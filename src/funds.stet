@@ -5,14 +5,14 @@ import sql { Row }
 import server/db { Page, Tx }
 import server/http { Created, SignedIn }
 import server/row_ids { Id }
-import server/verbs { Verbs }
 import ./access { Funds, StaffWriter, User }
 import ./inputs { Name, Paging }
 import ./rules { Cents }
+import ./strict { Routes }
 
-pub fn add_routes(edit router: http.Router<User>) {
-  router.change("POST /appeals/:appeal/funds", add_fund)
-  router.query("GET /appeals/:appeal/funds", list_funds)
+pub fn add_routes(edit routes: any Routes of User) {
+  strict.change(edit routes, "POST /appeals/:appeal/funds", add_fund)
+  strict.query(edit routes, "GET /appeals/:appeal/funds", list_funds)
 }
 
 data NewFund is Json { name: Name, target_cents: Cents }

@@ -4,17 +4,17 @@ import json { Json }
 import server/db { Page, Tx }
 import server/http { Created, MaybeStaff }
 import server/row
-import server/verbs { Verbs }
 import ./access { GiftView, Locked, StaffWriter, User, VisibleGift }
 import ./accounts
 import ./funds
 import ./inputs { Paging }
 import ./rules { Cents }
 import ./settling { Release }
+import ./strict { Routes }
 
-pub fn add_routes(edit router: http.Router<User>) {
-  router.change("POST /appeals/:appeal/gifts", record_gift)
-  router.query("GET /appeals/:appeal/gifts", list_gifts)
+pub fn add_routes(edit routes: any Routes of User) {
+  strict.change(edit routes, "POST /appeals/:appeal/gifts", record_gift)
+  strict.query(edit routes, "GET /appeals/:appeal/gifts", list_gifts)
 }
 
 // `donor_id` is none if it's left out, and `some(none)` if it's null.

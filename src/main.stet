@@ -3,6 +3,7 @@
 
 import cores
 import keys
+import runs
 import settings
 import system
 import server/config
@@ -20,7 +21,7 @@ import ./outlook
 import ./payments
 import ./pledges
 import ./settling
-import ./strict
+import ./strict { Routes }
 import ./voids
 
 // Nobody saves anything once their token has been ended.
@@ -58,22 +59,38 @@ claim never uses ledger.load except [
   outlook.list_smallest_gifts,
 ]
 
+fn add_setup_routes(edit routes: any Routes of User) {
+  accounts.add_routes(edit routes)
+  appeals.add_routes(edit routes)
+}
+
+fn add_giving_routes(edit routes: any Routes of User) {
+  funds.add_routes(edit routes)
+  gifts.add_routes(edit routes)
+  voids.add_routes(edit routes)
+  pledges.add_routes(edit routes)
+  payments.add_routes(edit routes)
+  entries.add_routes(edit routes)
+  outlook.add_routes(edit routes)
+}
+
 fn add_routes(edit router: http.Router<User>) {
-  accounts.add_routes(edit router)
-  appeals.add_routes(edit router)
+  add_setup_routes(edit router)
 
   // The longest cascade in a full appeal takes about 0.1 s, which is too near the usual limit.
-  router.with(http.Options { cpu: 2s }, group => {
-    funds.add_routes(edit group)
-    gifts.add_routes(edit group)
-    voids.add_routes(edit group)
-    pledges.add_routes(edit group)
-    payments.add_routes(edit group)
-    entries.add_routes(edit group)
-    outlook.add_routes(edit group)
-  })
-
+  router.with(http.Options { cpu: 2s }, group => add_giving_routes(edit group))
   router.health("/healthz", () => true)
+}
+
+// This only records what each route takes. No handler runs in a pure scope, so it needs no
+// database.
+fn input_checker(max_body: Size) -> strict.Checker {
+  runs.pure_scope(() => {
+    var checker = strict.Checker { max_body }
+    add_setup_routes(edit checker)
+    add_giving_routes(edit checker)
+    checker
+  })
 }
 
 // HOSTS lists the names that the server answers to, and DATABASE_URL names the database.
@@ -106,7 +123,7 @@ pub fn main() {
         request => access.sign_in(request, admin_token),
         http.json_errors,
         add_routes,
-        order: strict.Inputs { max_body: http_config.max_body },
+        order: input_checker(http_config.max_body),
       )
     }
   })

@@ -4,7 +4,6 @@ import json { Json }
 import server/db { Page, Tx }
 import server/http { MaybeStaff, SignedIn }
 import server/owned
-import server/verbs { Verbs }
 import ./access { User }
 import ./accounts
 import ./cascade
@@ -13,12 +12,13 @@ import ./funds { Fund }
 import ./ledger { Loaded }
 import ./rules { Cents, Gift, Pledge }
 import ./settling { Release }
+import ./strict { Routes }
 import ./tipping
 
-pub fn add_routes(edit router: http.Router<User>) {
-  router.read("GET /appeals/:appeal/circles", list_circles)
-  router.read("GET /appeals/:appeal/preview", preview_gift)
-  router.read("GET /appeals/:appeal/smallest-gifts", list_smallest_gifts)
+pub fn add_routes(edit routes: any Routes of User) {
+  strict.read(edit routes, "GET /appeals/:appeal/circles", list_circles)
+  strict.read(edit routes, "GET /appeals/:appeal/preview", preview_gift)
+  strict.read(edit routes, "GET /appeals/:appeal/smallest-gifts", list_smallest_gifts)
 }
 
 // ## Circles

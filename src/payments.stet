@@ -2,16 +2,15 @@
 // without, so neither has a cascade to follow.
 import error
 import server/db { Tx }
-import server/http
-import server/verbs { Verbs }
 import ./access { StaffWriter, User }
 import ./entries { Entry }
 import ./pledges
 import ./settling
+import ./strict { Routes }
 
-pub fn add_routes(edit router: http.Router<User>) {
-  router.change("PUT /appeals/:appeal/pledges/:id/payment", mark_paid)
-  router.change("DELETE /appeals/:appeal/pledges/:id/payment", take_mark_off)
+pub fn add_routes(edit routes: any Routes of User) {
+  strict.change(edit routes, "PUT /appeals/:appeal/pledges/:id/payment", mark_paid)
+  strict.change(edit routes, "DELETE /appeals/:appeal/pledges/:id/payment", take_mark_off)
 }
 
 fn mark_paid(staff: StaffWriter, edit tx: Tx, appeal: Int, id: Int) -> Entry {

@@ -7,7 +7,6 @@ import server/db { Page, Tx }
 import server/http { Created, SignedIn }
 import server/row
 import server/row_ids { Id }
-import server/verbs { Verbs }
 import ./access { Locked, Pledger, Pledges, User }
 import ./accounts
 import ./conditions { Columns, Terms }
@@ -16,14 +15,15 @@ import ./inputs { Paging }
 import ./rules { Cents }
 import ./settling { Release }
 import ./standing { Standing, Status }
+import ./strict { Routes }
 
-pub fn add_routes(edit router: http.Router<User>) {
-  router.change("POST /appeals/:appeal/pledges", enter_pledge)
-  router.query("GET /appeals/:appeal/pledges", list_pledges)
-  router.query("GET /appeals/:appeal/pledges/:id", show_pledge)
-  router.change("DELETE /appeals/:appeal/pledges/:id", withdraw)
-  router.change("PUT /appeals/:appeal/pledges/:id/agreement", agree)
-  router.change("DELETE /appeals/:appeal/pledges/:id/agreement", take_back_agreement)
+pub fn add_routes(edit routes: any Routes of User) {
+  strict.change(edit routes, "POST /appeals/:appeal/pledges", enter_pledge)
+  strict.query(edit routes, "GET /appeals/:appeal/pledges", list_pledges)
+  strict.query(edit routes, "GET /appeals/:appeal/pledges/:id", show_pledge)
+  strict.change(edit routes, "DELETE /appeals/:appeal/pledges/:id", withdraw)
+  strict.change(edit routes, "PUT /appeals/:appeal/pledges/:id/agreement", agree)
+  strict.change(edit routes, "DELETE /appeals/:appeal/pledges/:id/agreement", take_back_agreement)
 }
 
 // Each write follows all of the appeal's pledges, so their number bounds its time.

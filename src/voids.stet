@@ -3,9 +3,7 @@
 import error
 import json { Json }
 import server/db { Db, Tx }
-import server/http
 import server/row
-import server/verbs { Verbs }
 import ./access { GiftView, Locked, StaffWriter, User }
 import ./explain { Names }
 import ./gifts { NewGift }
@@ -16,9 +14,10 @@ import ./reword { Reworded }
 import ./rules { Gift }
 import ./settling { Release }
 import ./standing { Standing }
+import ./strict { Routes }
 
-pub fn add_routes(edit router: http.Router<User>) {
-  router.change("POST /appeals/:appeal/gifts/:id/void", void_gift)
+pub fn add_routes(edit routes: any Routes of User) {
+  strict.change(edit routes, "POST /appeals/:appeal/gifts/:id/void", void_gift)
 }
 
 type VoidReason = Text where 1 <= it.char_count() <= 200 and not it.is_blank()
