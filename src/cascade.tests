@@ -1,12 +1,6 @@
 import ./model { SmallGifts, SmallPledges }
-import ./rules { Condition, Gift, Pledge }
-
-const library = 1
-const roof = 2
-
-fn pledge(donor: Int, fund: Int, condition: Condition) -> Pledge {
-  Pledge { id: donor, donor, fund, cents: 100, condition }
-}
+import ./rules { Gift, Pledge }
+import ./samples { library, pledge, roof }
 
 fn from_scratch(appeal: Appeal) -> List<Round> { follow(appeal, appeal.pledges.map(_ => false)) }
 

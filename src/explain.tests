@@ -1,13 +1,14 @@
 import ./cascade
 import ./model { SmallGift, SmallGifts, SmallPledges }
-import ./rules { Appeal, Condition, Gift, Pledge }
+import ./rules { Appeal, Gift, Pledge }
+import ./samples { library, pledge, roof }
 
 data Explained { pledge: Pledge, explanation: Text }
 
 fn explained(appeal: Appeal) -> List<Explained> {
   names = Names {
     donors: Map.of_pairs([(0, "Ann"), (1, "Bo"), (2, "Cy"), (3, "Di")]),
-    funds: Map.of_pairs([(0, "Library"), (1, "Roof")]),
+    funds: Map.of_pairs([(library, "Library"), (roof, "Roof")]),
   }
 
   due = appeal.pledges.map(_ => false)
@@ -15,21 +16,17 @@ fn explained(appeal: Appeal) -> List<Explained> {
     .map(each => Explained { pledge: each.pledge, explanation: in_words(each, names) })
 }
 
-fn pledge(donor: Int, condition: Condition, is_agreed: Bool = false) -> Pledge {
-  Pledge { id: 10 + donor, donor, fund: 1, cents: 50_000, condition, is_agreed }
-}
-
 test "an explanation says what was met, and which pledges set it off" {
   var appeal = Appeal {
     trustees: Set.of([0, 3]),
     pledges: [
-      pledge(0, :fund_reaches(0, 100_000)),
-      pledge(1, :trustees_give(2)),
-      pledge(2, :donor_gives(1)),
+      pledge(0, roof, :fund_reaches(library, 100_000), cents: 50_000),
+      pledge(1, roof, :trustees_give(2), cents: 50_000),
+      pledge(2, roof, :donor_gives(1), cents: 50_000),
     ],
   }
 
-  appeal.record(Gift { donor: 3, fund: 0, cents: 100_005 })
+  appeal.record(Gift { donor: 3, fund: library, cents: 100_005 })
   expect explained(appeal).map(each => copy each.explanation) == [
     "Ann's pledge of 500.00 to Roof falls due because it waited for Library to reach 1,000.00, and without it that fund has 1,000.05.",
     "Bo's pledge of 500.00 to Roof falls due because it waited for 2 trustees to give, and Ann and Di have. It was set off by Ann's pledge 10.",
@@ -38,8 +35,8 @@ test "an explanation says what was met, and which pledges set it off" {
 }
 
 test "a circle's explanation leaves the pledge itself out" {
-  appeal = Appeal { pledges: [0, 1, 2].map(donor => pledge(donor, :fund_reaches(1, 90_000), true)) }
-  expect explained(appeal)[0].explanation
+  pledges = [0, 1, 2].map(donor => pledge(donor, roof, :fund_reaches(roof, 90_000), true, 50_000))
+  expect explained(Appeal { pledges })[0].explanation
     == "Ann's pledge of 500.00 to Roof falls due because it waited for Roof to reach 900.00, and without it that fund has 1,000.00. That counts Bo's pledge 11 and Cy's pledge 12, released with it once a circle's donors had all agreed."
 }
 

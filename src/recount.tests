@@ -1,14 +1,8 @@
 import random
 import ./model { SmallGift, SmallGifts, SmallPledges }
 import ./reword
-import ./rules { Condition, Gift, Pledge }
-
-const library = 1
-const roof = 2
-
-fn pledge(donor: Int, fund: Int, condition: Condition, is_agreed: Bool = false) -> Pledge {
-  Pledge { id: donor, donor, fund, cents: 100, condition, is_agreed }
-}
+import ./rules { Gift }
+import ./samples { library, pledge, roof }
 
 fn ids_of(fallen: [Grounds]) -> List<Int> { fallen.map(each => each.pledge.id) }
 
@@ -20,7 +14,7 @@ test "pledges that only meet each other's conditions stay due only if both have 
   ]
 
   recount = of(Appeal { pledges: copy pledges }, [true, true])
-  expect recount.suspended == if is_agreed { [] } else { [1, 2] }
+  expect recount.suspended == if is_agreed { [] } else { [11, 12] }
   expect recount.due == [is_agreed, is_agreed] and recount.released.is_empty()
 }
 
