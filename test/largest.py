@@ -1,27 +1,12 @@
 #!/usr/bin/env python3
 """Sends the built server the fullest appeals that it allows, in the shapes that cost it most."""
-import json, os, random, shutil, subprocess, sys, time, urllib.error, urllib.request
+import random, subprocess, time
 from concurrent.futures import ThreadPoolExecutor
 
+from service import PSQL, call, serving, skip_without_psql
+
 PLEDGES, FUNDS, TRUSTEES, GIFTS = 2000, 20, 200, 200_000
-TOKEN = "the-admins-token-for-scripts"
 STARTER = 2  # The donor whose gift starts each cascade. Others are numbered from 3.
-
-
-def call(method, path, body=None, status=200):
-    request = urllib.request.Request(
-        os.environ["URL"] + path,
-        data=None if body is None else json.dumps(body).encode(),
-        method=method,
-        headers={"authorization": f"Bearer {TOKEN}", "content-type": "application/json"},
-    )
-    try:
-        response = urllib.request.urlopen(request, timeout=60)
-    except urllib.error.HTTPError as refusal:
-        response = refusal
-    text = response.read()
-    assert response.status == status, (method, path, response.status, text)
-    return None if status == 204 else json.loads(text)
 
 
 def timed(method, path, body=None, status=200):
@@ -32,8 +17,7 @@ def timed(method, path, body=None, status=200):
 
 
 def sql(statement):
-    command = ["psql", "-q", "-v", "ON_ERROR_STOP=1", os.environ["DATABASE_URL"]]
-    subprocess.run(command, input=statement, text=True, check=True)
+    subprocess.run(PSQL, input=statement, text=True, check=True)
 
 
 def pledge(donor, fund, awaits_fund=None, goal=None, trustees=None, awaits=None, agreed=True):
@@ -247,23 +231,8 @@ def check_paying_many():
     check_lists()
 
 
-def wait_for_server():
-    for _ in range(300):
-        try:
-            return call("GET", "/appeals")
-        except OSError:
-            time.sleep(0.1)
-    sys.exit("the server didn't start")
-
-
-if not shutil.which("psql"):
-    with open(os.environ["SKIP_FILE"], "w") as reason:
-        reason.write("psql isn't installed")
-    sys.exit()
-
-server = subprocess.Popen([os.environ["PROGRAM"]], env={**os.environ, "ADMIN_TOKEN": TOKEN})
-try:
-    wait_for_server()
+skip_without_psql()
+with serving():
     sql(f"""insert into account (name, role)
         select rpad('Donor ' || n, 100, 'x'), 'donor' from generate_series(2, {PLEDGES + 10}) n""")
     shapes = [long_chain, ladder, one_circle, pairs, trustee_ladder, trustee_circle]
@@ -271,6 +240,3 @@ try:
         check(shape)
     check_suspending_everything()
     check_paying_many()
-finally:
-    server.terminate()
-    server.wait()
