@@ -6,7 +6,8 @@ import server/idempotency_sql
 pub type Migrations {}
 
 // At startup the server runs any of these that it hasn't run before. To change a table, add a step
-// at the end, and never edit one that has run.
+// at the end, and never edit one that has run. So the list still has what was later dropped, and
+// each such step has a comment that begins with "Dropped later". Every other rule is in force.
 pub Migrations is db.Schema {
   steps = [
     // Another app has another id, so neither starts on the other's database. Only change it if you
@@ -46,6 +47,7 @@ pub Migrations is db.Schema {
           unique (appeal_id, name))
         """,
     ),
+    // Dropped later: the index gift_by_fund, for standing_gift_by_fund.
     db.step(
       "create_gift",
       """
@@ -62,6 +64,7 @@ pub Migrations is db.Schema {
         create index gift_by_donor on gift (appeal_id, donor_id, id)
         """,
     ),
+    // Dropped later, for gift_is_only_voided_once.
     db_rules.on_update("gift_is_never_changed", "gift", "false"),
     db_rules.on_delete("gift_is_never_deleted", "gift", "false"),
     db.step(
@@ -86,8 +89,9 @@ pub Migrations is db.Schema {
         create index pledge_by_appeal on pledge (appeal_id, id)
         """,
     ),
-    // The unique key lets a pledge fall due only once. The foreign key makes that for exactly what
-    // was promised, and keeps the pledge from being withdrawn afterward.
+    // The unique key gives a pledge at most one entry. The foreign key makes that for exactly what
+    // was promised, and keeps the pledge's row from being deleted. So a suspended pledge is
+    // withdrawn by setting its entry's status.
     db.step(
       "create_due",
       """
@@ -110,6 +114,7 @@ pub Migrations is db.Schema {
         create index due_by_appeal on due (appeal_id, id)
         """,
     ),
+    // Dropped later, for due_keeps_its_entry and the two rules after that.
     db_rules.on_update("due_is_never_changed", "due", "false"),
     db_rules.on_delete("due_is_never_deleted", "due", "false"),
     db_rules.always(
@@ -128,6 +133,7 @@ pub Migrations is db.Schema {
           old.awaited_fund_id, old.awaited_cents, old.awaited_trustees, old.awaited_donor_id)
         """,
     ),
+    // Dropped later, for only_due_pledge_stays_agreed, which leaves out suspended pledges.
     db_rules.on_update(
       "due_pledge_stays_agreed",
       "pledge",
@@ -254,7 +260,7 @@ pub Migrations is db.Schema {
           add constraint paid_is_not_withdrawn check (paid_at is null or status <> 'withdrawn')
         """,
     ).block_rollback(),
-    // So marking can't change what's due, and suspending or restoring can't lose a mark.
+    // Dropped later, for mark_goes_on_or_off_by_itself, which lets a suspended pledge be marked.
     db_rules.on_update(
       "mark_changes_by_itself",
       "due",
@@ -264,7 +270,7 @@ pub Migrations is db.Schema {
           and (new.paid_at is null or (old.paid_at is null and old.status = 'due')))
         """,
     ),
-    // This replaces that rule, since a cheque can arrive while its pledge is suspended.
+    // So marking can't change what's due, and suspending or restoring can't lose a mark.
     db_rules.on_update(
       "mark_goes_on_or_off_by_itself",
       "due",
