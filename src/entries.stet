@@ -36,7 +36,7 @@ pub Entry is Json { writes_null = true }
 
 fn listed(appeal: Int) -> sql.Rows<Entry> {
   """
-    select id, pledge_id, donor_id, fund_id, cents, round, explanation, cause, cause_id,
+    select id, pledge_id, donor_id, fund_id, cents, round, in_circle, explanation, cause, cause_id,
       due_at, restored_at, {standing.columns}
     from {access.entries(appeal)}
     """

@@ -25,8 +25,10 @@ data FundTotal is Row { fund_id: Int, cents: Int }
 
 // The statements have to see one moment, so call this in a snapshot or under the appeal's lock.
 pub fn load(edit tx: Tx, appeal: Int) -> Loaded {
+  // Every write runs this, and each column that isn't needed slows it in a full appeal.
   rows = tx.all<PledgeRow>("""
-    select pledge.*, {standing.columns}
+    select pledge.id, pledge.donor_id, pledge.fund_id, pledge.cents, is_agreed, awaited_fund_id,
+      awaited_cents, awaited_trustees, awaited_donor_id, {standing.columns}
     from {access.pledges(appeal)} left join {access.all_entries()} on due.pledge_id = pledge.id
     order by pledge.id
     """)

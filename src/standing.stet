@@ -1,5 +1,5 @@
-// Where a pledge stands. A pledge gets an entry when it first falls due, and its status comes
-// from two columns of that. A void or a release only changes `status`, and staff only `paid_at`.
+// Where a pledge stands. A pledge gets an entry when it first falls due, and its status comes from
+// two columns of that. Marking it only changes `paid_at`, and nothing else changes that.
 //
 //     Stored `status` | Without a mark | With a mark in `paid_at`
 //     (no entry)      | waiting        | (never)
@@ -19,15 +19,14 @@ pub PledgeFilter is Json, Row
 pub type EntryFilter = due | paid | suspended | withdrawn
 pub EntryFilter is Json, Row
 
-// `in_circle` is true if it's due, and it was last released with a circle.
-pub data Standing { status: Status, paid_at: Moment?, in_circle: Bool }
+pub data Standing { status: Status, paid_at: Moment? }
 pub Standing is Row
 
 // Selects a Standing from `due`, which may be the empty side of a left join.
 pub const columns: Sql = """
   case when due.status = 'due' and due.paid_at is not null then 'paid'
     else coalesce(due.status, 'waiting') end as status,
-  due.paid_at, coalesce(due.in_circle, false) as in_circle
+  due.paid_at
   """
 
 // A paid pledge counts toward conditions and totals as any due one does.

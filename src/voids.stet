@@ -13,7 +13,6 @@ import ./recount
 import ./reword { Reworded }
 import ./rules { Gift }
 import ./settling { Release }
-import ./standing { Standing }
 import ./strict { Routes }
 
 pub fn add_routes(edit routes: any Routes of User) {
@@ -120,7 +119,7 @@ fn resettle(edit tx: Tx, locked: Locked, voided: Gift, replacement_id: Int?) -> 
   released = found.released.map(each => settling.release_of(each, standings[each.at], names))
 
   suspend(edit tx, locked, found.suspended)
-  save_words(edit tx, locked, reworded, standings, names)
+  save_words(edit tx, locked, reworded, names)
   if not released.is_empty() {
     // Every write leaves the appeal settled, and taking a gift away meets no new condition.
     cause_id = replacement_id else panic("only a replacement can release a pledge")
@@ -138,15 +137,13 @@ fn suspend(edit tx: Tx, locked: Locked, pledge_ids: [Int]) {
     """)
 }
 
-fn save_words(
-  edit tx: Tx,
-  locked: Locked,
-  reworded: [Reworded],
-  standings: [Standing],
-  names: Names,
-) {
+fn save_words(edit tx: Tx, locked: Locked, reworded: [Reworded], names: Names) {
+  if reworded.is_empty() { return }
+
+  in_circles =
+    Set.of(tx.all<Int>("select pledge_id from {access.entries(locked.appeal)} where in_circle"))
   for each in reworded {
-    words = explain.after_void(each.pledge, each.reason, standings[each.at].in_circle, names)
+    words = explain.after_void(each.pledge, each.reason, in_circles.has(each.pledge.id), names)
     tx.must_change("""
       update {access.entries_to_settle(locked)} set explanation = {words}
       where pledge_id = {each.pledge.id}
