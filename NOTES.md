@@ -55,22 +55,38 @@
 - A mark says that a pledge was paid in full, and is independent of whether it's due or suspended. A
   void suspends a paid pledge like any other, and one with a mark is restored as `paid`, so it isn't
   billed again. Meanwhile its money is in none of a fund's totals, and refunds aren't tracked.
+- A pledge has an `explanation` unless it's waiting, and `paid_at` while it has a mark. A release, in
+  a preview too, has `restored` if it was suspended and `already_paid` if it has a mark, and
+  `released_cents` includes those.
+- A restored pledge's entry keeps its `id`, its place and its first `due_at`. It gets a `restored_at`,
+  and the `cause`, `cause_id` and `round` of the cascade that restored it.
 - Marking a waiting pledge gets 409 `not_due`. Marking a withdrawn one, or taking its mark off, gets
   404, even if it has an entry in `/due`.
 
 ### Voids
-- A void gift counts for nothing, and can't be unvoided. Its replacement is an ordinary gift.
+- A void gift counts for nothing, and can't be unvoided. A reason has up to 200 characters.
+- A replacement is an ordinary gift. If the void gift has a donor, the replacement has to give a
+  `donor_id`, which may be null, or it gets 400 `donor_needed`.
 - Voiding and replacing are one step, so a pledge that's due before and after isn't suspended or
   restored. Its entry keeps its cause, its round and `in_circle`, even if that cause is the void
   gift, or the pledge now stands only with a circle, or no longer needs one.
 - What a replacement releases is numbered from round 1, as for any gift. If a pledge stays due only
   through those, it takes its turn among them, so `released` can skip a round.
+- A void rewords a pledge that stays due only if its condition has lost one of these:
+  - A gift to the fund that it watches, replaced or not.
+  - A pledge, now suspended, to that fund, from the donor that it names, or from a trustee if it
+    waits for trustees.
+  - If it waits for trustees, one who no longer counts toward it.
+- New words give all that the fund has now raised without the pledge, or all who have now given. They
+  name no other pledge, and end by saying so if a circle had released it.
 
 ### What others can see
 - Everyone who's signed in sees every pledge, its donor's name, and when it was marked as paid.
 - Anyone can learn whether a donor has given, by pledging on that condition. And anyone who watches a
   fund's total can see it move with each gift and void. So two pledges of one cent can show when a
   donor first gave, and how much.
+- Outside the case in rule 8, a void can show whose gift it was, as when a pledge on "Ann gives" is
+  suspended, or a trustee's name leaves an explanation, even that of their own pledge.
 - Only staff see a gift's id, since ids would count other people's gifts. For a donor it's null, as
   are the `cause_id` of what a gift set off, and a void's `reason`, `voided_by` and `replacement_id`.
 
