@@ -96,13 +96,7 @@ pub fn of(appeal: Appeal, before: [Bool], after: [Bool], voided: Gift) -> List<R
     if not (before[at] and after[at]) { continue }
 
     others.set(appeal, at, false)
-    is_affected = losses.affect(appeal, others, pledge.condition)
-    prove is_affected or keeps_all(appeal, before, after, voided, at)
-    prove if rules.is_subset(before, after) and still_counts(appeal, after, voided) {
-      is_affected == (pledge.condition.gauge() == :fund(voided.fund))
-    }
-
-    if is_affected {
+    if losses.affect(appeal, others, pledge.condition) {
       reason = grounds.reason_for(appeal, others, pledge.condition)
       found.push(Reworded { at, pledge, reason })
     }

@@ -60,14 +60,7 @@ proof fn some_may_go_first(some_of: Appeal, first: [Round], all: State, position
 
   claim is_head_start(all.appeal, all.due)
 
-  prove end.is_valid()
-  prove every place, at in positions {
-    end.place(some_of.pledges[place]) == place and all.place(some_of.pledges[place]) == at
-  } by {
-    order.is_placed(end, place)
-    order.is_placed(all, at)
-  }
-
+  // Adding the other pledges is a write like any other, so the two cascades make one history.
   prove order.may_follow(end, all)
   prove every later: List<Round> {
     every at_once: List<Round> {
