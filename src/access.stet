@@ -262,12 +262,16 @@ pub fn own_pledges(donor: Pledger, locked: Locked) -> sql.Writable<Pledges, sql.
   Pledges.rows().restrict_to("appeal_id = {locked.appeal} and donor_id = {donor.id}")
 }
 
-// An entry for each pledge that has ever fallen due, whether or not it still is. Only the table and
-// its route are called "due".
-pub type Entries {}
-Entries is tables.Shared { name = "due" }
+// An entry for each pledge that has ever fallen due, whether or not it still is. The table and its
+// route are called "due".
+pub type Entries = DuePledges
 
-pub Entries is row_ids.Table {
+// Keep this name. A reply that's saved for an idempotency key has it, and a build that doesn't know
+// it can't send that reply again.
+pub type DuePledges {}
+DuePledges is tables.Shared { name = "due" }
+
+pub DuePledges is row_ids.Table {
   Key = Int
   fn column() -> row_ids.Column { Entries.whole().ids_in("id") }
 }
